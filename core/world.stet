@@ -1,0 +1,52 @@
+// The Web Mercator map, as a square of whole units whose left and right edges are joined. Whole
+// units make every test for a collision exact, and the same on every machine.
+
+import math { pi, tau }
+
+// The map's width and height in units. A unit is about a seventh of a micrometer at the equator,
+// which is nearly as fine as an F64 can give a longitude.
+pub const size = 1 << 48
+
+// A place on Earth, in degrees.
+pub data Point { latitude: F64, longitude: F64 }
+
+pub type Coordinate = Int where 0 <= it < size
+
+// A place on the map. x runs east from the date line, and y runs south from the top edge.
+pub data Spot { x: Coordinate, y: Coordinate }
+
+// Any longitude has one meaning, and a map that's been dragged round the world reports those past
+// 180. A latitude past 90 has none, and is usually a longitude in the wrong field.
+pub fn Point.is_valid(self) -> Bool { @latitude.abs() <= 90.0 and @longitude.is_finite() }
+
+// The map ends at about 85.05 degrees north and south. A point beyond that goes on its edge.
+pub fn project(point: Point) -> Spot {
+  require point.is_valid()
+
+  east = (point.longitude % 360.0) / 360.0 + 0.5
+  south = 0.5 - point.latitude.to_radians().tan().asinh() / tau
+  x = (east * F64(size)).round().to_int() else panic("a longitude is within a turn of the map")
+  Spot { x: x.floor_mod(size), y: (south * F64(size)).round().to_int_clamped(0, size - 1) }
+}
+
+pub fn unproject(spot: Spot) -> Point {
+  Point {
+    latitude: (pi - F64(spot.y) / F64(size) * tau).sinh().atan().to_degrees(),
+    longitude: F64(spot.x) / F64(size) * 360.0 - 180.0,
+  }
+}
+
+// How far east the other spot is, by the shorter way round. It's negative if that's west.
+pub fn Spot.east_to(self, other: Spot) -> Int {
+  (other.x - @x + size / 2).floor_mod(size) - size / 2
+}
+
+// The center of mass of two weighted spots, which may be on either side of the date line.
+pub fn center_of(a: Spot, a_weight: Size, b: Spot, b_weight: Size) -> Spot {
+  require a_weight > 0, b_weight > 0
+
+  total = a_weight + b_weight
+  east = Int(i128(a.east_to(b)) * b_weight / total)
+  south = Int(i128(b.y - a.y) * b_weight / total)
+  Spot { x: (a.x + east).floor_mod(size), y: a.y + south }
+}

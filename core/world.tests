@@ -1,0 +1,34 @@
+fn at(latitude: F64, longitude: F64) -> Spot { project(Point { latitude, longitude }) }
+
+expect at(0.0, 0.0) == Spot { x: size / 2, y: size / 2 }
+
+test "the Brandenburg Gate is in the tile where web maps have it at zoom 17" {
+  gate = at(52.51628, 13.37771)
+  tile = size >> 17
+  expect (gate.x / tile, gate.y / tile) == (70406, 42987)
+}
+
+test "longitudes wrap, and the poles are on the map's edges" {
+  expect at(0.0, 180.0) == at(0.0, -180.0)
+  expect at(0.0, 370.0) == at(0.0, 10.0) and at(0.0, -710.0) == at(0.0, 10.0)
+  expect at(90.0, 0.0).y == 0 and at(-90.0, 0.0).y == size - 1
+}
+
+test "every valid point has a spot" (point: Point) {
+  if point.is_valid() { expect unproject(project(point)).is_valid() }
+}
+
+test "a spot's point projects back to that spot" (spot: Spot) {
+  expect project(unproject(spot)) == spot
+}
+
+test "a center is nearer to the heavier spot, by the shorter way round" {
+  expect center_of(at(0.0, 0.0), 3, at(0.0, 90.0), 1) == at(0.0, 22.5)
+  expect center_of(at(0.0, 135.0), 1, at(0.0, -135.0), 3) == at(0.0, -157.5)
+}
+
+test "a center is between its spots" (a: Spot, b: Spot, a_extra: u32, b_extra: u32) {
+  center = center_of(a, Int(a_extra) + 1, b, Int(b_extra) + 1)
+  expect min(a.y, b.y) <= center.y <= max(a.y, b.y)
+  expect a.east_to(center).abs() + center.east_to(b).abs() == a.east_to(b).abs()
+}
