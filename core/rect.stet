@@ -1,0 +1,51 @@
+// Badges, and the rectangles that they cover on the map.
+
+import ./world { Spot }
+
+// The size of what's drawn for a marker, in pixels. The anchor is the part of it that's placed on
+// the marker's position, as fractions of its width and height from its top left corner. A pin that
+// stands on its tip has an anchor_y of 1.
+pub data Badge { width: F64, height: F64, anchor_x: F64 = 0.5, anchor_y: F64 = 0.5 }
+
+// A size of 0 is usually an element that was measured before it was laid out, and nothing would
+// merge. With an anchor outside its badge, zooming in could slide one badge onto another.
+pub fn Badge.is_valid(self) -> Bool {
+  0.0 < @width < F64.infinity()
+    and 0.0 < @height < F64.infinity()
+    and 0.0 <= @anchor_x <= 1.0
+    and 0.0 <= @anchor_y <= 1.0
+}
+
+// An edge may hang over the map's own, by up to the size of the map.
+pub type Edge = Int where -world.size <= it < 2 * world.size
+
+// A rectangle in the map's units, which includes its edges.
+pub data Rect { left: Edge, top: Edge, right: Edge, bottom: Edge }
+
+// What a badge covers when it's anchored on a spot, rounded outward.
+pub fn footprint(spot: Spot, badge: Badge, units_per_pixel: F64) -> Rect {
+  Rect {
+    left: spot.x - reach(badge.width * badge.anchor_x, units_per_pixel),
+    top: spot.y - reach(badge.height * badge.anchor_y, units_per_pixel),
+    right: spot.x + reach(badge.width * (1.0 - badge.anchor_x), units_per_pixel),
+    bottom: spot.y + reach(badge.height * (1.0 - badge.anchor_y), units_per_pixel),
+  }
+}
+
+// A badge that reaches across the whole map already touches all that a larger one would.
+fn reach(pixels: F64, units_per_pixel: F64) -> Int {
+  (pixels * units_per_pixel).ceil().to_int_clamped(0, world.size)
+}
+
+// Whether two rectangles overlap or share an edge, directly or across the date line.
+pub fn Rect.touches(self, other: Rect) -> Bool {
+  @top <= other.bottom
+    and other.top <= @bottom
+    and (@meets_shifted(other, 0)
+      or @meets_shifted(other, world.size)
+      or @meets_shifted(other, -world.size))
+}
+
+fn Rect.meets_shifted(self, other: Rect, east: Edge) -> Bool {
+  @left <= other.right + east and other.left + east <= @right
+}
