@@ -49,3 +49,15 @@ pub fn Rect.touches(self, other: Rect) -> Bool {
 fn Rect.meets_shifted(self, other: Rect, east: Edge) -> Bool {
   @left <= other.right + east and other.left + east <= @right
 }
+
+// The smallest rectangle that covers both. Either may be missing.
+pub fn union(first: Rect?, second: Rect?) -> Rect? {
+  a = first else return second
+  b = second else return first
+  Rect {
+    left: min(a.left, b.left),
+    top: min(a.top, b.top),
+    right: max(a.right, b.right),
+    bottom: max(a.bottom, b.bottom),
+  }
+}
