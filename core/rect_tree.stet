@@ -26,6 +26,9 @@ pub fn RectTree.new(capacity: Size) -> RectTree {
   }
 }
 
+// The entries' ids, in the order of their slots.
+pub fn RectTree.ids(self) -> List<Size> { @slots.filter_map(entry => entry?.id) }
+
 // Fills a slot, or empties it.
 pub fn RectTree.set(edit self, slot: Size, entry: Entry?) {
   @slots[slot] = entry

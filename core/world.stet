@@ -41,6 +41,8 @@ pub fn Spot.east_to(self, other: Spot) -> Int {
   (other.x - @x + size / 2).floor_mod(size) - size / 2
 }
 
+pub fn Spot.distance_to(self, other: Spot) -> F64 { F64(@east_to(other)).hypot(F64(other.y - @y)) }
+
 // The center of mass of two weighted spots, which may be on either side of the date line.
 pub fn center_of(a: Spot, a_weight: Size, b: Spot, b_weight: Size) -> Spot {
   require a_weight > 0, b_weight > 0

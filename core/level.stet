@@ -1,0 +1,68 @@
+// One zoom level, which is made by merging the groups of the next level in.
+
+import ./forest { Forest, Merge }
+import ./rect { Badge }
+import ./rect_tree { Entry, RectTree }
+
+pub data Scale { zoom: Int, units_per_pixel: F64 }
+
+// Places the groups one at a time, so that those that are placed never touch each other. It's
+// fastest if groups that are close on the map are close in the list, and the result's slots keep
+// that order.
+pub fn merge_colliding<E>(
+  edit forest: Forest,
+  ids: [Size],
+  scale: Scale,
+  measure: fn(Size) -> Badge fails E,
+) -> RectTree fails E {
+  var placed = RectTree.new(ids.size)
+  for slot, id in ids {
+    entry = absorb_neighbors(edit forest, edit placed, id, scale, measure)
+    placed.set(slot, entry)
+  }
+
+  placed
+}
+
+// Merges a group with the placed ones that it touches until it touches none, and returns what it
+// has become.
+fn absorb_neighbors<E>(
+  edit forest: Forest,
+  edit placed: RectTree,
+  id: Size,
+  scale: Scale,
+  measure: fn(Size) -> Badge fails E,
+) -> Entry fails E {
+  var entry = entry_for(forest, id, scale)
+  loop {
+    slots = nearest_first(forest, placed, entry)
+    if slots.is_empty() { return entry }
+
+    for slot in slots {
+      // Each merge moves the badge, and may take it clear of a neighbor that it touched before.
+      if placed.slots[slot] is some(neighbor) and neighbor.rect.touches(entry.rect) {
+        placed.set(slot, none)
+        merge = Merge { first: neighbor.id, second: entry.id, zoom: scale.zoom }
+        merged = forest.add(merge, measure)
+        entry = entry_for(forest, merged, scale)
+      }
+    }
+  }
+}
+
+// The slots of the placed groups that an entry touches.
+fn nearest_first(forest: Forest, placed: RectTree, entry: Entry) -> List<Size> {
+  spot = forest.groups[entry.id].spot
+  var slots = placed.touching(entry.rect)
+  slots.sort_by(slot => {
+    neighbor = placed.slots[slot] else panic("an empty slot touches nothing")
+    (spot.distance_to(forest.groups[neighbor.id].spot), slot)
+  })
+
+  slots
+}
+
+fn entry_for(forest: Forest, id: Size, scale: Scale) -> Entry {
+  group = forest.groups[id]
+  Entry { id, rect: rect.footprint(group.spot, group.badge, scale.units_per_pixel) }
+}
