@@ -28,9 +28,9 @@ pub fn Forest.add<E>(edit self, merge: Merge, measure: fn(Size) -> Badge fails E
 }
 
 // The indexes of a group's points, in rising order.
-pub fn Forest.points_of(self, id: Size) -> List<Size> {
+pub fn Forest.points_of(self, id: Size) -> List<Int> {
   // This doesn't recurse, since a crowd that's merged one pin at a time is as deep as it's large.
-  var points = List<Size>(), waiting: List<Size> = [id]
+  var points = List<Int>(), waiting: List<Size> = [id]
   while waiting.pop() is some(next) {
     if @groups[next].merge is some(merge) {
       waiting.push(merge.first)

@@ -52,3 +52,16 @@ pub fn center_of(a: Spot, a_weight: Size, b: Spot, b_weight: Size) -> Spot {
   south = Int(i128(b.y - a.y) * b_weight / total)
   Spot { x: (a.x + east).floor_mod(size), y: a.y + south }
 }
+
+// Z-order, in which spots that are close on the map are mostly close in the order. The coordinate
+// that differs in the higher bit decides.
+pub fn Spot.precedes(self, other: Spot) -> Bool {
+  x_bits = @x ^ other.x
+  y_bits = @y ^ other.y
+  if y_bits < x_bits and y_bits < (x_bits ^ y_bits) { @x < other.x } else { @y < other.y }
+}
+
+// At zoom 0 the map is one tile wide, and each zoom level doubles it.
+pub fn units_per_pixel(zoom: F64, tile_size: Int) -> F64 {
+  F64(size) / (F64(tile_size) * zoom.exp2())
+}

@@ -32,3 +32,11 @@ test "a center is between its spots" (a: Spot, b: Spot, a_extra: u32, b_extra: u
   expect min(a.y, b.y) <= center.y <= max(a.y, b.y)
   expect a.east_to(center).abs() + center.east_to(b).abs() == a.east_to(b).abs()
 }
+
+test "Z-order finishes one square before it starts the next" {
+  var spots = List.filled_by(8, i => Spot { x: 3 - i % 4, y: i / 4 })
+  spots.sort_with((a, b) => a.precedes(b))
+  expect spots.map(spot => "{spot.x}{spot.y}").join(" ") == "00 10 01 11 20 30 21 31"
+}
+
+expect units_per_pixel(30.0, 256) == 1024.0
