@@ -1,0 +1,100 @@
+// Generated maps, and plain geometry in pixels to judge them by, which shares no code with the
+// package.
+
+import markers { Badge, Clusters, Levels, Point }
+import math { pi }
+import random
+
+type Zoom = Int where 0 <= it <= 30
+type PointCount = Int where 0 <= it <= 100
+
+// Nothing says that a badge only grows with its count, so the last two don't.
+pub type Style = fixed | pill | area | linear | shrinking | erratic
+
+pub fn Style.measure(self, count: Int) -> Badge {
+  n = F64(count)
+  match self {
+    :fixed => Badge { width: 30.0, height: 30.0 }
+    :pill if count == 1 => Badge { width: 18.0, height: 30.0, anchor_y: 1.0 }
+    :pill => Badge { width: 16.0 + 8.5 * F64("{count}".size), height: 24.0 }
+    :area => Badge { width: 12.0 * n.sqrt(), height: 12.0 * n.sqrt() }
+    :linear => Badge { width: 9.0 * n, height: 4.0 * n }
+    :shrinking => Badge { width: 60.0 / n, height: 60.0 / n }
+    :erratic => Badge {
+      width: F64(1 + count * 37 % 90),
+      height: F64(1 + count * 53 % 70),
+      anchor_x: F64(count % 3) / 2.0,
+      anchor_y: F64(count % 5) / 4.0,
+    }
+  }
+}
+
+pub data Scene { seed: u32, size: PointCount, style: Style, zooms: (Zoom, Zoom), is_512: Bool }
+
+pub fn Scene.levels(self) -> Levels {
+  (a, b) = @zooms
+  Levels { min_zoom: min(a, b), max_zoom: max(a, b), tile_size: if @is_512 { 512 } else { 256 } }
+}
+
+// Each point is on or near an earlier one, at any scale, so that every level has collisions. The
+// first is on the date line in a third of the scenes.
+pub fn Scene.points(self) -> List<Point> {
+  var rng = random.new(@seed), points = List<Point>()
+  start = Point {
+    latitude: rng.float() * 180.0 - 90.0,
+    longitude: if rng.below(3) == 0 { 180.0 } else { rng.float() * 360.0 - 180.0 },
+  }
+
+  for _ in 0..@size {
+    near = rng.choice(points) else start
+    spread = if rng.below(6) == 0 { 0.0 } else { 200.0 / (rng.float() * 32.0).exp2() }
+    points.push(Point {
+      latitude: (near.latitude + spread * (rng.float() - 0.5)).clamp(-90.0, 90.0),
+      longitude: near.longitude + spread * (rng.float() - 0.5),
+    })
+  }
+
+  points
+}
+
+pub fn Scene.cluster(self) -> Clusters {
+  markers.cluster(@points(), @levels(), count => @style.measure(count))
+}
+
+// The world as it's drawn at some zoom.
+pub data Sheet { width: F64 }
+
+pub data Area { left: F64, top: F64, width: F64, height: F64 }
+
+pub fn Sheet.new(levels: Levels, zoom: F64) -> Sheet {
+  Sheet { width: F64(levels.tile_size) * 2.0.pow(zoom) }
+}
+
+pub fn Sheet.pixel(self, point: Point) -> (F64, F64) {
+  latitude = point.latitude.clamp(-89.0, 89.0).to_radians()
+  north = (pi / 4.0 + latitude / 2.0).tan().ln().clamp(-pi, pi)
+  ((point.longitude + 180.0) / 360.0 * @width, (1.0 - north / pi) / 2.0 * @width)
+}
+
+pub fn Sheet.area(self, point: Point, badge: Badge) -> Area {
+  (x, y) = @pixel(point)
+  area_at(x, y, badge)
+}
+
+pub fn area_at(x: F64, y: F64, badge: Badge) -> Area {
+  Badge { width, height, anchor_x, anchor_y } = badge
+  Area { left: x - width * anchor_x, top: y - height * anchor_y, width, height }
+}
+
+// The space between two areas on a world that repeats. It's negative if they overlap.
+pub fn Sheet.gap(self, a: Area, b: Area) -> F64 {
+  across = @wrapped(a.left + a.width / 2.0 - b.left - b.width / 2.0).abs()
+  down = (a.top + a.height / 2.0 - b.top - b.height / 2.0).abs()
+  max(across - (a.width + b.width) / 2.0, down - (a.height + b.height) / 2.0)
+}
+
+pub fn Sheet.wrapped(self, east: F64) -> F64 { east - (east / @width).round() * @width }
+
+// The package rounds positions and sizes to 2^-48 of the world, so a gap can be off by a few of
+// those. That's a millionth of a pixel at zoom 18.
+pub fn Sheet.rounding(self) -> F64 { 4.0 * @width / 2.0.pow(48.0) }
