@@ -6,8 +6,9 @@ pub module
 
 import ./core/forest { Forest }
 import ./core/level { Scale }
-import ./core/rect
+import ./core/rect { Rect }
 import ./core/rect_tree { RectTree }
+import ./core/view
 import ./core/world
 
 // A latitude and a longitude, in degrees.
@@ -16,6 +17,15 @@ pub type Point = world.Point
 // A width and a height in pixels. It's centered on its marker unless it has an anchor_x or an
 // anchor_y, which go from 0 at its left or top to 1 at its right or bottom.
 pub type Badge = rect.Badge
+
+// A screen's center, its zoom, which may be fractional, and its width and height in pixels.
+pub type Viewport = view.Viewport
+
+// A screen's west, south, east and north edges, in degrees.
+pub type Bounds = view.Bounds
+
+// An x and a y, in pixels to the right and down.
+pub type Offset = view.Offset
 
 // A pixel is about a tenth of a millimeter at this zoom, and map libraries go no further.
 pub const zoom_limit = 30
@@ -41,7 +51,15 @@ pub data Marker {
 // at max_zoom.
 pub type Kind = pin | splits_at(Int) | never_splits
 
-pub type Problem = invalid_levels | invalid_point(Int) | invalid_badge(Int) | unknown_marker(Int)
+pub type Problem =
+  | invalid_levels
+  | invalid_point(Int)
+  | invalid_badge(Int)
+  | invalid_viewport
+  | invalid_bounds
+  | invalid_zoom
+  | invalid_position
+  | unknown_marker(Int)
 
 Problem is Shown {
   fn text(self) -> Text {
@@ -51,6 +69,10 @@ Problem is Shown {
         "point {index} needs a latitude from -90 to 90, and a finite longitude"
       :invalid_badge(count) =>
         "the badge for {count} needs a finite size above 0, and anchors from 0 to 1"
+      :invalid_viewport => "a viewport needs a center on Earth, and a finite size of 0 or more"
+      :invalid_bounds => "bounds need -90 <= south <= north <= 90, and finite longitudes"
+      :invalid_zoom => "a view needs a zoom from -{zoom_limit} to {zoom_limit}"
+      :invalid_position => "a position needs a latitude from -90 to 90, and a finite longitude"
       :unknown_marker(id) => "no marker has the id {id}"
     }
   }
@@ -110,10 +132,53 @@ pub fn Clusters.markers_at(self, zoom: Int) -> List<Marker> {
   @level_at(zoom).ids().map(id => @marker(id))
 }
 
+// The markers whose badges show in a viewport, even in part. A fractional zoom gets the level below
+// it, whose badges are then further apart than they need to be. Each marker is listed once, even if
+// the screen is wider than the world.
+pub fn Clusters.markers_in(self, viewport: Viewport) -> List<Marker> fails Problem {
+  check_viewport(viewport)
+  @markers_touching(view.viewport_area(viewport, @levels.tile_size), viewport.zoom)
+}
+
+// The same as `markers_in`, for a map that gives its edges. They may cross the date line.
+pub fn Clusters.markers_within(self, bounds: Bounds, zoom: F64) -> List<Marker> fails Problem {
+  if not bounds.is_valid() { fail :invalid_bounds }
+  check_zoom(zoom)
+  @markers_touching(view.bounds_area(bounds), zoom)
+}
+
+// Where to draw a position, from a viewport's top left corner.
+pub fn Clusters.to_screen(self, position: Point, viewport: Viewport) -> Offset fails Problem {
+  if not position.is_valid() { fail :invalid_position }
+  check_viewport(viewport)
+  view.to_screen(position, viewport, @levels.tile_size)
+}
+
 // The indexes of a marker's points, in rising order.
 pub fn Clusters.points_of(self, id: Int) -> List<Int> fails Problem {
   if not 0 <= id < @forest.groups.size { fail :unknown_marker(id) }
   @forest.points_of(id)
+}
+
+fn check_viewport(viewport: Viewport) fails Problem {
+  if not viewport.is_valid() { fail :invalid_viewport }
+  check_zoom(viewport.zoom)
+}
+
+fn check_zoom(zoom: F64) fails Problem {
+  if zoom.is_nan() or zoom.abs() > F64(zoom_limit) { fail :invalid_zoom }
+}
+
+fn Clusters.markers_touching(self, area: Rect, zoom: F64) -> List<Marker> {
+  whole_zoom = zoom.floor().to_int() else panic("the zoom has been checked")
+  placed = @level_at(whole_zoom)
+
+  // The tree has what each badge covers at the level's own zoom. It covers less further in, so the
+  // tree's answers need sifting. Below min_zoom it covers more, and the tree would miss some.
+  ids = if whole_zoom < @levels.min_zoom { placed.ids() } else { placed.ids_touching(area) }
+  units_per_pixel = world.units_per_pixel(zoom, @levels.tile_size)
+  shown = ids.filter(id => @forest.groups[id].footprint(units_per_pixel).touches(area))
+  shown.map(id => @marker(id))
 }
 
 fn Clusters.level_at(self, zoom: Int) -> read RectTree {

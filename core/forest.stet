@@ -2,13 +2,17 @@
 // user's order, and each later one is two earlier ones merged. A group never changes, so levels
 // share them, and there are fewer than two for each point however many levels there are.
 
-import ./rect { Badge }
+import ./rect { Badge, Rect }
 import ./world { Spot }
 
 // The two groups that a group was made from, and the zoom level at which they collided.
 pub data Merge { first: Size, second: Size, zoom: Int }
 
 pub data Group { spot: Spot, count: Size, badge: Badge, merge: Merge? }
+
+pub fn Group.footprint(self, units_per_pixel: F64) -> Rect {
+  rect.footprint(@spot, @badge, units_per_pixel)
+}
 
 // A group's id is its index.
 pub type Forest { pub readonly groups: List<Group> }

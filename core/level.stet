@@ -54,15 +54,10 @@ fn absorb_neighbors<E>(
 fn nearest_first(forest: Forest, placed: RectTree, entry: Entry) -> List<Size> {
   spot = forest.groups[entry.id].spot
   var slots = placed.touching(entry.rect)
-  slots.sort_by(slot => {
-    neighbor = placed.slots[slot] else panic("an empty slot touches nothing")
-    (spot.distance_to(forest.groups[neighbor.id].spot), slot)
-  })
-
+  slots.sort_by(slot => (spot.distance_to(forest.groups[placed.id_at(slot)].spot), slot))
   slots
 }
 
 fn entry_for(forest: Forest, id: Size, scale: Scale) -> Entry {
-  group = forest.groups[id]
-  Entry { id, rect: rect.footprint(group.spot, group.badge, scale.units_per_pixel) }
+  Entry { id, rect: forest.groups[id].footprint(scale.units_per_pixel) }
 }

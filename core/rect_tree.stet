@@ -29,6 +29,10 @@ pub fn RectTree.new(capacity: Size) -> RectTree {
 // The entries' ids, in the order of their slots.
 pub fn RectTree.ids(self) -> List<Size> { @slots.filter_map(entry => entry?.id) }
 
+pub fn RectTree.id_at(self, slot: Size) -> Size {
+  @slots[slot]?.id else panic("the slot is in use")
+}
+
 // Fills a slot, or empties it.
 pub fn RectTree.set(edit self, slot: Size, entry: Entry?) {
   @slots[slot] = entry
@@ -45,6 +49,10 @@ fn bounds_of(slots: [Entry?]) -> Rect? {
   var bounds: Rect? = none
   for entry in slots { bounds = rect.union(bounds, entry?.rect) }
   bounds
+}
+
+pub fn RectTree.ids_touching(self, area: Rect) -> List<Size> {
+  @touching(area).map(slot => @id_at(slot))
 }
 
 // The slots whose rectangles touch an area.
