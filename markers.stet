@@ -8,6 +8,7 @@ import ./core/forest { Forest }
 import ./core/level { Scale }
 import ./core/rect { Rect }
 import ./core/rect_tree { RectTree }
+import ./core/spiral
 import ./core/view
 import ./core/world
 
@@ -51,6 +52,9 @@ pub data Marker {
 // at max_zoom.
 pub type Kind = pin | splits_at(Int) | never_splits
 
+// One pin of a group that's fanned out. The offset is from the group's position, at any zoom.
+pub data Leg { point_index: Int, offset: Offset }
+
 pub type Problem =
   | invalid_levels
   | invalid_point(Int)
@@ -68,7 +72,7 @@ Problem is Shown {
       :invalid_point(index) =>
         "point {index} needs a latitude from -90 to 90, and a finite longitude"
       :invalid_badge(count) =>
-        "the badge for {count} needs a finite size above 0, and anchors from 0 to 1"
+        "the badge for {count} needs 0 < size <= {rect.max_pixels}, and anchors from 0 to 1"
       :invalid_viewport => "a viewport needs a center on Earth, and a finite size of 0 or more"
       :invalid_bounds => "bounds need -90 <= south <= north <= 90, and finite longitudes"
       :invalid_zoom => "a view needs a zoom from -{zoom_limit} to {zoom_limit}"
@@ -158,6 +162,16 @@ pub fn Clusters.to_screen(self, position: Point, viewport: Viewport) -> Offset f
 pub fn Clusters.points_of(self, id: Int) -> List<Int> fails Problem {
   if not 0 <= id < @forest.groups.size { fail :unknown_marker(id) }
   @forest.points_of(id)
+}
+
+// Arranges a marker's points in a spiral around it, which is how to show those of a group that
+// never splits. The pins don't overlap each other or the marker's badge, but may cover other
+// markers.
+pub fn Clusters.fan_out(self, id: Int) -> List<Leg> fails Problem {
+  members = @points_of(id)
+  pin = @forest.groups[members[0]].badge
+  offsets = spiral.offsets(members.size, pin, @forest.groups[id].badge)
+  List.filled_by(members.size, at => Leg { point_index: members[at], offset: offsets[at] })
 }
 
 fn check_viewport(viewport: Viewport) fails Problem {

@@ -7,11 +7,14 @@ import ./world { Spot }
 // stands on its tip has an anchor_y of 1.
 pub data Badge { width: F64, height: F64, anchor_x: F64 = 0.5, anchor_y: F64 = 0.5 }
 
+// Past this, a fan's offsets could overflow an F64.
+pub const max_pixels = 1e300
+
 // A size of 0 is usually an element that was measured before it was laid out, and nothing would
 // merge. With an anchor outside its badge, zooming in could slide one badge onto another.
 pub fn Badge.is_valid(self) -> Bool {
-  0.0 < @width < F64.infinity()
-    and 0.0 < @height < F64.infinity()
+  0.0 < @width <= max_pixels
+    and 0.0 < @height <= max_pixels
     and 0.0 <= @anchor_x <= 1.0
     and 0.0 <= @anchor_y <= 1.0
 }

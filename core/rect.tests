@@ -30,7 +30,7 @@ test "a badge that's larger than the map touches everything" (spot: Spot, other:
 test "a badge needs a size, and an anchor that's inside it" {
   badge = Badge { width: 1.0, height: 1.0, anchor_x: 0.0, anchor_y: 1.0 }
   expect badge.is_valid()
-  for size in [0.0, -1.0, F64.infinity(), 0.0 / 0.0] {
+  for size in [0.0, -1.0, F64.max_value(), F64.infinity(), 0.0 / 0.0] {
     expect not Badge { ..badge, width: size }.is_valid()
     expect not Badge { ..badge, height: size }.is_valid()
   }

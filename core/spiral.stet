@@ -1,0 +1,42 @@
+// Lays pins out on an Archimedean spiral around a badge.
+
+import math { tau }
+import ./rect { Badge }
+import ./view { Offset }
+
+// How far the spiral moves outward in one turn, in diagonals of a pin. It's more than 1 because the
+// turns slant, which brings them up to 2% closer than this.
+const pitch = 1.05
+
+// Where each pin's anchor goes, from the hub's anchor, starting straight up and going clockwise.
+//
+// Each badge is taken as the circle around it. The pins' centers are at least a diagonal apart,
+// both along the spiral and from one turn to the next, so their circles don't overlap.
+pub fn offsets(count: Size, pin: Badge, hub: Badge) -> List<Offset> {
+  spacing = diagonal(pin)
+  hub_center = center_of(hub)
+  pin_center = center_of(pin)
+
+  var placed = List<Offset>(), angle = 0.0, radius = (diagonal(hub) + spacing) / 2.0
+  for _ in 0..count {
+    placed.push(Offset {
+      x: hub_center.x + radius * angle.sin() - pin_center.x,
+      y: hub_center.y - radius * angle.cos() - pin_center.y,
+    })
+
+    // This angle has a chord of `spacing` at the present radius, and moving outward only adds to
+    // it.
+    step = 2.0 * (spacing / 2.0 / radius).asin()
+    angle += step
+    radius += spacing * pitch * step / tau
+  }
+
+  placed
+}
+
+fn diagonal(badge: Badge) -> F64 { badge.width.hypot(badge.height) }
+
+// Where a badge's center is, from its anchor.
+fn center_of(badge: Badge) -> Offset {
+  Offset { x: badge.width * (0.5 - badge.anchor_x), y: badge.height * (0.5 - badge.anchor_y) }
+}

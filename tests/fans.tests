@@ -1,0 +1,71 @@
+import markers { Badge, Leg, Levels, Point }
+import ./scenes { Area, Scene }
+
+// Fans out a group of points that are all on one spot.
+fn fan(count: Size, pin: Badge, hub: Badge) -> List<Leg> {
+  points = List.filled(count, Point { latitude: 48.86, longitude: 2.29 })
+  clusters = markers.cluster(points, Levels { max_zoom: 0 }, n => if n == 1 { pin } else { hub })
+  clusters.fan_out(clusters.markers_at(0)[0].id)
+}
+
+fn overlap(a: Area, b: Area) -> Bool {
+  a.left < b.left + b.width
+    and b.left < a.left + a.width
+    and a.top < b.top + b.height
+    and b.top < a.top + a.height
+}
+
+fn expect_no_overlap(count: Size, pin: Badge, hub: Badge) {
+  var drawn: List<Area> = [scenes.area_at(0.0, 0.0, hub)]
+  for leg in fan(count, pin, hub) {
+    area = scenes.area_at(leg.offset.x, leg.offset.y, pin)
+    expect not drawn.any(other => overlap(area, other))
+    drawn.push(area)
+  }
+
+  expect drawn.size == count + 1
+}
+
+data Shape { width: u8, height: u8, anchor_x: u8, anchor_y: u8 }
+
+fn Shape.badge(self) -> Badge {
+  Badge {
+    width: F64(@width) + 0.5,
+    height: F64(@height) + 0.5,
+    anchor_x: F64(@anchor_x) / 255.0,
+    anchor_y: F64(@anchor_y) / 255.0,
+  }
+}
+
+test "no pin covers another, or the group's badge" (extra: u8, pin: Shape, hub: Shape) {
+  expect_no_overlap(Int(extra) + 2, pin.badge(), hub.badge())
+}
+
+// A thin pin is as long as its diagonal, so it has no room to spare.
+test "thin pins don't overlap, whatever the size of the hub" {
+  pin = each(Badge { width: 100.0, height: 5.0 }, Badge { width: 5.0, height: 100.0 })
+  side = F64(each(1..30)) * 7.0
+  expect_no_overlap(300, pin, Badge { width: side, height: side })
+}
+
+test "a fan has each of its marker's points once" (scene: Scene) {
+  clusters = scene.cluster()
+  for marker in clusters.markers_at(scene.levels().max_zoom) {
+    expect clusters.fan_out(marker.id).map(leg => leg.point_index) == clusters.points_of(marker.id)
+  }
+
+  expect clusters.fan_out(-1) fails :unknown_marker(-1)
+}
+
+test "a fan winds outward, and fifty pins fit on a phone" {
+  pin = Badge { width: 24.0, height: 24.0 }
+  distances = fan(50, pin, pin).map(leg => leg.offset.x.hypot(leg.offset.y))
+  for at in 1..50 { expect distances[at - 1] < distances[at] < 150.0 }
+}
+
+test "the most extreme sizes still give finite offsets" {
+  pin = each(5e-324, 1e300)
+  hub = each(5e-324, 1e300)
+  legs = fan(99, Badge { width: pin, height: pin }, Badge { width: hub, height: hub })
+  expect legs.all(leg => leg.offset.x.is_finite() and leg.offset.y.is_finite())
+}
