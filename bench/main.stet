@@ -1,0 +1,58 @@
+// Times the package on ordinary and awkward maps. Its argument is the number of points.
+
+import markers { Badge, Levels, Point, Viewport }
+import random
+
+const levels = Levels { max_zoom: 20 }
+const view_count = 1000
+
+type Layout = city | worldwide | one_spot | one_street | giant_among_small
+
+fn Layout.point(self, index: Int, edit rng: random.Rng) -> Point {
+  (north, east) = (rng.float() - 0.5, rng.float() - 0.5)
+  match self {
+    :city => Point { latitude: 48.86 + north * 0.2, longitude: 2.35 + east * 0.3 }
+    :worldwide => Point { latitude: north * 160.0, longitude: east * 360.0 }
+    :one_spot => Point { latitude: 48.86, longitude: 2.35 }
+    :one_street => Point { latitude: 48.86 + north * 0.02, longitude: 2.35 }
+    :giant_among_small if index % 2 == 0 => Point { latitude: 0.0, longitude: 0.0 }
+    :giant_among_small => Point { latitude: north * 20.0, longitude: east * 20.0 }
+  }
+}
+
+fn Layout.measure(self, count: Int) -> Badge {
+  side = if self is :giant_among_small { 20 * count } else { 20 + 6 * "{count}".size }
+  Badge { width: F64(side), height: F64(side) }
+}
+
+fn time(layout: Layout, size: Size) {
+  var rng = random.new(1)
+  points = List.filled_by(size, index => layout.point(index, edit rng))
+
+  start = Clock.monotonic()
+  clusters = markers.cluster(points, levels, count => layout.measure(count))
+  built = Clock.monotonic()
+
+  var shown = 0
+  for index in 0..view_count {
+    zoom = F64(index % (levels.max_zoom + 1))
+    phone = Viewport { center: points[index % size], zoom, width: 400.0, height: 800.0 }
+    shown += clusters.markers_in(phone).size
+  }
+
+  per_view = (Clock.monotonic() - built) / view_count
+  Console.print(
+    "{layout.name}: {(built - start).ms()} ms to cluster, {per_view} for a view, {shown} markers shown"
+  )
+}
+
+fn main() -> u8 {
+  args = Env.args()
+  if args is [arg] and arg.to_int() is some(size) and size > 0 {
+    for layout in Layout.all { time(layout, size) }
+    return 0
+  }
+
+  Log.line("give the number of points, such as 50000")
+  2
+}
