@@ -1,0 +1,127 @@
+// A store finder with fifty thousand stores. It keeps tapping the badge that has a mall in it until
+// the mall's stores fan out, and prints some of the phone's screens as one SVG picture.
+
+import markers { Badge, Clusters, Levels, Marker, Offset, Point, Viewport }
+import markup
+import math { tau }
+import random
+
+const store_count = 50_000
+const mall_store_count = 23
+const mall = Point { latitude: 48.862, longitude: 2.347 }
+
+const screen_width = 320.0
+const screen_height = 520.0
+const margin = 24.0
+
+// A single store is a pin that stands on its tip. A group is a disc that grows with its digits.
+fn measure(count: Int) -> Badge {
+  if count == 1 { return Badge { width: 16.0, height: 22.0, anchor_y: 1.0 } }
+  side = 20.0 + 7.0 * F64("{count}".size)
+  Badge { width: side, height: side }
+}
+
+fn main() {
+  clusters = markers.cluster(make_up_stores(), Levels { max_zoom: 17 }, measure)
+
+  var viewport = Viewport { center: mall, zoom: 5.0, width: screen_width, height: screen_height }
+  var screens = List<Html>()
+  loop {
+    shown = clusters.markers_in(viewport)
+    tapped = shown.first_where(marker => clusters.points_of(marker.id).has(0))
+      else panic("the mall is in view")
+
+    if tapped.kind is :splits_at(zoom) {
+      screens.push(draw_screen(clusters, viewport, shown, []))
+      viewport = Viewport { ..viewport, center: tapped.position, zoom: F64(zoom) }
+    } else {
+      screens.push(draw_screen(clusters, viewport, shown, draw_fan(clusters, viewport, tapped)))
+      break
+    }
+  }
+
+  last = screens.size - 1
+  Console.print(side_by_side([0, last / 3, last * 2 / 3, last].map(at => screens[at])).text())
+}
+
+// The mall's stores come first, all at one address. The rest are scattered around some towns.
+fn make_up_stores() -> List<Point> {
+  var rng = random.new(4)
+  towns = [mall] + List.filled_by(59, _ => scatter(mall, 5.0, edit rng))
+  List.filled_by(store_count, index => {
+    if index < mall_store_count { return mall }
+    town = towns[rng.below(rng.below(towns.size) + 1)]
+    scatter(town, 0.25, edit rng)
+  })
+}
+
+fn scatter(around: Point, degrees: F64, edit rng: random.Rng) -> Point {
+  distance = degrees * rng.float() * (1.0 + rng.float())
+  angle = tau * rng.float()
+  Point {
+    latitude: around.latitude + distance * angle.sin(),
+    longitude: around.longitude + distance * angle.cos(),
+  }
+}
+
+fn draw_screen(clusters: Clusters, viewport: Viewport, shown: [Marker], fan: List<Html>) -> Html {
+  drawn = shown.map(marker => draw_marker(marker, clusters.to_screen(marker.position, viewport)))
+  """
+    <rect width="{screen_width}" height="{screen_height}" fill="#e8eee4"/>
+    <g opacity="{if fan.is_empty() { 1.0 } else { 0.3 }}">{drawn}</g>{fan}
+    <rect width="{screen_width}" height="28" fill="#263238"/>
+    <text x="{screen_width / 2.0}" y="18">zoom {viewport.zoom}, {shown.size.with_noun("marker", "markers")}</text>
+    """
+}
+
+fn draw_marker(marker: Marker, at: Offset) -> Html {
+  if marker.kind is :pin { return draw_pin(at) }
+  color = if marker.count < 10 {
+    "#00897b"
+  } else if marker.count < 1000 {
+    "#1565c0"
+  } else {
+    "#5e35b1"
+  }
+
+  """
+    <circle cx="{at.x}" cy="{at.y}" r="{marker.badge.width / 2.0}" fill="{color}"/>
+    <text x="{at.x}" y="{at.y + 4.0}">{marker.count}</text>
+    """
+}
+
+fn draw_pin(at: Offset) -> Html {
+  """
+    <path d="M{at.x} {at.y} l-6.6 -9.5 a8 8 0 1 1 13.2 0 z" fill="#e53935"/>
+    <circle cx="{at.x}" cy="{at.y - 14.0}" r="3"/>
+    """
+}
+
+fn draw_fan(clusters: Clusters, viewport: Viewport, marker: Marker) -> List<Html> {
+  hub = clusters.to_screen(marker.position, viewport)
+  var lines = List<Html>(), pins = List<Html>()
+  for leg in clusters.fan_out(marker.id) {
+    tip = Offset { x: hub.x + leg.offset.x, y: hub.y + leg.offset.y }
+    lines.push("<path d='M{hub.x} {hub.y} L{tip.x} {tip.y}' stroke='#b0bec5'/>")
+    pins.push(draw_pin(tip))
+  }
+
+  lines + pins + [draw_marker(marker, hub)]
+}
+
+fn side_by_side(screens: [Html]) -> Html {
+  var frames = List<Html>(), x = margin
+  for screen in screens {
+    frames.push(
+      "<svg x='{x}' y='{margin}' width='{screen_width}' height='{screen_height}'>{screen}</svg>"
+    )
+    x += screen_width + margin
+  }
+
+  """
+    <svg xmlns="http://www.w3.org/2000/svg" width="{x}" height="{screen_height + 2.0 * margin}"
+      font-family="sans-serif" font-size="12" font-weight="bold" text-anchor="middle" fill="white">
+    {frames}
+    </svg>
+    """
+}
