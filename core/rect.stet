@@ -55,6 +55,8 @@ fn Rect.meets_shifted(self, other: Rect, east: Edge) -> Bool {
 
 // The smallest rectangle that covers both. Either may be missing.
 pub fn union(first: Rect?, second: Rect?) -> Rect? {
+  claim covers(result, first) and covers(result, second)
+
   a = first else return second
   b = second else return first
   Rect {
@@ -63,4 +65,13 @@ pub fn union(first: Rect?, second: Rect?) -> Rect? {
     right: max(a.right, b.right),
     bottom: max(a.bottom, b.bottom),
   }
+}
+
+pub spec fn covers(outer: Rect?, inner: Rect?) -> Bool {
+  b = inner else return true
+  outer is some(a)
+    and a.left <= b.left
+    and a.top <= b.top
+    and b.right <= a.right
+    and b.bottom <= a.bottom
 }

@@ -16,9 +16,18 @@ pub type RectTree {
   // The children of node n are 2n and 2n + 1, and the second half of the nodes are the leaves.
   bounds: List<Rect?>,
 }
+  claim @bounds.size > root and @bounds.size % 2 == 0
+  claim @slots.size == @bounds.size / 2 * slots_per_leaf
+  claim every slot, entry in @slots {
+    rect.covers(@bounds[leaf_of(slot, @bounds.size)], entry?.rect)
+  }
+  claim every node in root + 1..@bounds.size { rect.covers(@bounds[node / 2], @bounds[node]) }
 
 // Makes an empty tree with at least this many slots.
 pub fn RectTree.new(capacity: Size) -> RectTree {
+  claim result.slots.size >= capacity
+  claim every entry in result.slots { entry is none }
+
   leaf_count = capacity / slots_per_leaf + 1
   RectTree {
     slots: List.filled(leaf_count * slots_per_leaf, none),
@@ -35,17 +44,32 @@ pub fn RectTree.id_at(self, slot: Size) -> Size {
 
 // Fills a slot, or empties it.
 pub fn RectTree.set(edit self, slot: Size, entry: Entry?) {
+  require slot < @slots.size
+
+  claim @slots == (old @slots).with_item_at(slot, entry)
+
   @slots[slot] = entry
   leaf = slot / slots_per_leaf
   var node = @bounds.size / 2 + leaf
   @bounds[node] = bounds_of(@slots[leaf * slots_per_leaf..(leaf + 1) * slots_per_leaf])
   while node > root {
+    invariant root <= node < @bounds.size and @bounds.size == old @bounds.size
+    invariant every at, held in @slots {
+      rect.covers(@bounds[leaf_of(at, @bounds.size)], held?.rect)
+    }
+
+    invariant every other in root + 1..@bounds.size {
+      other == node or rect.covers(@bounds[other / 2], @bounds[other])
+    }
+
     node /= 2
     @bounds[node] = rect.union(@bounds[2 * node], @bounds[2 * node + 1])
   }
 }
 
 fn bounds_of(slots: [Entry?]) -> Rect? {
+  claim every entry in slots { rect.covers(result, entry?.rect) }
+
   var bounds: Rect? = none
   for entry in slots { bounds = rect.union(bounds, entry?.rect) }
   bounds
@@ -57,23 +81,100 @@ pub fn RectTree.ids_touching(self, area: Rect) -> List<Size> {
 
 // The slots whose rectangles touch an area.
 pub fn RectTree.touching(self, area: Rect) -> List<Size> {
+  claim every slot: Size { result.count_of(slot) == Int(@is_touching(slot, area)) }
+  claim every slot in result { @is_touching(slot, area) }
+
+  prove every slot in 0..@slots.size { is_under(leaf_of(slot, @bounds.size), root) } by {
+    all_are_under_root(leaf_of(slot, @bounds.size))
+  }
+
   var found = List<Size>()
   @search(root, area, edit found)
   found
 }
 
 fn RectTree.search(self, node: Size, area: Rect, edit found: List<Size>) {
+  require root <= node < @bounds.size
+  decreases @bounds.size - node
+
+  claim every slot: Size {
+    found.count_of(slot)
+      == (old found).count_of(slot)
+        + Int(@is_touching(slot, area) and is_under(leaf_of(slot, @bounds.size), node))
+  }
+
+  prove every slot, entry in @slots {
+    if is_under(leaf_of(slot, @bounds.size), node) { rect.covers(@bounds[node], entry?.rect) }
+  } by {
+    ancestor_covers(@bounds, leaf_of(slot, @bounds.size), node)
+  }
+
+  prove every lower in root..@bounds.size {
+    Int(is_under(lower, node))
+      == Int(lower == node) + Int(is_under(lower, 2 * node)) + Int(is_under(lower, 2 * node + 1))
+  } by {
+    is_under_one_child(lower, node)
+  }
+
   bounds = @bounds[node] else return
   if not bounds.touches(area) { return }
 
   leaf = node - @bounds.size / 2
   if leaf < 0 {
+    // allow(deep-input): the tree is balanced, so a million slots make it 17 deep.
     @search(2 * node, area, edit found)
     @search(2 * node + 1, area, edit found)
     return
   }
 
   for slot in leaf * slots_per_leaf..(leaf + 1) * slots_per_leaf {
+    invariant every other: Size {
+      found.count_of(other)
+        == (old found).count_of(other)
+          + Int(@is_touching(other, area) and leaf * slots_per_leaf <= other < slot)
+    }
+
     if @slots[slot] is some(entry) and entry.rect.touches(area) { found.push(slot) }
   }
+}
+
+// What follows is only for proofs.
+
+pub spec fn RectTree.is_touching(self, slot: Int, area: Rect) -> Bool {
+  0 <= slot < @slots.size and @slots[slot] is some(entry) and entry.rect.touches(area)
+}
+
+spec fn leaf_of(slot: Int, node_count: Int) -> Int { node_count / 2 + slot / slots_per_leaf }
+
+// A node counts as being under itself.
+spec fn is_under(lower: Int, upper: Int) -> Bool {
+  claim if result { lower == upper or lower >= 2 * upper }
+
+  lower == upper or (lower > root and is_under(lower / 2, upper))
+}
+
+proof fn all_are_under_root(node: Int) {
+  require node >= root
+
+  claim is_under(node, root)
+
+  if node > root { all_are_under_root(node / 2) }
+}
+
+proof fn is_under_one_child(lower: Int, upper: Int) {
+  require lower >= root, upper >= root
+
+  claim Int(is_under(lower, upper))
+    == Int(lower == upper) + Int(is_under(lower, 2 * upper)) + Int(is_under(lower, 2 * upper + 1))
+
+  if lower > root { is_under_one_child(lower / 2, upper) }
+}
+
+proof fn ancestor_covers(bounds: [Rect?], lower: Int, upper: Int) {
+  require root <= lower < bounds.size, root <= upper < bounds.size
+  require every node in root + 1..bounds.size { rect.covers(bounds[node / 2], bounds[node]) }
+
+  claim if is_under(lower, upper) { rect.covers(bounds[upper], bounds[lower]) }
+
+  if lower > root { ancestor_covers(bounds, lower / 2, upper) }
 }
