@@ -90,6 +90,10 @@ pub type Clusters {
   // Each level's badges, starting with max_zoom's.
   placed: List<RectTree>,
 }
+  claim @levels.is_valid() and @placed.size == @levels.max_zoom - @levels.min_zoom + 1
+  claim every depth, tree in @placed {
+    level.is_clear(@forest, tree, @levels.scale_at(@levels.max_zoom - depth))
+  }
 
 // Groups the points at each level. `measure` gives the badge for a count, and for 1 it gives a
 // single pin. It's called at most once for each count.
@@ -107,6 +111,8 @@ pub fn cluster(points: [Point], levels: Levels, measure: fn(Int) -> Badge) -> Cl
 }
 
 fn build(points: [Point], levels: Levels, measure: fn(Size) -> Badge fails Problem) -> Clusters {
+  proved require levels.is_valid()
+
   spots = points.map(world.project)
   var forest = Forest.new(spots, measure(1))
   var ids = List<Size>.filled_by(spots.size, id => id)
@@ -119,6 +125,12 @@ fn build(points: [Point], levels: Levels, measure: fn(Size) -> Badge fails Probl
 
   var placed = List<RectTree>()
   for zoom in reverse levels.min_zoom..levels.max_zoom + 1 {
+    invariant placed.size == levels.max_zoom + 1 - zoom
+    invariant every id in ids { id < forest.groups.size }
+    invariant every depth, done in placed {
+      level.is_clear(forest, done, levels.scale_at(levels.max_zoom - depth))
+    }
+
     tree = level.merge_colliding(edit forest, ids, levels.scale_at(zoom), measure)
     ids = tree.ids()
     placed.push(tree)

@@ -18,11 +18,16 @@ pub fn Group.footprint(self, units_per_pixel: F64) -> Rect {
 pub type Forest { pub readonly groups: List<Group> }
 
 pub fn Forest.new(spots: [Spot], pin: Badge) -> Forest {
+  claim result.groups.size == spots.size
+
   Forest { groups: spots.map(spot => Group { spot, count: 1, badge: pin, merge: none }) }
 }
 
 // Adds the group that a merge makes, at the center of its points, and returns its id.
 pub fn Forest.add<E>(edit self, merge: Merge, measure: fn(Size) -> Badge fails E) -> Size fails E {
+  claim @extends(old self)
+  claim if succeeds { result == old @groups.size and @groups.size == result + 1 }
+
   first = @groups[merge.first]
   second = @groups[merge.second]
   count = first.count + second.count
@@ -46,4 +51,10 @@ pub fn Forest.points_of(self, id: Size) -> List<Int> {
 
   points.sort()
   points
+}
+
+// Whether this forest has all of an earlier one's groups, unchanged.
+pub spec fn Forest.extends(self, earlier: Forest) -> Bool {
+  @groups.size >= earlier.groups.size
+    and every id, group in earlier.groups { identical(@groups[id], group) }
 }

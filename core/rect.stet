@@ -27,6 +27,8 @@ pub data Rect { left: Edge, top: Edge, right: Edge, bottom: Edge }
 
 // What a badge covers when it's anchored on a spot, rounded outward.
 pub fn footprint(spot: Spot, badge: Badge, units_per_pixel: F64) -> Rect {
+  claim result.has(spot.x, spot.y)
+
   Rect {
     left: spot.x - reach(badge.width * badge.anchor_x, units_per_pixel),
     top: spot.y - reach(badge.height * badge.anchor_y, units_per_pixel),
@@ -74,4 +76,22 @@ pub spec fn covers(outer: Rect?, inner: Rect?) -> Bool {
     and a.top <= b.top
     and b.right <= a.right
     and b.bottom <= a.bottom
+}
+
+spec fn Rect.has(self, x: Int, y: Int) -> Bool { @left <= x <= @right and @top <= y <= @bottom }
+
+// If `touches` says that two badges are apart, then no place is under both, however many copies of
+// the world are drawn side by side.
+pub proof fn apart_in_every_copy(
+  a: Rect,
+  a_spot: Spot,
+  b: Rect,
+  b_spot: Spot,
+  x: Int,
+  y: Int,
+  turns: Int,
+) {
+  require a.has(a_spot.x, a_spot.y), b.has(b_spot.x, b_spot.y), not a.touches(b)
+
+  claim not (a.has(x, y) and b.has(x + turns * world.size, y))
 }
