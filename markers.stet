@@ -91,6 +91,7 @@ pub type Clusters {
   placed: List<RectTree>,
 }
   claim @levels.is_valid() and @placed.size == @levels.max_zoom - @levels.min_zoom + 1
+  claim every tree in @placed { @forest.is_partition(tree.ids(), @points.size) }
   claim every depth, tree in @placed {
     level.is_clear(@forest, tree, @levels.scale_at(@levels.max_zoom - depth))
   }
@@ -99,6 +100,8 @@ pub type Clusters {
 // single pin. It's called at most once for each count.
 pub fn cluster(points: [Point], levels: Levels, measure: fn(Int) -> Badge) -> Clusters
     fails Problem {
+  claim if succeeds { result.point_count() == points.size }
+
   if not levels.is_valid() { fail :invalid_levels }
   if points.find_where(point => not point.is_valid()) is some(index) { fail :invalid_point(index) }
 
@@ -113,10 +116,14 @@ pub fn cluster(points: [Point], levels: Levels, measure: fn(Int) -> Badge) -> Cl
 fn build(points: [Point], levels: Levels, measure: fn(Size) -> Badge fails Problem) -> Clusters {
   proved require levels.is_valid()
 
+  claim if succeeds { result.point_count() == points.size }
+
   spots = points.map(world.project)
   var forest = Forest.new(spots, measure(1))
   var ids = List<Size>.filled_by(spots.size, id => id)
+  proof forest.pins_are_a_partition(ids)
   ids.sort_with((a, b) => spots[a].precedes(spots[b]))
+  prove forest.is_partition(ids, points.size)
 
   // Points on the very same spot are merged first, at a scale where badges have no size. Otherwise
   // a neighbor could take one of them, move away and leave the rest.
@@ -126,12 +133,18 @@ fn build(points: [Point], levels: Levels, measure: fn(Size) -> Badge fails Probl
   var placed = List<RectTree>()
   for zoom in reverse levels.min_zoom..levels.max_zoom + 1 {
     invariant placed.size == levels.max_zoom + 1 - zoom
-    invariant every id in ids { id < forest.groups.size }
+    invariant forest.is_partition(ids, points.size)
+    invariant every done in placed { forest.is_partition(done.ids(), points.size) }
     invariant every depth, done in placed {
       level.is_clear(forest, done, levels.scale_at(levels.max_zoom - depth))
     }
 
+    spec earlier = forest
     tree = level.merge_colliding(edit forest, ids, levels.scale_at(zoom), measure)
+    prove every done in placed { forest.is_partition(done.ids(), points.size) } by {
+      forest.keeps_partition(earlier, done.ids(), points.size)
+    }
+
     ids = tree.ids()
     placed.push(tree)
   }
@@ -145,7 +158,17 @@ fn Levels.scale_at(self, zoom: Int) -> Scale {
 
 // All the markers of a level. A zoom outside the levels gets the nearest one's.
 pub fn Clusters.markers_at(self, zoom: Int) -> List<Marker> {
-  @level_at(zoom).ids().map(id => @marker(id))
+  // Each point is in exactly one marker, and the counts are right.
+  claim every point: Int {
+    result.sum(marker => @members(marker.id).count_of(point)) == Int(0 <= point < @point_count())
+  }
+
+  claim every marker in result { marker.count == @members(marker.id).size > 0 }
+  claim result.sum(marker => marker.count) == @point_count()
+
+  ids = @level_at(zoom).ids()
+  prove @forest.is_partition(ids, @points.size)
+  @markers_for(ids)
 }
 
 // The markers whose badges show in a viewport, even in part. A fractional zoom gets the level below
@@ -172,6 +195,9 @@ pub fn Clusters.to_screen(self, position: Point, viewport: Viewport) -> Offset f
 
 // The indexes of a marker's points, in rising order.
 pub fn Clusters.points_of(self, id: Int) -> List<Int> fails Problem {
+  claim fails == @members(id).is_empty()
+  claim if succeeds { is_permutation(result, @members(id)) }
+
   if not 0 <= id < @forest.groups.size { fail :unknown_marker(id) }
   @forest.points_of(id)
 }
@@ -204,14 +230,30 @@ fn Clusters.markers_touching(self, area: Rect, zoom: F64) -> List<Marker> {
   ids = if whole_zoom < @levels.min_zoom { placed.ids() } else { placed.ids_touching(area) }
   units_per_pixel = world.units_per_pixel(zoom, @levels.tile_size)
   shown = ids.filter(id => @forest.groups[id].footprint(units_per_pixel).touches(area))
-  shown.map(id => @marker(id))
+  @markers_for(shown)
 }
 
 fn Clusters.level_at(self, zoom: Int) -> read RectTree {
   @placed[@levels.max_zoom - zoom.clamp(@levels.min_zoom, @levels.max_zoom)]
 }
 
+fn Clusters.markers_for(self, ids: [Size]) -> List<Marker> {
+  claim result.size == ids.size
+  claim every at, marker in result {
+    marker.id == ids[at] and marker.count == @members(marker.id).size > 0
+  }
+
+  claim result.sum(marker => marker.count) == @forest.tally_all(ids, none)
+  claim every point: Int {
+    result.sum(marker => @members(marker.id).count_of(point)) == @forest.tally_all(ids, point)
+  }
+
+  ids.map(id => @marker(id))
+}
+
 fn Clusters.marker(self, id: Size) -> Marker {
+  claim result.id == id and result.count == @members(id).size > 0
+
   group = @forest.groups[id]
   kind: Kind = match group.merge {
     none => :pin
@@ -221,4 +263,13 @@ fn Clusters.marker(self, id: Size) -> Marker {
 
   position = if kind is :pin { @points[id] } else { world.unproject(group.spot) }
   Marker { id, position, count: group.count, badge: group.badge, kind }
+}
+
+// The claims above are written in terms of these definitions, which are never compiled.
+
+pub spec fn Clusters.point_count(self) -> Int { @points.size }
+
+// The points of the marker with this id, which `points_of` returns.
+pub spec fn Clusters.members(self, id: Int) -> [Int] {
+  if @forest.groups.get(id) is some(group) { group.points } else { [] }
 }

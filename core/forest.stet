@@ -8,7 +8,13 @@ import ./world { Spot }
 // The two groups that a group was made from, and the zoom level at which they collided.
 pub data Merge { first: Size, second: Size, zoom: Int }
 
-pub data Group { spot: Spot, count: Size, badge: Badge, merge: Merge? }
+pub data Group {
+  spot: Spot,
+  count: Size,
+  badge: Badge,
+  merge: Merge?,
+  points: ProofOnly<List<Int>>,
+}
 
 pub fn Group.footprint(self, units_per_pixel: F64) -> Rect {
   rect.footprint(@spot, @badge, units_per_pixel)
@@ -16,31 +22,63 @@ pub fn Group.footprint(self, units_per_pixel: F64) -> Rect {
 
 // A group's id is its index.
 pub type Forest { pub readonly groups: List<Group> }
+  claim every group in @groups { group.count == group.points.size > 0 }
+  claim every id, group in @groups {
+    match group.merge {
+      none => group.points == [id]
+      some(merge) => merge.first < id
+        and merge.second < id
+        and group.points == @groups[merge.first].points + @groups[merge.second].points
+    }
+  }
 
 pub fn Forest.new(spots: [Spot], pin: Badge) -> Forest {
   claim result.groups.size == spots.size
+  claim every id, group in result.groups { group.points == [id] }
 
-  Forest { groups: spots.map(spot => Group { spot, count: 1, badge: pin, merge: none }) }
+  var groups = List<Group>()
+  for id, spot in spots {
+    groups.push(Group { spot, count: 1, badge: pin, merge: none, points: proof_only([id]) })
+  }
+
+  Forest { groups }
 }
 
 // Adds the group that a merge makes, at the center of its points, and returns its id.
 pub fn Forest.add<E>(edit self, merge: Merge, measure: fn(Size) -> Badge fails E) -> Size fails E {
   claim @extends(old self)
   claim if succeeds { result == old @groups.size and @groups.size == result + 1 }
+  claim if succeeds {
+    @groups[result].points == @groups[merge.first].points + @groups[merge.second].points
+  }
 
   first = @groups[merge.first]
   second = @groups[merge.second]
   count = first.count + second.count
   spot = world.center_of(first.spot, first.count, second.spot, second.count)
-  @groups.push(Group { spot, count, badge: measure(count), merge })
+  points: ProofOnly<List<Int>> = proof_only(first.points + second.points)
+  @groups.push(Group { spot, count, badge: measure(count), merge, points })
   @groups.size - 1
 }
 
 // The indexes of a group's points, in rising order.
 pub fn Forest.points_of(self, id: Size) -> List<Int> {
+  require id < @groups.size
+
+  claim result.size == @groups[id].count
+  claim every point: Int { result.count_of(point) == @groups[id].points.count_of(point) }
+
   // This doesn't recurse, since a crowd that's merged one pin at a time is as deep as it's large.
   var points = List<Int>(), waiting: List<Size> = [id]
   while waiting.pop() is some(next) {
+    invariant @has_all(waiting)
+    invariant points.size + @tally_all(waiting, none) == @groups[id].count
+    invariant every point: Int {
+      points.count_of(point) + @tally_all(waiting, point) == @tally(id, point)
+    }
+
+    decreases 2 * @tally_all(waiting, none) - waiting.size
+
     if @groups[next].merge is some(merge) {
       waiting.push(merge.first)
       waiting.push(merge.second)
@@ -53,8 +91,49 @@ pub fn Forest.points_of(self, id: Size) -> List<Int> {
   points
 }
 
+// What follows is only for proofs.
+
 // Whether this forest has all of an earlier one's groups, unchanged.
 pub spec fn Forest.extends(self, earlier: Forest) -> Bool {
   @groups.size >= earlier.groups.size
     and every id, group in earlier.groups { identical(@groups[id], group) }
+}
+
+pub spec fn Forest.has_all(self, ids: [Size]) -> Bool {
+  every id in ids { id < @groups.size }
+}
+
+// How many times a group has a point or, if no point is given, the number on its badge. Merging
+// keeps both totals, so one proof serves for the two.
+pub spec fn Forest.tally(self, id: Size, point: Int?) -> Int {
+  claim result >= 0
+
+  group = @groups.get(id) else return 0
+  if point is some(index) { group.points.count_of(index) } else { group.count }
+}
+
+pub spec fn Forest.tally_all(self, ids: [Size], point: Int?) -> Int {
+  ids.sum(id => @tally(id, point))
+}
+
+// These groups have each point once and nothing else, and their counts add up to the total.
+pub spec fn Forest.is_partition(self, ids: [Size], total: Int) -> Bool {
+  @has_all(ids)
+    and @tally_all(ids, none) == total
+    and every point: Int { @tally_all(ids, point) == Int(0 <= point < total) }
+}
+
+pub proof fn Forest.pins_are_a_partition(self, ids: [Size]) {
+  require ids.size <= @groups.size
+  require every at, id in ids { id == at and @groups[at].points == [at] }
+
+  claim @is_partition(ids, ids.size)
+
+  if ids.size > 0 { @pins_are_a_partition(ids[..ids.size - 1]) }
+}
+
+pub proof fn Forest.keeps_partition(self, earlier: Forest, ids: [Size], total: Int) {
+  require @extends(earlier), earlier.is_partition(ids, total)
+
+  claim @is_partition(ids, total)
 }

@@ -15,17 +15,33 @@ pub fn merge_colliding<E>(
   scale: Scale,
   measure: fn(Size) -> Badge fails E,
 ) -> RectTree fails E {
-  proved require every id in ids { id < forest.groups.size }
+  proved require forest.has_all(ids)
 
   claim forest.extends(old forest)
   claim if succeeds { is_clear(forest, result, scale) }
+  claim if succeeds {
+    every point: Int? {
+      forest.tally_all(result.ids(), point) == (old forest).tally_all(ids, point)
+    }
+  }
 
   var placed = RectTree.new(ids.size)
   for slot, id in ids {
     invariant forest.extends(old forest) and is_clear(forest, placed, scale)
+    invariant placed.slots.size >= ids.size
+    invariant every later in slot..ids.size { placed.slots[later] is none }
+    invariant every point: Int? {
+      tally_placed(forest, placed.slots, point) == (old forest).tally_all(ids[..slot], point)
+    }
 
     entry = absorb_neighbors(edit forest, edit placed, id, scale, measure)
     placed.set(slot, entry)
+  }
+
+  prove every point: Int? {
+    forest.tally_all(placed.ids(), point) == tally_placed(forest, placed.slots, point)
+  } by {
+    ids_have_the_same_tally(forest, placed.slots, point)
   }
 
   placed
@@ -51,10 +67,23 @@ fn absorb_neighbors<E>(
     every slot in 0..placed.slots.size { not placed.is_touching(slot, result.rect) }
   }
 
+  claim only_lost_entries(old placed.slots, placed.slots)
+  claim if succeeds {
+    every point: Int? {
+      tally_placed(forest, placed.slots, point) + forest.tally(result.id, point)
+        == tally_placed(old forest, old placed.slots, point) + (old forest).tally(id, point)
+    }
+  }
+
   var entry = entry_for(forest, id, scale)
   loop {
     invariant forest.extends(old forest)
     invariant is_clear(forest, placed, scale) and is_measured(forest, entry, scale)
+    invariant only_lost_entries(old placed.slots, placed.slots)
+    invariant every point: Int? {
+      tally_placed(forest, placed.slots, point) + forest.tally(entry.id, point)
+        == tally_placed(old forest, old placed.slots, point) + (old forest).tally(id, point)
+    }
 
     slots = nearest_first(forest, placed, entry)
     if slots.is_empty() { return entry }
@@ -62,12 +91,19 @@ fn absorb_neighbors<E>(
     for slot in slots {
       invariant forest.extends(old forest)
       invariant is_clear(forest, placed, scale) and is_measured(forest, entry, scale)
+      invariant only_lost_entries(old placed.slots, placed.slots)
+      invariant every point: Int? {
+        tally_placed(forest, placed.slots, point) + forest.tally(entry.id, point)
+          == tally_placed(old forest, old placed.slots, point) + (old forest).tally(id, point)
+      }
 
       // Each merge moves the badge, and may take it clear of a neighbor that it touched before.
       if placed.slots[slot] is some(neighbor) and neighbor.rect.touches(entry.rect) {
         placed.set(slot, none)
         merge = Merge { first: neighbor.id, second: entry.id, zoom: scale.zoom }
+        spec earlier = forest
         merged = forest.add(merge, measure)
+        proof placed_are_unchanged(earlier, forest, placed.slots)
         entry = entry_for(forest, merged, scale)
       }
     }
@@ -104,4 +140,28 @@ pub spec fn is_clear(forest: Forest, placed: RectTree, scale: Scale) -> Bool {
       }
     }
   }
+}
+
+spec fn only_lost_entries(before: [Entry?], after: [Entry?]) -> Bool {
+  after.size == before.size and every at, slot in after { slot is none or slot == before[at] }
+}
+
+spec fn tally_placed(forest: Forest, slots: [Entry?], point: Int?) -> Int {
+  slots.sum(slot => if slot is some(entry) { forest.tally(entry.id, point) } else { 0 })
+}
+
+proof fn placed_are_unchanged(earlier: Forest, later: Forest, slots: [Entry?]) {
+  require later.extends(earlier)
+  require every slot in slots {
+    if slot is some(entry) { entry.id < earlier.groups.size }
+  }
+
+  claim every point: Int? {
+    tally_placed(later, slots, point) == tally_placed(earlier, slots, point)
+  }
+}
+
+proof fn ids_have_the_same_tally(forest: Forest, slots: [Entry?], point: Int?) {
+  claim forest.tally_all(slots.filter_map(entry => entry?.id), point)
+    == tally_placed(forest, slots, point)
 }
