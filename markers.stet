@@ -92,6 +92,9 @@ pub type Clusters {
 }
   claim @levels.is_valid() and @placed.size == @levels.max_zoom - @levels.min_zoom + 1
   claim every tree in @placed { @forest.is_partition(tree.ids(), @points.size) }
+  claim every depth in 1..@placed.size {
+    @forest.nests(@placed[depth].ids(), @placed[depth - 1].ids())
+  }
   claim every depth, tree in @placed {
     level.is_clear(@forest, tree, @levels.scale_at(@levels.max_zoom - depth))
   }
@@ -135,6 +138,11 @@ fn build(points: [Point], levels: Levels, measure: fn(Size) -> Badge fails Probl
     invariant placed.size == levels.max_zoom + 1 - zoom
     invariant forest.is_partition(ids, points.size)
     invariant every done in placed { forest.is_partition(done.ids(), points.size) }
+    invariant if placed.last() is some(last) { ids == last.ids() }
+    invariant every depth in 1..placed.size {
+      forest.nests(placed[depth].ids(), placed[depth - 1].ids())
+    }
+
     invariant every depth, done in placed {
       level.is_clear(forest, done, levels.scale_at(levels.max_zoom - depth))
     }
@@ -158,6 +166,8 @@ fn Levels.scale_at(self, zoom: Int) -> Scale {
 
 // All the markers of a level. A zoom outside the levels gets the nearest one's.
 pub fn Clusters.markers_at(self, zoom: Int) -> List<Marker> {
+  claim result.map(marker => marker.id) == @level_at(zoom).ids()
+
   // Each point is in exactly one marker, and the counts are right.
   claim every point: Int {
     result.sum(marker => @members(marker.id).count_of(point)) == Int(0 <= point < @point_count())
@@ -272,4 +282,22 @@ pub spec fn Clusters.point_count(self) -> Int { @points.size }
 // The points of the marker with this id, which `points_of` returns.
 pub spec fn Clusters.members(self, id: Int) -> [Int] {
   if @forest.groups.get(id) is some(group) { group.points } else { [] }
+}
+
+// Each marker's points are all in one marker of the next level out.
+pub proof fn Clusters.zooming_in_only_splits(self, zoom: Int, next_zoom: Int) {
+  require next_zoom == zoom + 1
+  require @markers_at(zoom) returns _, @markers_at(next_zoom) returns _
+
+  claim every inner in @markers_at(next_zoom) {
+    any outer in @markers_at(zoom) {
+      every point in @members(inner.id) { @members(outer.id).has(point) }
+    }
+  }
+
+  inner_ids = @level_at(next_zoom).ids()
+  outer_ids = @level_at(zoom).ids()
+  prove @forest.nests(outer_ids, inner_ids)
+  prove every at, id in outer_ids { @markers_at(zoom)[at].id == id }
+  prove every at, marker in @markers_at(next_zoom) { marker.id == inner_ids[at] }
 }

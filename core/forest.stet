@@ -137,3 +137,17 @@ pub proof fn Forest.keeps_partition(self, earlier: Forest, ids: [Size], total: I
 
   claim @is_partition(ids, total)
 }
+
+// Whether one group has all of another's points.
+pub spec fn Forest.includes(self, outer: Size, inner: Size) -> Bool {
+  outer < @groups.size
+    and inner < @groups.size
+    and every point in @groups[inner].points { @groups[outer].points.has(point) }
+}
+
+// Each inner group is wholly inside one of the outer ones.
+pub spec fn Forest.nests(self, outer: [Size], inner: [Size]) -> Bool {
+  every id in inner {
+    any other in outer { @includes(other, id) }
+  }
+}

@@ -19,6 +19,7 @@ pub fn merge_colliding<E>(
 
   claim forest.extends(old forest)
   claim if succeeds { is_clear(forest, result, scale) }
+  claim if succeeds { forest.nests(result.ids(), ids) }
   claim if succeeds {
     every point: Int? {
       forest.tally_all(result.ids(), point) == (old forest).tally_all(ids, point)
@@ -29,13 +30,20 @@ pub fn merge_colliding<E>(
   for slot, id in ids {
     invariant forest.extends(old forest) and is_clear(forest, placed, scale)
     invariant placed.slots.size >= ids.size
+    invariant every done in ids[..slot] { is_placed(forest, placed.slots, done) }
     invariant every later in slot..ids.size { placed.slots[later] is none }
     invariant every point: Int? {
       tally_placed(forest, placed.slots, point) == (old forest).tally_all(ids[..slot], point)
     }
 
+    spec earlier = forest
+    spec before = placed.slots
     entry = absorb_neighbors(edit forest, edit placed, id, scale, measure)
+    spec emptied = placed.slots
     placed.set(slot, entry)
+    prove every done in ids[..slot] { is_placed(forest, placed.slots, done) } by {
+      stays_placed(earlier, forest, before, emptied, id, entry, slot, done)
+    }
   }
 
   prove every point: Int? {
@@ -69,6 +77,10 @@ fn absorb_neighbors<E>(
 
   claim only_lost_entries(old placed.slots, placed.slots)
   claim if succeeds {
+    has_absorbed(forest, result.id, id, old placed.slots, placed.slots)
+  }
+
+  claim if succeeds {
     every point: Int? {
       tally_placed(forest, placed.slots, point) + forest.tally(result.id, point)
         == tally_placed(old forest, old placed.slots, point) + (old forest).tally(id, point)
@@ -80,6 +92,7 @@ fn absorb_neighbors<E>(
     invariant forest.extends(old forest)
     invariant is_clear(forest, placed, scale) and is_measured(forest, entry, scale)
     invariant only_lost_entries(old placed.slots, placed.slots)
+    invariant has_absorbed(forest, entry.id, id, old placed.slots, placed.slots)
     invariant every point: Int? {
       tally_placed(forest, placed.slots, point) + forest.tally(entry.id, point)
         == tally_placed(old forest, old placed.slots, point) + (old forest).tally(id, point)
@@ -92,6 +105,7 @@ fn absorb_neighbors<E>(
       invariant forest.extends(old forest)
       invariant is_clear(forest, placed, scale) and is_measured(forest, entry, scale)
       invariant only_lost_entries(old placed.slots, placed.slots)
+      invariant has_absorbed(forest, entry.id, id, old placed.slots, placed.slots)
       invariant every point: Int? {
         tally_placed(forest, placed.slots, point) + forest.tally(entry.id, point)
           == tally_placed(old forest, old placed.slots, point) + (old forest).tally(id, point)
@@ -146,6 +160,20 @@ spec fn only_lost_entries(before: [Entry?], after: [Entry?]) -> Bool {
   after.size == before.size and every at, slot in after { slot is none or slot == before[at] }
 }
 
+// A group includes the one that it started as, and each one whose slot has been emptied.
+spec fn has_absorbed(
+  forest: Forest,
+  id: Size,
+  start: Size,
+  before: [Entry?],
+  after: [Entry?],
+) -> Bool {
+  forest.includes(id, start) and after.size == before.size and every at, slot in before {
+    slot == after[at]
+      or (after[at] is none and slot is some(entry) and forest.includes(id, entry.id))
+  }
+}
+
 spec fn tally_placed(forest: Forest, slots: [Entry?], point: Int?) -> Int {
   slots.sum(slot => if slot is some(entry) { forest.tally(entry.id, point) } else { 0 })
 }
@@ -164,4 +192,29 @@ proof fn placed_are_unchanged(earlier: Forest, later: Forest, slots: [Entry?]) {
 proof fn ids_have_the_same_tally(forest: Forest, slots: [Entry?], point: Int?) {
   claim forest.tally_all(slots.filter_map(entry => entry?.id), point)
     == tally_placed(forest, slots, point)
+}
+
+spec fn is_placed(forest: Forest, slots: [Entry?], id: Size) -> Bool {
+  any slot in slots { slot is some(entry) and forest.includes(entry.id, id) }
+}
+
+// The entry that held a group is either still in its slot, or is now part of the new entry.
+proof fn stays_placed(
+  earlier: Forest,
+  later: Forest,
+  before: [Entry?],
+  after: [Entry?],
+  start: Size,
+  new: Entry,
+  free: Size,
+  id: Size,
+) {
+  require later.extends(earlier), has_absorbed(later, new.id, start, before, after)
+  require free < after.size, after[free] is none, is_placed(earlier, before, id)
+
+  claim is_placed(later, after.with_item_at(free, new), id)
+
+  at = before.find_where(slot => slot is some(entry) and earlier.includes(entry.id, id)) else return
+  now = if after[at] is none { free } else { at }
+  prove after.with_item_at(free, new)[now] is some(entry) and later.includes(entry.id, id)
 }

@@ -36,7 +36,13 @@ pub fn RectTree.new(capacity: Size) -> RectTree {
 }
 
 // The entries' ids, in the order of their slots.
-pub fn RectTree.ids(self) -> List<Size> { @slots.filter_map(entry => entry?.id) }
+pub fn RectTree.ids(self) -> List<Size> {
+  claim every slot in @slots {
+    if slot is some(entry) { result.has(entry.id) }
+  }
+
+  @slots.filter_map(entry => entry?.id)
+}
 
 pub fn RectTree.id_at(self, slot: Size) -> Size {
   @slots[slot]?.id else panic("the slot is in use")
