@@ -176,8 +176,17 @@ pub fn Clusters.markers_at(self, zoom: Int) -> List<Marker> {
   claim every marker in result { marker.count == @members(marker.id).size > 0 }
   claim result.sum(marker => marker.count) == @point_count()
 
+  // No two badges overlap, or even touch.
+  claim every at, marker in result {
+    every other in result[..at] {
+      not @footprint(marker.id, F64(@nearest_level(zoom)))
+        .touches(@footprint(other.id, F64(@nearest_level(zoom))))
+    }
+  }
+
   ids = @level_at(zoom).ids()
   prove @forest.is_partition(ids, @points.size)
+  proof level.clear_means_apart(@forest, @level_at(zoom), @levels.scale_at(@nearest_level(zoom)))
   @markers_for(ids)
 }
 
@@ -243,8 +252,10 @@ fn Clusters.markers_touching(self, area: Rect, zoom: F64) -> List<Marker> {
   @markers_for(shown)
 }
 
+fn Clusters.nearest_level(self, zoom: Int) -> Int { zoom.clamp(@levels.min_zoom, @levels.max_zoom) }
+
 fn Clusters.level_at(self, zoom: Int) -> read RectTree {
-  @placed[@levels.max_zoom - zoom.clamp(@levels.min_zoom, @levels.max_zoom)]
+  @placed[@levels.max_zoom - @nearest_level(zoom)]
 }
 
 fn Clusters.markers_for(self, ids: [Size]) -> List<Marker> {
@@ -282,6 +293,11 @@ pub spec fn Clusters.point_count(self) -> Int { @points.size }
 // The points of the marker with this id, which `points_of` returns.
 pub spec fn Clusters.members(self, id: Int) -> [Int] {
   if @forest.groups.get(id) is some(group) { group.points } else { [] }
+}
+
+// What a marker's badge covers on the map at some zoom.
+spec fn Clusters.footprint(self, id: Int, zoom: F64) -> Rect {
+  @forest.groups[id].footprint(world.units_per_pixel(zoom, @levels.tile_size))
 }
 
 // Each marker's points are all in one marker of the next level out.

@@ -151,3 +151,12 @@ pub spec fn Forest.nests(self, outer: [Size], inner: [Size]) -> Bool {
     any other in outer { @includes(other, id) }
   }
 }
+
+// No two of these groups' badges touch.
+pub spec fn Forest.are_apart(self, ids: [Size], units_per_pixel: F64) -> Bool {
+  @has_all(ids) and every at, id in ids {
+    every other in ids[..at] {
+      not @groups[id].footprint(units_per_pixel).touches(@groups[other].footprint(units_per_pixel))
+    }
+  }
+}

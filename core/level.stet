@@ -218,3 +218,9 @@ proof fn stays_placed(
   now = if after[at] is none { free } else { at }
   prove after.with_item_at(free, new)[now] is some(entry) and later.includes(entry.id, id)
 }
+
+pub proof fn clear_means_apart(forest: Forest, placed: RectTree, scale: Scale) {
+  require is_clear(forest, placed, scale)
+
+  claim forest.are_apart(placed.ids(), scale.units_per_pixel)
+}
