@@ -104,6 +104,7 @@ pub type Clusters {
 pub fn cluster(points: [Point], levels: Levels, measure: fn(Int) -> Badge) -> Clusters
     fails Problem {
   claim if succeeds { result.point_count() == points.size }
+  claim terminates
 
   if not levels.is_valid() { fail :invalid_levels }
   if points.find_where(point => not point.is_valid()) is some(index) { fail :invalid_point(index) }

@@ -98,10 +98,15 @@ fn absorb_neighbors<E>(
         == tally_placed(old forest, old placed.slots, point) + (old forest).tally(id, point)
     }
 
+    decreases entry_count(placed.slots)
+
     slots = nearest_first(forest, placed, entry)
     if slots.is_empty() { return entry }
 
-    for slot in slots {
+    spec started_with = entry_count(placed.slots)
+    for at, slot in slots {
+      invariant if at == 0 { placed.is_touching(slots[0], entry.rect) }
+      invariant entry_count(placed.slots) <= started_with - min(at, 1)
       invariant forest.extends(old forest)
       invariant is_clear(forest, placed, scale) and is_measured(forest, entry, scale)
       invariant only_lost_entries(old placed.slots, placed.slots)
@@ -173,6 +178,8 @@ spec fn has_absorbed(
       or (after[at] is none and slot is some(entry) and forest.includes(id, entry.id))
   }
 }
+
+spec fn entry_count(slots: [Entry?]) -> Int { slots.count(slot => slot is not none) }
 
 spec fn tally_placed(forest: Forest, slots: [Entry?], point: Int?) -> Int {
   slots.sum(slot => if slot is some(entry) { forest.tally(entry.id, point) } else { 0 })
