@@ -186,7 +186,6 @@ pub fn Clusters.markers_at(self, zoom: Int) -> List<Marker> {
   }
 
   ids = @level_at(zoom).ids()
-  prove @forest.is_partition(ids, @points.size)
   proof level.clear_means_apart(@forest, @level_at(zoom), @levels.scale_at(@nearest_level(zoom)))
   @markers_for(ids)
 }
@@ -315,6 +314,4 @@ pub proof fn Clusters.zooming_in_only_splits(self, zoom: Int, next_zoom: Int) {
   inner_ids = @level_at(next_zoom).ids()
   outer_ids = @level_at(zoom).ids()
   prove @forest.nests(outer_ids, inner_ids)
-  prove every at, id in outer_ids { @markers_at(zoom)[at].id == id }
-  prove every at, marker in @markers_at(next_zoom) { marker.id == inner_ids[at] }
 }

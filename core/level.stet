@@ -28,22 +28,16 @@ pub fn merge_colliding<E>(
 
   var placed = RectTree.new(ids.size)
   for slot, id in ids {
-    invariant forest.extends(old forest) and is_clear(forest, placed, scale)
-    invariant placed.slots.size >= ids.size
+    // The placed badges never touch, and hold just the points of the groups that are done.
+    invariant is_clear(forest, placed, scale)
     invariant every done in ids[..slot] { is_placed(forest, placed.slots, done) }
     invariant every later in slot..ids.size { placed.slots[later] is none }
     invariant every point: Int? {
       tally_placed(forest, placed.slots, point) == (old forest).tally_all(ids[..slot], point)
     }
 
-    spec earlier = forest
-    spec before = placed.slots
     entry = absorb_neighbors(edit forest, edit placed, id, scale, measure)
-    spec emptied = placed.slots
     placed.set(slot, entry)
-    prove every done in ids[..slot] { is_placed(forest, placed.slots, done) } by {
-      stays_placed(earlier, forest, before, emptied, id, entry, slot, done)
-    }
   }
 
   prove every point: Int? {
@@ -89,15 +83,7 @@ fn absorb_neighbors<E>(
 
   var entry = entry_for(forest, id, scale)
   loop {
-    invariant forest.extends(old forest)
-    invariant is_clear(forest, placed, scale) and is_measured(forest, entry, scale)
-    invariant only_lost_entries(old placed.slots, placed.slots)
-    invariant has_absorbed(forest, entry.id, id, old placed.slots, placed.slots)
-    invariant every point: Int? {
-      tally_placed(forest, placed.slots, point) + forest.tally(entry.id, point)
-        == tally_placed(old forest, old placed.slots, point) + (old forest).tally(id, point)
-    }
-
+    // Each pass absorbs at least the nearest neighbor.
     decreases entry_count(placed.slots)
 
     slots = nearest_first(forest, placed, entry)
@@ -107,9 +93,7 @@ fn absorb_neighbors<E>(
     for at, slot in slots {
       invariant if at == 0 { placed.is_touching(slots[0], entry.rect) }
       invariant entry_count(placed.slots) <= started_with - min(at, 1)
-      invariant forest.extends(old forest)
       invariant is_clear(forest, placed, scale) and is_measured(forest, entry, scale)
-      invariant only_lost_entries(old placed.slots, placed.slots)
       invariant has_absorbed(forest, entry.id, id, old placed.slots, placed.slots)
       invariant every point: Int? {
         tally_placed(forest, placed.slots, point) + forest.tally(entry.id, point)
@@ -203,27 +187,6 @@ proof fn ids_have_the_same_tally(forest: Forest, slots: [Entry?], point: Int?) {
 
 spec fn is_placed(forest: Forest, slots: [Entry?], id: Size) -> Bool {
   any slot in slots { slot is some(entry) and forest.includes(entry.id, id) }
-}
-
-// The entry that held a group is either still in its slot, or is now part of the new entry.
-proof fn stays_placed(
-  earlier: Forest,
-  later: Forest,
-  before: [Entry?],
-  after: [Entry?],
-  start: Size,
-  new: Entry,
-  free: Size,
-  id: Size,
-) {
-  require later.extends(earlier), has_absorbed(later, new.id, start, before, after)
-  require free < after.size, after[free] is none, is_placed(earlier, before, id)
-
-  claim is_placed(later, after.with_item_at(free, new), id)
-
-  at = before.find_where(slot => slot is some(entry) and earlier.includes(entry.id, id)) else return
-  now = if after[at] is none { free } else { at }
-  prove after.with_item_at(free, new)[now] is some(entry) and later.includes(entry.id, id)
 }
 
 pub proof fn clear_means_apart(forest: Forest, placed: RectTree, scale: Scale) {

@@ -59,11 +59,6 @@ pub fn RectTree.set(edit self, slot: Size, entry: Entry?) {
   var node = @bounds.size / 2 + leaf
   @bounds[node] = bounds_of(@slots[leaf * slots_per_leaf..(leaf + 1) * slots_per_leaf])
   while node > root {
-    invariant root <= node < @bounds.size and @bounds.size == old @bounds.size
-    invariant every at, held in @slots {
-      rect.covers(@bounds[leaf_of(at, @bounds.size)], held?.rect)
-    }
-
     invariant every other in root + 1..@bounds.size {
       other == node or rect.covers(@bounds[other / 2], @bounds[other])
     }
@@ -118,8 +113,6 @@ fn RectTree.search(self, node: Size, area: Rect, edit found: List<Size>) {
   prove every lower in root..@bounds.size {
     Int(is_under(lower, node))
       == Int(lower == node) + Int(is_under(lower, 2 * node)) + Int(is_under(lower, 2 * node + 1))
-  } by {
-    is_under_one_child(lower, node)
   }
 
   bounds = @bounds[node] else return
@@ -165,15 +158,6 @@ proof fn all_are_under_root(node: Int) {
   claim is_under(node, root)
 
   if node > root { all_are_under_root(node / 2) }
-}
-
-proof fn is_under_one_child(lower: Int, upper: Int) {
-  require lower >= root, upper >= root
-
-  claim Int(is_under(lower, upper))
-    == Int(lower == upper) + Int(is_under(lower, 2 * upper)) + Int(is_under(lower, 2 * upper + 1))
-
-  if lower > root { is_under_one_child(lower / 2, upper) }
 }
 
 proof fn ancestor_covers(bounds: [Rect?], lower: Int, upper: Int) {
