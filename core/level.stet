@@ -1,5 +1,7 @@
 // One zoom level, which is made by merging the groups of the next level in.
 
+part proofs/level
+
 import ./forest { Forest, Merge }
 import ./rect { Badge }
 import ./rect_tree { Entry, RectTree }
@@ -125,72 +127,4 @@ fn nearest_first(forest: Forest, placed: RectTree, entry: Entry) -> List<Size> {
 
 fn entry_for(forest: Forest, id: Size, scale: Scale) -> Entry {
   Entry { id, rect: forest.groups[id].footprint(scale.units_per_pixel) }
-}
-
-// What follows is only for proofs.
-
-spec fn is_measured(forest: Forest, entry: Entry, scale: Scale) -> Bool {
-  entry.id < forest.groups.size
-    and entry.rect == forest.groups[entry.id].footprint(scale.units_per_pixel)
-}
-
-// Each rectangle is its group's badge, and no two of them touch.
-pub spec fn is_clear(forest: Forest, placed: RectTree, scale: Scale) -> Bool {
-  every at, slot in placed.slots {
-    if slot is some(entry) {
-      is_measured(forest, entry, scale) and every other in 0..placed.slots.size {
-        other == at or not placed.is_touching(other, entry.rect)
-      }
-    }
-  }
-}
-
-spec fn only_lost_entries(before: [Entry?], after: [Entry?]) -> Bool {
-  after.size == before.size and every at, slot in after { slot is none or slot == before[at] }
-}
-
-// A group includes the one that it started as, and each one whose slot has been emptied.
-spec fn has_absorbed(
-  forest: Forest,
-  id: Size,
-  start: Size,
-  before: [Entry?],
-  after: [Entry?],
-) -> Bool {
-  forest.includes(id, start) and after.size == before.size and every at, slot in before {
-    slot == after[at]
-      or (after[at] is none and slot is some(entry) and forest.includes(id, entry.id))
-  }
-}
-
-spec fn entry_count(slots: [Entry?]) -> Int { slots.count(slot => slot is not none) }
-
-spec fn tally_placed(forest: Forest, slots: [Entry?], point: Int?) -> Int {
-  slots.sum(slot => if slot is some(entry) { forest.tally(entry.id, point) } else { 0 })
-}
-
-proof fn placed_are_unchanged(earlier: Forest, later: Forest, slots: [Entry?]) {
-  require later.extends(earlier)
-  require every slot in slots {
-    if slot is some(entry) { entry.id < earlier.groups.size }
-  }
-
-  claim every point: Int? {
-    tally_placed(later, slots, point) == tally_placed(earlier, slots, point)
-  }
-}
-
-proof fn ids_have_the_same_tally(forest: Forest, slots: [Entry?], point: Int?) {
-  claim forest.tally_all(slots.filter_map(entry => entry?.id), point)
-    == tally_placed(forest, slots, point)
-}
-
-spec fn is_placed(forest: Forest, slots: [Entry?], id: Size) -> Bool {
-  any slot in slots { slot is some(entry) and forest.includes(entry.id, id) }
-}
-
-pub proof fn clear_means_apart(forest: Forest, placed: RectTree, scale: Scale) {
-  require is_clear(forest, placed, scale)
-
-  claim forest.are_apart(placed.ids(), scale.units_per_pixel)
 }

@@ -4,6 +4,8 @@
 // huge badge among small ones doesn't slow it down. It's right whichever slots are used, and it's
 // fast if rectangles that are close on the map are in slots that are close.
 
+part proofs/rect_tree
+
 import ./rect { Rect }
 
 const slots_per_leaf = 8
@@ -135,36 +137,4 @@ fn RectTree.search(self, node: Size, area: Rect, edit found: List<Size>) {
 
     if @slots[slot] is some(entry) and entry.rect.touches(area) { found.push(slot) }
   }
-}
-
-// What follows is only for proofs.
-
-pub spec fn RectTree.is_touching(self, slot: Int, area: Rect) -> Bool {
-  0 <= slot < @slots.size and @slots[slot] is some(entry) and entry.rect.touches(area)
-}
-
-spec fn leaf_of(slot: Int, node_count: Int) -> Int { node_count / 2 + slot / slots_per_leaf }
-
-// A node counts as being under itself.
-spec fn is_under(lower: Int, upper: Int) -> Bool {
-  claim if result { lower == upper or lower >= 2 * upper }
-
-  lower == upper or (lower > root and is_under(lower / 2, upper))
-}
-
-proof fn all_are_under_root(node: Int) {
-  require node >= root
-
-  claim is_under(node, root)
-
-  if node > root { all_are_under_root(node / 2) }
-}
-
-proof fn ancestor_covers(bounds: [Rect?], lower: Int, upper: Int) {
-  require root <= lower < bounds.size, root <= upper < bounds.size
-  require every node in root + 1..bounds.size { rect.covers(bounds[node / 2], bounds[node]) }
-
-  claim if is_under(lower, upper) { rect.covers(bounds[upper], bounds[lower]) }
-
-  if lower > root { ancestor_covers(bounds, lower / 2, upper) }
 }
