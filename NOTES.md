@@ -16,3 +16,16 @@
 5. A viewport gets every marker whose badge shows in it, once, and no others.
 6. Zooming to a group's split zoom does split it, and no lower zoom does.
 7. Every point can be reached: points that never separate fan out, and no pin covers another.
+
+## Other rules
+- Badges that only share an edge count as colliding.
+- A marker that touches several others joins the nearest first, and then those that it still touches.
+- A group sits at the center of its points, on the map. A single pin sits exactly on its point.
+- A group "never splits" if it's still together at max_zoom, even if its points aren't on one spot.
+- A zoom past max_zoom gets max_zoom's markers.
+- Levels are whole zooms from 0 to 30. A view's zoom may be anything from -30 to 30.
+- Longitudes wrap. A latitude past 90 is refused, and one past 85.05 goes on the map's edge.
+- A badge needs a width and a height above 0 and at most 1e300, and an anchor that's within it.
+- `measure` is called at most once for each count, including counts that a group only passes through.
+- A screen that's wider than the world still gets each marker once, in the copy nearest its center.
+- A fan may cover other markers, and a large one may not fit on the screen. Any marker can be fanned.

@@ -1,2 +1,78 @@
 # markers
-A Stet package that merges crowded map pins into counted badges at each zoom level.
+A Stet package that merges crowded map pins into counted badges at each zoom level. Badges may grow with their counts, and pins that never separate fan out in a spiral. It works in latitudes and longitudes on the usual Web Mercator map, and leaves the drawing to you.
+
+Add it to a program with `stet add PATH_TO_THIS_FOLDER local/markers`.
+
+```stet
+import local/markers { Badge, Levels, Point, Viewport }
+
+// Sizes are in pixels. Include any space that you want between badges.
+fn measure(count: Int) -> Badge {
+  if count == 1 { return Badge { width: 20.0, height: 30.0, anchor_y: 1.0 } }  // A pin on its tip
+  Badge { width: 24.0 + 8.0 * F64("{count}".size), height: 28.0 }
+}
+
+fn main() {
+  stores = [
+    Point { latitude: 48.8606, longitude: 2.3376 },
+    Point { latitude: 48.8606, longitude: 2.3376 },
+    Point { latitude: 48.8530, longitude: 2.3499 },
+  ]
+
+  // Do this once.
+  clusters = markers.cluster(stores, Levels { max_zoom: 18 }, measure)
+
+  // Do this whenever the map moves.
+  for zoom in [10.0, 13.5] {
+    viewport = Viewport { center: stores[0], zoom, width: 400.0, height: 800.0 }
+    for marker in clusters.markers_in(viewport) {
+      at = clusters.to_screen(marker.position, viewport)
+      on_tap = match marker.kind {
+        :pin => "open store {marker.id}"
+        :splits_at(split_zoom) => "zoom to {split_zoom}"
+        :never_splits => "fan out {clusters.fan_out(marker.id).map(leg => leg.point_index)}"
+      }
+
+      Console.print("zoom {zoom}: {marker.count} at {at.x.round()}, {at.y.round()}: {on_tap}")
+    }
+  }
+}
+```
+```text
+zoom 10: 3 at 203, 403: zoom to 12
+zoom 13.5: 2 at 200, 400: fan out [0, 1]
+zoom 13.5: 1 at 301, 495: open store 2
+```
+
+| Call | What it gives |
+|-|-|
+| `cluster(points, levels, measure)` | The `Clusters` that has the methods below. `levels` has `max_zoom`, `min_zoom` (0 by default) and `tile_size` (256 by default; use 512 with MapLibre or Mapbox). |
+| `markers_in(viewport)` | The markers whose badges show on a screen, even in part. A fractional zoom gets the level below it. |
+| `markers_within(bounds, zoom)` | The same, for a screen's `west`, `south`, `east` and `north`. They may cross the date line. |
+| `markers_at(zoom)` | All the markers of a level. |
+| `to_screen(position, viewport)` | A position in pixels from the screen's top left corner. |
+| `points_of(marker.id)` | The indexes of a marker's points. |
+| `fan_out(marker.id)` | A `point_index` and an `offset` for each of those points, in pixels from the marker's position, in a spiral. |
+
+A marker has an `id`, a `position`, a `count`, its measured `badge` and a `kind`. Its id is the same at each level that has the same group, so you can reuse what you drew for it. Bad input fails with a `Problem` that says what's wrong.
+
+demo/main.stet is a store finder with 50,000 stores, which prints four of its screens as a picture. bench/main.stet times the package. On a small Linux machine, 50,000 points over 21 levels took up to about 0.3 seconds and 60 MB to cluster, and a phone's viewport then took about 5 microseconds.
+
+    stet build demo/main.stet -o tmp/demo && tmp/demo > tmp/demo.svg
+    stet build bench/main.stet -o tmp/bench && tmp/bench 50000
+
+## What's proved
+- At every level, each point is in exactly one marker. A marker's count is the number of its points, and a level's counts add up to the total.
+- Zooming in only splits groups: each marker's points are all in one marker of the next level out.
+- No two badges at a level overlap or touch, even across the date line. This is proved of their rectangles on the package's own grid, which is 2^48 units across the world. Converting degrees and pixels to and from that grid is only tested, as is that each marker has the badge that was measured for its count.
+- Clustering comes to an end, however often a growing badge reaches a new neighbor.
+
+The first three are about what `markers_at` and `points_of` return. The proofs are checked with the `measure` functions that this project passes.
+
+## What's only tested
+These are tried on examples and on generated maps, with badges that grow, shrink and change shape. The first three rules above are also tried on 50,000 points.
+- A viewport gets each marker that shows in it, once, and their badges don't overlap on the screen at min_zoom or above.
+- A group stays whole until its split zoom, and comes apart there.
+- A group only forms where badges collide. Points on one spot are always together, and the order of the points doesn't change the groups.
+- A fan has each of its points, and its pins cover neither each other nor the group's badge.
+- Good input is accepted, bad input is refused, and neither causes a panic.
