@@ -56,7 +56,7 @@ zoom 13.5: 1 at 301, 495: open store 2
 
 A marker has an `id`, a `position`, a `count`, its measured `badge` and a `kind`. Its id is the same at each level that has the same group, so you can reuse what you drew for it. Bad input fails with a `Problem` that says what's wrong.
 
-demo/main.stet is a store finder with 50,000 stores, which prints four of its screens as a picture. bench/main.stet times the package. On a small Linux machine, 50,000 points over 21 levels took up to about 0.3 seconds and 60 MB to cluster, and a phone's viewport then took about 5 microseconds.
+demo/main.stet is a store finder with 50,000 stores, which prints four of its screens as a picture. bench/main.stet times the package. On a small Linux machine, 50,000 points over 21 levels took up to 0.6 seconds and about 70 MB to cluster, and a phone's viewport then took about 10 microseconds.
 
     stet build demo/main.stet -o tmp/demo && tmp/demo > tmp/demo.svg
     stet build bench/main.stet -o tmp/bench && tmp/bench 50000
