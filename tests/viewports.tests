@@ -1,5 +1,5 @@
 import markers { Badge, Bounds, Clusters, Levels, Marker, Offset, Point, Viewport }
-import ./scenes { Scene, Sheet, Style }
+import ./scenes { Area, Scene, Sheet, Style }
 
 fn ids_of(found: [Marker]) -> List<Int> { found.map(marker => marker.id).sorted() }
 
@@ -12,6 +12,21 @@ fn on_equator(longitudes: [F64]) -> Clusters {
 const origin = Point { latitude: 0.0, longitude: 0.0 }
 const phone = Viewport { center: origin, zoom: 2.0, width: 400.0, height: 800.0 }
 
+// Steps through the quarter zooms from -2 to 30, and gives the whole zoom below each one too.
+fn zoom_for(index: Int) -> (F64, Int) {
+  quarters = index * 37 % 129
+  (F64(quarters) / 4.0 - 2.0, quarters / 4 - 2)
+}
+
+fn expect_just_what_shows(shown: [Marker], level: [Marker], sheet: Sheet, screen: Area) {
+  expect shown.all(marker => level.has(marker))
+  for marker in level {
+    gap = sheet.gap(screen, sheet.area(marker.position, marker.badge))
+    times = shown.count(other => other.id == marker.id)
+    expect if gap.abs() <= sheet.rounding() { times <= 1 } else { times == Int(gap < 0.0) }
+  }
+}
+
 test "a viewport has just the badges that show in it, once each" (
   scene: Scene,
   width: u8,
@@ -19,20 +34,79 @@ test "a viewport has just the badges that show in it, once each" (
 ) {
   clusters = scene.cluster()
   for index, center in scene.points() {
-    zoom = F64(index * 37 % 129) / 4.0 - 2.0
+    (zoom, level) = zoom_for(index)
     viewport = Viewport { center, zoom, width: F64(width), height: F64(height) }
     sheet = Sheet.new(scene.levels(), zoom)
     screen = sheet.area(center, Badge { width: viewport.width, height: viewport.height })
+    expect_just_what_shows(clusters.markers_in(viewport), clusters.markers_at(level), sheet, screen)
+  }
+}
 
-    shown = clusters.markers_in(viewport)
-    level = clusters.markers_at(index * 37 % 129 / 4 - 2)
-    expect shown.all(marker => level.has(marker))
-    for marker in level {
-      gap = sheet.gap(screen, sheet.area(marker.position, marker.badge))
-      times = shown.count(other => other.id == marker.id)
-      expect if gap.abs() <= sheet.rounding() { times <= 1 } else { times == Int(gap < 0.0) }
+// The bounds start a few pixels from a point, so that their edges often cut through badges.
+test "bounds have just the badges that show in them, once each" (
+  scene: Scene,
+  shift: (i8, i8),
+  width: u8,
+  height: u8,
+) {
+  clusters = scene.cluster()
+  for index, near in scene.points() {
+    (zoom, level) = zoom_for(index)
+    sheet = Sheet.new(scene.levels(), zoom)
+    degrees_per_pixel = 360.0 / sheet.width
+    west = near.longitude + F64(shift.0) * degrees_per_pixel
+    east = west + F64(width) * degrees_per_pixel
+    north = (near.latitude + F64(shift.1) * degrees_per_pixel).clamp(-90.0, 90.0)
+    south = max(north - F64(height) * degrees_per_pixel, -90.0)
+
+    (left, top) = sheet.pixel(Point { latitude: north, longitude: west })
+    (right, bottom) = sheet.pixel(Point { latitude: south, longitude: east })
+    screen = Area { left, top, width: right - left, height: bottom - top }
+    shown = clusters.markers_within(Bounds { west, south, east, north }, zoom)
+    expect_just_what_shows(shown, clusters.markers_at(level), sheet, screen)
+  }
+}
+
+test "bounds at a fractional zoom get the level below it" {
+  clusters = on_equator([0.0, 1.0])  // These split at zoom 6.
+  bounds = Bounds { west: -5.0, south: -5.0, east: 5.0, north: 5.0 }
+  for zoom in [5.0, 5.5, 5.999999999999999] {
+    expect clusters.markers_within(bounds, zoom).map(marker => marker.count) == [2]
+  }
+
+  expect clusters.markers_within(bounds, 6.0).map(marker => marker.count) == [1, 1]
+}
+
+test "a badge leaves the bounds as the map zooms in" {
+  // Half a badge is one degree at zoom 4.4.
+  bounds = Bounds { west: 1.0, south: -5.0, east: 5.0, north: 5.0 }
+  expect ids_of(on_equator([0.0]).markers_within(bounds, 4.35)) == [0]
+  expect on_equator([0.0]).markers_within(bounds, 4.45).is_empty()
+}
+
+test "a position is drawn where the map has it, at whole zooms or between them" (scene: Scene) {
+  clusters = scene.cluster()
+  points = scene.points()
+  for index, center in points {
+    viewport = Viewport { ..phone, center, zoom: zoom_for(index).0 }
+    sheet = Sheet.new(scene.levels(), viewport.zoom)
+    screen = sheet.area(center, Badge { width: viewport.width, height: viewport.height })
+    for position in points {
+      at = clusters.to_screen(position, viewport)
+      (x, y) = sheet.pixel(position)
+      expect sheet.wrapped(screen.left + at.x - x).abs() <= sheet.rounding()
+      expect (screen.top + at.y - y).abs() <= sheet.rounding()
+
+      // It's in the copy of the world that's nearest the center.
+      expect (at.x - viewport.width / 2.0).abs() <= sheet.width / 2.0 + sheet.rounding()
     }
   }
+}
+
+test "half a zoom spreads the map by the square root of 2" {
+  at = on_equator([])
+    .to_screen(Point { ..origin, longitude: 90.0 }, Viewport { ..phone, zoom: 2.5 })
+  expect (at.x - (200.0 + 256.0 * 2.0.sqrt())).abs() < 1e-9 and at.y == 400.0
 }
 
 test "badges don't overlap on the screen, at whole zooms or between them" (scene: Scene) {
