@@ -11,6 +11,7 @@ test "the Brandenburg Gate is in the tile where web maps have it at zoom 17" {
 test "longitudes wrap, and the poles are on the map's edges" {
   expect at(0.0, 180.0) == at(0.0, -180.0)
   expect at(0.0, 370.0) == at(0.0, 10.0) and at(0.0, -710.0) == at(0.0, 10.0)
+  expect at(0.0, 360e9 + 10.0) == at(0.0, 10.0)
   expect at(90.0, 0.0).y == 0 and at(-90.0, 0.0).y == size - 1
 }
 
@@ -20,6 +21,10 @@ test "every valid point has a spot" (point: Point) {
 
 test "a spot's point projects back to that spot" (spot: Spot) {
   expect project(unproject(spot)) == spot
+}
+
+test "a distance is a straight line, by the shorter way round" {
+  expect Spot { x: size - 1, y: 10 }.distance_to(Spot { x: 2, y: 6 }) == 5.0
 }
 
 test "a center is nearer to the heavier spot, by the shorter way round" {

@@ -63,6 +63,13 @@ test "a fan winds outward, and fifty pins fit on a phone" {
   for at in 1..50 { expect distances[at - 1] < distances[at] < 150.0 }
 }
 
+test "a fan starts straight up, and goes clockwise" {
+  pin = Badge { width: 24.0, height: 24.0 }
+  legs = fan(2, pin, pin)
+  expect legs[0].offset.x == 0.0 and legs[0].offset.y < 0.0
+  expect legs[1].offset.x > 0.0
+}
+
 test "the most extreme sizes still give finite offsets" {
   pin = each(5e-324, 1e300)
   hub = each(5e-324, 1e300)

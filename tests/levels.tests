@@ -65,6 +65,17 @@ test "a group stays whole until its split zoom, and no further" (scene: Scene) {
   }
 }
 
+test "a group keeps its id, position and badge at every level that has it" (scene: Scene) {
+  clusters = scene.cluster()
+  var first_seen = Map<List<Int>, Marker>()
+  for zoom in zooms_of(scene) {
+    for marker in clusters.markers_at(zoom) {
+      earlier = first_seen.get_or_insert(clusters.points_of(marker.id), marker)
+      expect marker == earlier
+    }
+  }
+}
+
 // One marker for everything would meet all the rules above.
 test "a group only forms if two of its parts collide" (scene: Scene) {
   clusters = scene.cluster()

@@ -148,6 +148,8 @@ test "bounds may cross the date line, or go right round" {
     (170.0, 190.0, "[0, 2]"),
     (-190.0, -170.0, "[0, 2]"),
     (710.0, 730.0, "[1]"),
+    (10.0, -10.0, "[0, 2]"),
+    (530.0, -170.0, "[0, 2]"),
     (-180.0, 180.0, "[0, 1, 2]"),
     (-500.0, 500.0, "[0, 1, 2]"),
   )

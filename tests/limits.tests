@@ -1,0 +1,78 @@
+// Each limit in NOTES.md, from both sides, in every call that has it.
+
+import markers { Badge, Bounds, Clusters, Levels, Point, Viewport }
+
+const origin = Point { latitude: 0.0, longitude: 0.0 }
+const phone = Viewport { center: origin, zoom: 2.0, width: 400.0, height: 800.0 }
+const earth = Bounds { west: -180.0, south: -90.0, east: 180.0, north: 90.0 }
+const square = Badge { width: 30.0, height: 30.0 }
+
+fn one_pin(point: Point = origin, badge: Badge = square) -> Clusters {
+  markers.cluster([point], Levels { max_zoom: 18 }, _ => badge)
+}
+
+test "a view's zoom goes from -30 to 30, with tiles of any size" {
+  tile_size = each(1, 256, Int.max_value())
+  clusters = markers.cluster([origin], Levels { max_zoom: 30, tile_size }, _ => square)
+  zoom = each(-30.0, -29.5, -5e-324, -0.0, 5e-324, 29.5, 30.0)
+  expect clusters.markers_in(Viewport { ..phone, zoom }).size == 1
+  expect clusters.markers_within(earth, zoom).size == 1
+  expect clusters.to_screen(origin, Viewport { ..phone, zoom }).x == 200.0
+}
+
+test "any other zoom is refused" {
+  zoom = each(-30.001, 30.001, F64.infinity(), 0.0 / 0.0)
+  expect one_pin().markers_in(Viewport { ..phone, zoom }) fails :invalid_zoom
+  expect one_pin().markers_within(earth, zoom) fails :invalid_zoom
+  expect one_pin().to_screen(origin, Viewport { ..phone, zoom }) fails :invalid_zoom
+}
+
+test "a point may be at a pole, or any number of turns round the world" {
+  point = Point { latitude: each(-90.0, 90.0), longitude: each(-F64.max_value(), 1e18, 180.0) }
+  viewport = Viewport { ..phone, center: point }
+  expect one_pin(point).markers_in(viewport).map(marker => marker.position) == [point]
+  expect one_pin(point).markers_within(earth, 18.0).size == 1
+  expect one_pin(point).to_screen(point, viewport).y == 400.0
+}
+
+test "a point that isn't on Earth is refused" {
+  point = each(
+    Point { ..origin, latitude: -90.001 },
+    Point { ..origin, latitude: 90.001 },
+    Point { ..origin, latitude: 0.0 / 0.0 },
+    Point { ..origin, longitude: F64.infinity() },
+    Point { ..origin, longitude: 0.0 / 0.0 },
+  )
+
+  expect one_pin(point) fails :invalid_point(0)
+  expect one_pin().markers_in(Viewport { ..phone, center: point }) fails :invalid_viewport
+  expect one_pin().to_screen(point, phone) fails :invalid_position
+
+  south_west = Bounds { ..earth, south: point.latitude, west: point.longitude }
+  north_east = Bounds { ..earth, north: point.latitude, east: point.longitude }
+  expect one_pin().markers_within(each(south_west, north_east), 2.0) fails :invalid_bounds
+}
+
+test "a screen may have any finite size, even 0" {
+  viewport = Viewport {
+    ..phone,
+    width: each(0.0, F64.max_value()),
+    height: each(0.0, F64.max_value()),
+  }
+
+  expect one_pin().markers_in(viewport).size == 1
+}
+
+test "any other screen is refused" {
+  size = each(-0.001, F64.infinity(), 0.0 / 0.0)
+  viewport = each(Viewport { ..phone, width: size }, Viewport { ..phone, height: size })
+  expect one_pin().markers_in(viewport) fails :invalid_viewport
+  expect one_pin().to_screen(origin, viewport) fails :invalid_viewport
+}
+
+test "a badge may have any size up to 1e300" {
+  badge = Badge { width: each(5e-324, 1e300), height: each(5e-324, 1e300) }
+  expect one_pin(origin, badge).markers_in(phone).map(marker => marker.badge) == [badge]
+  expect one_pin(origin, Badge { ..badge, width: 1.001e300 }) fails :invalid_badge(1)
+  expect one_pin(origin, Badge { ..badge, height: 1.001e300 }) fails :invalid_badge(1)
+}
