@@ -4,6 +4,7 @@
 
 pub module
 
+import ./core/badges { InvalidBadge }
 import ./core/forest { Forest }
 import ./core/level { Scale }
 import ./core/rect { Rect }
@@ -106,24 +107,28 @@ pub fn cluster(points: [Point], levels: Levels, measure: fn(Int) -> Badge) -> Cl
   claim if succeeds { result.point_count() == points.size }
   claim terminates
 
+  // Each marker has the badge that `measure` gives for its count.
+  claim if succeeds {
+    every zoom: Int {
+      every marker in result.markers_at(zoom) { identical(marker.badge, measure(marker.count)) }
+    }
+  }
+
   if not levels.is_valid() { fail :invalid_levels }
   if points.find_where(point => not point.is_valid()) is some(index) { fail :invalid_point(index) }
 
-  var badges = Map<Int, Badge>()
-  build(points, levels, count => {
-    badge = badges.get_or_insert_by(count, () => measure(count))
-    if not badge.is_valid() { fail Problem.invalid_badge(count) }
-    badge
-  })
+  build(points, levels, measure) catch bad { fail :invalid_badge(bad.count) }
 }
 
-fn build(points: [Point], levels: Levels, measure: fn(Size) -> Badge fails Problem) -> Clusters {
+fn build(points: [Point], levels: Levels, measure: fn(Int) -> Badge) -> Clusters
+    fails InvalidBadge {
   proved require levels.is_valid()
 
   claim if succeeds { result.point_count() == points.size }
+  claim if succeeds { result.forest.is_measured_by(measure) }
 
   spots = points.map(world.project)
-  var forest = Forest.new(spots, measure(1))
+  var forest = Forest.new(spots, measure)
   var ids = List<Size>.filled_by(spots.size, id => id)
   proof forest.pins_are_a_partition(ids)
   ids.sort_with((a, b) => spots[a].precedes(spots[b]))
@@ -168,6 +173,7 @@ fn Levels.scale_at(self, zoom: Int) -> Scale {
 // All the markers of a level. A zoom outside the levels gets the nearest one's.
 pub fn Clusters.markers_at(self, zoom: Int) -> List<Marker> {
   claim result.map(marker => marker.id) == @level_at(zoom).ids()
+  claim every marker in result { identical(marker, @marker(marker.id)) }
 
   // Each point is in exactly one marker, and the counts are right.
   claim every point: Int {
@@ -180,8 +186,8 @@ pub fn Clusters.markers_at(self, zoom: Int) -> List<Marker> {
   // No two badges overlap, or even touch.
   claim every at, marker in result {
     every other in result[..at] {
-      not @footprint(marker.id, F64(@nearest_level(zoom)))
-        .touches(@footprint(other.id, F64(@nearest_level(zoom))))
+      not @footprint(marker, F64(@nearest_level(zoom)))
+        .touches(@footprint(other, F64(@nearest_level(zoom))))
     }
   }
 
@@ -260,6 +266,7 @@ fn Clusters.level_at(self, zoom: Int) -> read RectTree {
 
 fn Clusters.markers_for(self, ids: [Size]) -> List<Marker> {
   claim result.size == ids.size
+  claim every at, marker in result { identical(marker, @marker(ids[at])) }
   claim every at, marker in result {
     marker.id == ids[at] and marker.count == @members(marker.id).size > 0
   }
@@ -296,8 +303,12 @@ pub spec fn Clusters.members(self, id: Int) -> [Int] {
 }
 
 // What a marker's badge covers on the map at some zoom.
-spec fn Clusters.footprint(self, id: Int, zoom: F64) -> Rect {
-  @forest.groups[id].footprint(world.units_per_pixel(zoom, @levels.tile_size))
+spec fn Clusters.footprint(self, marker: Marker, zoom: F64) -> Rect {
+  rect.footprint(
+    @forest.groups[marker.id].spot,
+    marker.badge,
+    world.units_per_pixel(zoom, @levels.tile_size),
+  )
 }
 
 // Each marker's points are all in one marker of the next level out.

@@ -4,6 +4,7 @@
 
 part proofs/forest
 
+import ./badges { Badges, InvalidBadge }
 import ./rect { Badge, Rect }
 import ./world { Spot }
 
@@ -23,7 +24,7 @@ pub fn Group.footprint(self, units_per_pixel: F64) -> Rect {
 }
 
 // A group's id is its index.
-pub type Forest { pub readonly groups: List<Group> }
+pub type Forest { pub readonly groups: List<Group>, badges: Badges }
   claim every group in @groups { group.count == group.points.size > 0 }
   claim every id, group in @groups {
     match group.merge {
@@ -34,21 +35,29 @@ pub type Forest { pub readonly groups: List<Group> }
     }
   }
 
-pub fn Forest.new(spots: [Spot], pin: Badge) -> Forest {
-  claim result.groups.size == spots.size
-  claim every id, group in result.groups { group.points == [id] }
+pub fn Forest.new(spots: [Spot], measure: fn(Int) -> Badge) -> Forest fails InvalidBadge {
+  claim if succeeds {
+    result.groups.size == spots.size and result.is_measured_by(measure)
+  }
 
+  claim if succeeds {
+    every id, group in result.groups { group.points == [id] }
+  }
+
+  var kept = Badges.new()
+  pin = kept.for_count(1, measure)
   var groups = List<Group>()
   for id, spot in spots {
     groups.push(Group { spot, count: 1, badge: pin, merge: none, points: proof_only([id]) })
   }
 
-  Forest { groups }
+  Forest { groups, badges: kept }
 }
 
 // Adds the group that a merge makes, at the center of its points, and returns its id.
-pub fn Forest.add<E>(edit self, merge: Merge, measure: fn(Size) -> Badge fails E) -> Size fails E {
+pub fn Forest.add(edit self, merge: Merge, measure: fn(Int) -> Badge) -> Size fails InvalidBadge {
   claim @extends(old self)
+  claim if succeeds and (old self).is_measured_by(measure) { @is_measured_by(measure) }
   claim if succeeds { result == old @groups.size and @groups.size == result + 1 }
   claim if succeeds {
     @groups[result].points == @groups[merge.first].points + @groups[merge.second].points
@@ -59,7 +68,8 @@ pub fn Forest.add<E>(edit self, merge: Merge, measure: fn(Size) -> Badge fails E
   count = first.count + second.count
   spot = world.center_of(first.spot, first.count, second.spot, second.count)
   points: ProofOnly<List<Int>> = proof_only(first.points + second.points)
-  @groups.push(Group { spot, count, badge: measure(count), merge, points })
+  badge = @badges.for_count(count, measure)
+  @groups.push(Group { spot, count, badge, merge, points })
   @groups.size - 1
 }
 

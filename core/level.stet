@@ -2,6 +2,7 @@
 
 part proofs/level
 
+import ./badges { InvalidBadge }
 import ./forest { Forest, Merge }
 import ./rect { Badge }
 import ./rect_tree { Entry, RectTree }
@@ -11,15 +12,16 @@ pub data Scale { zoom: Int, units_per_pixel: F64 }
 // Places the groups one at a time, so that those that are placed never touch each other. It's
 // fastest if groups that are close on the map are close in the list, and the result's slots keep
 // that order.
-pub fn merge_colliding<E>(
+pub fn merge_colliding(
   edit forest: Forest,
   ids: [Size],
   scale: Scale,
-  measure: fn(Size) -> Badge fails E,
-) -> RectTree fails E {
+  measure: fn(Int) -> Badge,
+) -> RectTree fails InvalidBadge {
   proved require forest.has_all(ids)
 
   claim forest.extends(old forest)
+  claim if succeeds and (old forest).is_measured_by(measure) { forest.is_measured_by(measure) }
   claim if succeeds { is_clear(forest, result, scale) }
   claim if succeeds { forest.nests(result.ids(), ids) }
   claim if succeeds {
@@ -53,16 +55,17 @@ pub fn merge_colliding<E>(
 
 // Merges a group with the placed ones that it touches until it touches none, and returns what it
 // has become.
-fn absorb_neighbors<E>(
+fn absorb_neighbors(
   edit forest: Forest,
   edit placed: RectTree,
   id: Size,
   scale: Scale,
-  measure: fn(Size) -> Badge fails E,
-) -> Entry fails E {
+  measure: fn(Int) -> Badge,
+) -> Entry fails InvalidBadge {
   proved require id < forest.groups.size and is_clear(forest, placed, scale)
 
   claim forest.extends(old forest)
+  claim if succeeds and (old forest).is_measured_by(measure) { forest.is_measured_by(measure) }
   claim if succeeds {
     is_clear(forest, placed, scale) and is_measured(forest, result, scale)
   }

@@ -1,11 +1,11 @@
 import ./world { Spot }
 
-fn fixed(_count: Size) -> Badge { Badge { width: 10.0, height: 10.0 } }
-fn growing(count: Size) -> Badge { Badge { width: 10.0 * F64(count * count), height: 10.0 } }
+fn fixed(_count: Int) -> Badge { Badge { width: 10.0, height: 10.0 } }
+fn growing(count: Int) -> Badge { Badge { width: 10.0 * F64(count * count), height: 10.0 } }
 
 // Places pins along one row, in the given order, at one unit for each pixel.
-fn groups_along(xs: [Int], measure: fn(Size) -> Badge) -> List<List<Int>> {
-  var forest = Forest.new(xs.map(x => Spot { x: x.floor_mod(world.size), y: 50 }), measure(1))
+fn groups_along(xs: [Int], measure: fn(Int) -> Badge) -> List<List<Int>> {
+  var forest = Forest.new(xs.map(x => Spot { x: x.floor_mod(world.size), y: 50 }), measure)
   ids = List<Size>.filled_by(xs.size, id => id)
   placed = merge_colliding(edit forest, ids, Scale { zoom: 0, units_per_pixel: 1.0 }, measure)
   placed.ids().map(id => forest.points_of(id)).sorted()

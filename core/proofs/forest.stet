@@ -8,6 +8,12 @@ pub spec fn Forest.extends(self, earlier: Forest) -> Bool {
     and every id, group in earlier.groups { identical(@groups[id], group) }
 }
 
+// Whether each group's badge is what `measure` gives for its count.
+pub spec fn Forest.is_measured_by(self, measure: fn(Int) -> Badge) -> Bool {
+  @badges.agree_with(measure)
+    and every group in @groups { identical(group.badge, measure(group.count)) }
+}
+
 pub spec fn Forest.has_all(self, ids: [Size]) -> Bool {
   every id in ids { id < @groups.size }
 }
