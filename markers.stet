@@ -4,14 +4,18 @@
 
 pub module
 
+// A program that imports this has to prove each `proved require` on a `pub` function in core/
+// again, for its own `measure`, which is slow and may fail. So functions that have one are
+// `internal`.
+must not panic
+must terminate
+
 import ./core/badges { InvalidBadge }
-import ./core/forest { Forest }
-import ./core/level { Scale }
+import ./core/pyramid { Pyramid }
 import ./core/rect { Rect }
-import ./core/rect_tree { RectTree }
 import ./core/spiral
 import ./core/view
-import ./core/world
+import ./core/world { Spot }
 
 // A latitude and a longitude, in degrees.
 pub type Point = world.Point
@@ -30,13 +34,12 @@ pub type Bounds = view.Bounds
 pub type Offset = view.Offset
 
 // A pixel is about a tenth of a millimeter at this zoom, and map libraries go no further.
-pub const zoom_limit = 30
+pub const zoom_limit = pyramid.zoom_limit
 
-// There's a level for each whole zoom from min_zoom to max_zoom. tile_size is the width of the
-// world at zoom 0, in pixels: 256 in Leaflet and Google Maps, and 512 in MapLibre and Mapbox.
-pub data Levels { min_zoom: Int = 0, max_zoom: Int, tile_size: Int = 256 }
-
-fn Levels.is_valid(self) -> Bool { 0 <= @min_zoom <= @max_zoom <= zoom_limit and @tile_size > 0 }
+// There's a level for each whole zoom from min_zoom, which is 0 by default, to max_zoom. tile_size
+// is the width of the world at zoom 0, in pixels: 256 by default, as in Leaflet and Google Maps,
+// and 512 in MapLibre and Mapbox.
+pub type Levels = pyramid.Levels
 
 // A point or a group of points to draw.
 pub data Marker {
@@ -84,21 +87,8 @@ Problem is Shown {
 }
 
 // The markers of every level.
-pub type Clusters {
-  points: List<Point>,
-  levels: Levels,
-  forest: Forest,
-  // Each level's badges, starting with max_zoom's.
-  placed: List<RectTree>,
-}
-  claim @levels.is_valid() and @placed.size == @levels.max_zoom - @levels.min_zoom + 1
-  claim every tree in @placed { @forest.is_partition(tree.ids(), @points.size) }
-  claim every depth in 1..@placed.size {
-    @forest.nests(@placed[depth].ids(), @placed[depth - 1].ids())
-  }
-  claim every depth, tree in @placed {
-    level.is_clear(@forest, tree, @levels.scale_at(@levels.max_zoom - depth))
-  }
+pub type Clusters { points: List<Point>, pyramid: Pyramid }
+  claim @points.size == @pyramid.point_count
 
 // Groups the points at each level. `measure` gives the badge for a count, and for 1 it gives a
 // single pin. It's called at most once for each count.
@@ -115,64 +105,30 @@ pub fn cluster(points: [Point], levels: Levels, measure: fn(Int) -> Badge) -> Cl
   }
 
   if not levels.is_valid() { fail :invalid_levels }
-  if points.find_where(point => not point.is_valid()) is some(index) { fail :invalid_point(index) }
-
-  build(points, levels, measure) catch bad { fail :invalid_badge(bad.count) }
-}
-
-fn build(points: [Point], levels: Levels, measure: fn(Int) -> Badge) -> Clusters
-    fails InvalidBadge {
-  proved require levels.is_valid()
-
-  claim if succeeds { result.point_count() == points.size }
-  claim if succeeds { result.forest.is_measured_by(measure) }
-
-  spots = points.map(world.project)
-  var forest = Forest.new(spots, measure)
-  var ids = List<Size>.filled_by(spots.size, id => id)
-  proof forest.pins_are_a_partition(ids)
-  ids.sort_with((a, b) => spots[a].precedes(spots[b]))
-  prove forest.is_partition(ids, points.size)
-
-  // Points on the very same spot are merged first, at a scale where badges have no size. Otherwise
-  // a neighbor could take one of them, move away and leave the rest.
-  exact = Scale { zoom: levels.max_zoom, units_per_pixel: 0.0 }
-  ids = level.merge_colliding(edit forest, ids, exact, measure).ids()
-
-  var placed = List<RectTree>()
-  for zoom in reverse levels.min_zoom..levels.max_zoom + 1 {
-    invariant placed.size == levels.max_zoom + 1 - zoom
-    invariant forest.is_partition(ids, points.size)
-    invariant every done in placed { forest.is_partition(done.ids(), points.size) }
-    invariant if placed.last() is some(last) { ids == last.ids() }
-    invariant every depth in 1..placed.size {
-      forest.nests(placed[depth].ids(), placed[depth - 1].ids())
-    }
-
-    invariant every depth, done in placed {
-      level.is_clear(forest, done, levels.scale_at(levels.max_zoom - depth))
-    }
-
-    spec earlier = forest
-    tree = level.merge_colliding(edit forest, ids, levels.scale_at(zoom), measure)
-    prove every done in placed { forest.is_partition(done.ids(), points.size) } by {
-      forest.keeps_partition(earlier, done.ids(), points.size)
-    }
-
-    ids = tree.ids()
-    placed.push(tree)
+  built = Pyramid.new(project_all(points), levels, measure) catch InvalidBadge(bad) {
+    fail :invalid_badge(bad.count)
   }
 
-  Clusters { points, levels, forest, placed }
+  Clusters { points, pyramid: built }
 }
 
-fn Levels.scale_at(self, zoom: Int) -> Scale {
-  Scale { zoom, units_per_pixel: world.units_per_pixel(F64(zoom), @tile_size) }
+fn project_all(points: [Point]) -> List<Spot> fails Problem {
+  claim if succeeds { result.size == points.size }
+
+  var spots = List<Spot>()
+  for index, point in points {
+    if not point.is_valid() { fail :invalid_point(index) }
+
+    // allow(slow-guard): its only loop is in a remainder.
+    spots.push(world.project(point))
+  }
+
+  spots
 }
 
 // All the markers of a level. A zoom outside the levels gets the nearest one's.
 pub fn Clusters.markers_at(self, zoom: Int) -> List<Marker> {
-  claim result.map(marker => marker.id) == @level_at(zoom).ids()
+  claim result.map(marker => marker.id) == @pyramid.level_at(zoom).ids()
   claim every marker in result { identical(marker, @marker(marker.id)) }
 
   // Each point is in exactly one marker, and the counts are right.
@@ -186,14 +142,13 @@ pub fn Clusters.markers_at(self, zoom: Int) -> List<Marker> {
   // No two badges overlap, or even touch.
   claim every at, marker in result {
     every other in result[..at] {
-      not @footprint(marker, F64(@nearest_level(zoom)))
-        .touches(@footprint(other, F64(@nearest_level(zoom))))
+      not @footprint(marker, F64(@pyramid.nearest_level(zoom)))
+        .touches(@footprint(other, F64(@pyramid.nearest_level(zoom))))
     }
   }
 
-  ids = @level_at(zoom).ids()
-  proof level.clear_means_apart(@forest, @level_at(zoom), @levels.scale_at(@nearest_level(zoom)))
-  @markers_for(ids)
+  proof @pyramid.badges_are_apart(zoom)
+  @markers_for(@pyramid.level_at(zoom).ids())
 }
 
 // The markers whose badges show in a viewport, even in part. A fractional zoom gets the level below
@@ -201,13 +156,17 @@ pub fn Clusters.markers_at(self, zoom: Int) -> List<Marker> {
 // the screen is wider than the world.
 pub fn Clusters.markers_in(self, viewport: Viewport) -> List<Marker> fails Problem {
   check_viewport(viewport)
-  @markers_touching(view.viewport_area(viewport, @levels.tile_size), viewport.zoom)
+
+  // allow(slow-guard): its only loop is in a remainder.
+  @markers_touching(view.viewport_area(viewport, @pyramid.levels.tile_size), viewport.zoom)
 }
 
 // The same as `markers_in`, for a map that gives its edges. They may cross the date line.
 pub fn Clusters.markers_within(self, bounds: Bounds, zoom: F64) -> List<Marker> fails Problem {
   if not bounds.is_valid() { fail :invalid_bounds }
   check_zoom(zoom)
+
+  // allow(slow-guard): its only loop is in a remainder.
   @markers_touching(view.bounds_area(bounds), zoom)
 }
 
@@ -215,7 +174,9 @@ pub fn Clusters.markers_within(self, bounds: Bounds, zoom: F64) -> List<Marker> 
 pub fn Clusters.to_screen(self, position: Point, viewport: Viewport) -> Offset fails Problem {
   if not position.is_valid() { fail :invalid_position }
   check_viewport(viewport)
-  view.to_screen(position, viewport, @levels.tile_size)
+
+  // allow(slow-guard): its only loop is in a remainder.
+  view.to_screen(position, viewport, @pyramid.levels.tile_size)
 }
 
 // The indexes of a marker's points, in rising order.
@@ -223,8 +184,8 @@ pub fn Clusters.points_of(self, id: Int) -> List<Int> fails Problem {
   claim fails == @members(id).is_empty()
   claim if succeeds { is_permutation(result, @members(id)) }
 
-  if not 0 <= id < @forest.groups.size { fail :unknown_marker(id) }
-  @forest.points_of(id)
+  if not 0 <= id < @pyramid.forest.groups.size { fail :unknown_marker(id) }
+  @pyramid.forest.points_of(id)
 }
 
 // Arranges a marker's points in a spiral around it, which is how to show those of a group that
@@ -232,8 +193,8 @@ pub fn Clusters.points_of(self, id: Int) -> List<Int> fails Problem {
 // markers.
 pub fn Clusters.fan_out(self, id: Int) -> List<Leg> fails Problem {
   members = @points_of(id)
-  pin = @forest.groups[members[0]].badge
-  offsets = spiral.offsets(members.size, pin, @forest.groups[id].badge)
+  pin = @pyramid.forest.groups[members[0]].badge
+  offsets = spiral.offsets(members.size, pin, @pyramid.forest.groups[id].badge)
   List.filled_by(members.size, at => Leg { point_index: members[at], offset: offsets[at] })
 }
 
@@ -243,49 +204,52 @@ fn check_viewport(viewport: Viewport) fails Problem {
 }
 
 fn check_zoom(zoom: F64) fails Problem {
-  if zoom.is_nan() or zoom.abs() > F64(zoom_limit) { fail :invalid_zoom }
+  if not is_valid_zoom(zoom) { fail :invalid_zoom }
 }
 
+fn is_valid_zoom(zoom: F64) -> Bool { -F64(zoom_limit) <= zoom <= F64(zoom_limit) }
+
 fn Clusters.markers_touching(self, area: Rect, zoom: F64) -> List<Marker> {
-  whole_zoom = zoom.floor().to_int() else panic("the zoom has been checked")
-  placed = @level_at(whole_zoom)
+  proved require is_valid_zoom(zoom)
+
+  whole_zoom = zoom.floor().to_int() else never
+  placed = @pyramid.level_at(whole_zoom)
 
   // The tree has what each badge covers at the level's own zoom. It covers less further in, so the
   // tree's answers need sifting. Below min_zoom it covers more, and the tree would miss some.
-  ids = if whole_zoom < @levels.min_zoom { placed.ids() } else { placed.ids_touching(area) }
-  units_per_pixel = world.units_per_pixel(zoom, @levels.tile_size)
-  shown = ids.filter(id => @forest.groups[id].footprint(units_per_pixel).touches(area))
+  ids = if whole_zoom < @pyramid.levels.min_zoom { placed.ids() } else { placed.ids_touching(area) }
+  units_per_pixel = world.units_per_pixel(zoom, @pyramid.levels.tile_size)
+  shown = ids.filter(id => @pyramid.forest.groups[id].footprint(units_per_pixel).touches(area))
   @markers_for(shown)
 }
 
-fn Clusters.nearest_level(self, zoom: Int) -> Int { zoom.clamp(@levels.min_zoom, @levels.max_zoom) }
-
-fn Clusters.level_at(self, zoom: Int) -> read RectTree {
-  @placed[@levels.max_zoom - @nearest_level(zoom)]
-}
-
 fn Clusters.markers_for(self, ids: [Size]) -> List<Marker> {
+  proved require @pyramid.forest.has_all(ids)
+
   claim result.size == ids.size
   claim every at, marker in result { identical(marker, @marker(ids[at])) }
   claim every at, marker in result {
     marker.id == ids[at] and marker.count == @members(marker.id).size > 0
   }
 
-  claim result.sum(marker => marker.count) == @forest.tally_all(ids, none)
+  claim result.sum(marker => marker.count) == @pyramid.forest.tally_all(ids, none)
   claim every point: Int {
-    result.sum(marker => @members(marker.id).count_of(point)) == @forest.tally_all(ids, point)
+    result.sum(marker => @members(marker.id).count_of(point))
+      == @pyramid.forest.tally_all(ids, point)
   }
 
   ids.map(id => @marker(id))
 }
 
 fn Clusters.marker(self, id: Size) -> Marker {
+  proved require id < @pyramid.forest.groups.size
+
   claim result.id == id and result.count == @members(id).size > 0
 
-  group = @forest.groups[id]
+  group = @pyramid.forest.groups[id]
   kind: Kind = match group.merge {
     none => :pin
-    some(merge) if merge.zoom < @levels.max_zoom => :splits_at(merge.zoom + 1)
+    some(merge) if merge.zoom < @pyramid.levels.max_zoom => :splits_at(merge.zoom + 1)
     some(_) => :never_splits
   }
 
@@ -299,15 +263,15 @@ pub spec fn Clusters.point_count(self) -> Int { @points.size }
 
 // The points of the marker with this id, which `points_of` returns.
 pub spec fn Clusters.members(self, id: Int) -> [Int] {
-  if @forest.groups.get(id) is some(group) { group.points } else { [] }
+  if @pyramid.forest.groups.get(id) is some(group) { group.points } else { [] }
 }
 
 // What a marker's badge covers on the map at some zoom.
 spec fn Clusters.footprint(self, marker: Marker, zoom: F64) -> Rect {
   rect.footprint(
-    @forest.groups[marker.id].spot,
+    @pyramid.forest.groups[marker.id].spot,
     marker.badge,
-    world.units_per_pixel(zoom, @levels.tile_size),
+    world.units_per_pixel(zoom, @pyramid.levels.tile_size),
   )
 }
 
@@ -322,7 +286,7 @@ pub proof fn Clusters.zooming_in_only_splits(self, zoom: Int, next_zoom: Int) {
     }
   }
 
-  inner_ids = @level_at(next_zoom).ids()
-  outer_ids = @level_at(zoom).ids()
-  prove @forest.nests(outer_ids, inner_ids)
+  inner_ids = @pyramid.level_at(next_zoom).ids()
+  outer_ids = @pyramid.level_at(zoom).ids()
+  prove @pyramid.forest.nests(outer_ids, inner_ids)
 }

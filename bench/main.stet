@@ -21,8 +21,8 @@ fn Layout.point(self, index: Int, edit rng: random.Rng) -> Point {
 }
 
 fn Layout.measure(self, count: Int) -> Badge {
-  side = if self is :giant_among_small { 20 * count } else { 20 + 6 * "{count}".size }
-  Badge { width: F64(side), height: F64(side) }
+  side = if self is :giant_among_small { 20.0 * F64(count) } else { F64(20 + 6 * "{count}".size) }
+  Badge { width: side, height: side }
 }
 
 fn time(layout: Layout, size: Size) {

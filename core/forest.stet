@@ -41,7 +41,7 @@ pub fn Forest.new(spots: [Spot], measure: fn(Int) -> Badge) -> Forest fails Inva
   }
 
   claim if succeeds {
-    every id, group in result.groups { group.points == [id] }
+    every id, group in result.groups { group.points == [id] and group.merge is none }
   }
 
   var kept = Badges.new()
@@ -55,7 +55,10 @@ pub fn Forest.new(spots: [Spot], measure: fn(Int) -> Badge) -> Forest fails Inva
 }
 
 // Adds the group that a merge makes, at the center of its points, and returns its id.
-pub fn Forest.add(edit self, merge: Merge, measure: fn(Int) -> Badge) -> Size fails InvalidBadge {
+internal fn Forest.add(edit self, merge: Merge, measure: fn(Int) -> Badge) -> Size
+    fails InvalidBadge {
+  proved require @can_merge(merge)
+
   claim @extends(old self)
   claim if succeeds and (old self).is_measured_by(measure) { @is_measured_by(measure) }
   claim if succeeds { result == old @groups.size and @groups.size == result + 1 }
@@ -63,14 +66,27 @@ pub fn Forest.add(edit self, merge: Merge, measure: fn(Int) -> Badge) -> Size fa
     @groups[result].points == @groups[merge.first].points + @groups[merge.second].points
   }
 
+  badge = @badges.for_count(@merged_count(merge), measure)
+  @groups.push(@merged_group(merge, badge))
+  @groups.size - 1
+}
+
+// These two are apart from `add` because a claim can't prove a guard in code that takes `measure`,
+// which is compiled again for each caller.
+fn Forest.merged_count(self, merge: Merge) -> Size {
+  proved require @can_merge(merge)
+
+  @groups[merge.first].count + @groups[merge.second].count
+}
+
+fn Forest.merged_group(self, merge: Merge, badge: Badge) -> Group {
+  proved require @can_merge(merge)
+
   first = @groups[merge.first]
   second = @groups[merge.second]
-  count = first.count + second.count
   spot = world.center_of(first.spot, first.count, second.spot, second.count)
   points: ProofOnly<List<Int>> = proof_only(first.points + second.points)
-  badge = @badges.for_count(count, measure)
-  @groups.push(Group { spot, count, badge, merge, points })
-  @groups.size - 1
+  Group { spot, count: @merged_count(merge), badge, merge, points }
 }
 
 // The indexes of a group's points, in rising order.
@@ -78,19 +94,22 @@ pub fn Forest.points_of(self, id: Size) -> List<Int> {
   require id < @groups.size
 
   claim result.size == @groups[id].count
+  claim every point in result { 0 <= point < @groups.size }
   claim every point: Int { result.count_of(point) == @groups[id].points.count_of(point) }
 
   // This doesn't recurse, since a crowd that's merged one pin at a time is as deep as it's large.
   var points = List<Int>(), waiting: List<Size> = [id]
-  while waiting.pop() is some(next) {
+  group_count = 2 * @groups[id].count - 1  // Its pins, and the merges that joined them
+  for visited in 0..group_count {
     invariant @has_all(waiting)
     invariant points.size + @tally_all(waiting, none) == @groups[id].count
     invariant every point: Int {
       points.count_of(point) + @tally_all(waiting, point) == @tally(id, point)
     }
 
-    decreases 2 * @tally_all(waiting, none) - waiting.size
+    invariant visited + 2 * @tally_all(waiting, none) - waiting.size == group_count
 
+    next = waiting.pop() else never
     if @groups[next].merge is some(merge) {
       waiting.push(merge.first)
       waiting.push(merge.second)

@@ -12,13 +12,13 @@ pub data Scale { zoom: Int, units_per_pixel: F64 }
 // Places the groups one at a time, so that those that are placed never touch each other. It's
 // fastest if groups that are close on the map are close in the list, and the result's slots keep
 // that order.
-pub fn merge_colliding(
+internal fn merge_colliding(
   edit forest: Forest,
   ids: [Size],
   scale: Scale,
   measure: fn(Int) -> Badge,
 ) -> RectTree fails InvalidBadge {
-  proved require forest.has_all(ids)
+  proved require forest.has_all(ids) and forest.tally_all(ids, none) <= Size.largest()
 
   claim forest.extends(old forest)
   claim if succeeds and (old forest).is_measured_by(measure) { forest.is_measured_by(measure) }
@@ -63,6 +63,7 @@ fn absorb_neighbors(
   measure: fn(Int) -> Badge,
 ) -> Entry fails InvalidBadge {
   proved require id < forest.groups.size and is_clear(forest, placed, scale)
+  proved require tally_placed(forest, placed.slots, none) + forest.tally(id, none) <= Size.largest()
 
   claim forest.extends(old forest)
   claim if succeeds and (old forest).is_measured_by(measure) { forest.is_measured_by(measure) }
@@ -106,8 +107,7 @@ fn absorb_neighbors(
       }
 
       // Each merge moves the badge, and may take it clear of a neighbor that it touched before.
-      if placed.slots[slot] is some(neighbor) and neighbor.rect.touches(entry.rect) {
-        placed.set(slot, none)
+      if placed.remove_if_touching(slot, entry.rect) is some(neighbor) {
         merge = Merge { first: neighbor.id, second: entry.id, zoom: scale.zoom }
         spec earlier = forest
         merged = forest.add(merge, measure)
@@ -120,6 +120,8 @@ fn absorb_neighbors(
 
 // The slots of the placed groups that an entry touches.
 fn nearest_first(forest: Forest, placed: RectTree, entry: Entry) -> List<Size> {
+  proved require entry.id < forest.groups.size and forest.has_all(placed.ids())
+
   claim every slot: Size { result.has(slot) == placed.is_touching(slot, entry.rect) }
 
   spot = forest.groups[entry.id].spot
@@ -129,5 +131,7 @@ fn nearest_first(forest: Forest, placed: RectTree, entry: Entry) -> List<Size> {
 }
 
 fn entry_for(forest: Forest, id: Size, scale: Scale) -> Entry {
+  proved require id < forest.groups.size
+
   Entry { id, rect: forest.groups[id].footprint(scale.units_per_pixel) }
 }

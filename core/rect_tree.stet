@@ -46,8 +46,10 @@ pub fn RectTree.ids(self) -> List<Size> {
   @slots.filter_map(entry => entry?.id)
 }
 
-pub fn RectTree.id_at(self, slot: Size) -> Size {
-  @slots[slot]?.id else panic("the slot is in use")
+internal fn RectTree.id_at(self, slot: Size) -> Size {
+  proved require slot < @slots.size and @slots[slot] is not none
+
+  @slots[slot]?.id else never
 }
 
 // Fills a slot, or empties it.
@@ -70,6 +72,16 @@ pub fn RectTree.set(edit self, slot: Size, entry: Entry?) {
   }
 }
 
+// Empties a slot if its rectangle touches an area, and returns what it held.
+internal fn RectTree.remove_if_touching(edit self, slot: Size, area: Rect) -> Entry? {
+  proved require slot < @slots.size
+
+  entry = try @slots[slot]
+  if not entry.rect.touches(area) { return none }
+  @set(slot, none)
+  entry
+}
+
 fn bounds_of(slots: [Entry?]) -> Rect? {
   claim every entry in slots { rect.covers(result, entry?.rect) }
 
@@ -79,6 +91,8 @@ fn bounds_of(slots: [Entry?]) -> Rect? {
 }
 
 pub fn RectTree.ids_touching(self, area: Rect) -> List<Size> {
+  claim every id in result { @ids().has(id) }
+
   @touching(area).map(slot => @id_at(slot))
 }
 
@@ -98,7 +112,7 @@ pub fn RectTree.touching(self, area: Rect) -> List<Size> {
 
 fn RectTree.search(self, node: Size, area: Rect, edit found: List<Size>) {
   require root <= node < @bounds.size
-  decreases @bounds.size - node
+  decreases u64(node).leading_zeros()  // A child has one more bit than its parent.
 
   claim every slot: Size {
     found.count_of(slot)
@@ -122,7 +136,6 @@ fn RectTree.search(self, node: Size, area: Rect, edit found: List<Size>) {
 
   leaf = node - @bounds.size / 2
   if leaf < 0 {
-    // allow(deep-input): the tree is balanced, so a million slots make it 17 deep.
     @search(2 * node, area, edit found)
     @search(2 * node + 1, area, edit found)
     return

@@ -13,6 +13,8 @@ const pitch = 1.05
 // Each badge is taken as the circle around it. The pins' centers are at least a diagonal apart,
 // both along the spiral and from one turn to the next, so their circles don't overlap.
 pub fn offsets(count: Size, pin: Badge, hub: Badge) -> List<Offset> {
+  claim result.size == count
+
   spacing = diagonal(pin)
   hub_center = center_of(hub)
   pin_center = center_of(pin)

@@ -15,6 +15,8 @@ pub fn Viewport.is_valid(self) -> Bool {
 }
 
 pub fn viewport_area(viewport: Viewport, tile_size: Int) -> Rect {
+  require viewport.is_valid()
+
   screen = Badge { width: viewport.width, height: viewport.height }
   rect.footprint(
     world.project(viewport.center),
@@ -25,6 +27,8 @@ pub fn viewport_area(viewport: Viewport, tile_size: Int) -> Rect {
 
 // Where a point is, from the top left corner, in the copy of the world that's nearest the center.
 pub fn to_screen(point: Point, viewport: Viewport, tile_size: Int) -> Offset {
+  require point.is_valid(), viewport.is_valid()
+
   center = world.project(viewport.center)
   spot = world.project(point)
   units_per_pixel = world.units_per_pixel(viewport.zoom, tile_size)
@@ -34,16 +38,26 @@ pub fn to_screen(point: Point, viewport: Viewport, tile_size: Int) -> Offset {
   }
 }
 
+fn Bounds.north_west(self) -> Point { Point { latitude: @north, longitude: @west } }
+fn Bounds.south_west(self) -> Point { Point { latitude: @south, longitude: @west } }
+
 pub fn Bounds.is_valid(self) -> Bool {
-  -90.0 <= @south <= @north <= 90.0 and (@east - @west).is_finite()
+  @north_west().is_valid()
+    and @south_west().is_valid()
+    and @south <= @north
+    and (@east - @west).is_finite()
 }
 
 // Some maps write a view across the date line as 170 to -170, and others as 170 to 190.
 pub fn bounds_area(bounds: Bounds) -> Rect {
+  require bounds.is_valid()
+
   turns = (bounds.east - bounds.west) / 360.0
-  share = if turns < 0.0 { turns - turns.floor() } else { min(turns, 1.0) }
-  width = (share * F64(world.size)).ceil().to_int() else panic("a share is from 0 to 1")
-  corner = world.project(Point { latitude: bounds.north, longitude: bounds.west })
-  bottom = world.project(Point { latitude: bounds.south, longitude: bounds.west }).y
+  share = if turns < 0.0 { turns - turns.floor() } else { turns }
+
+  // Going round more than once covers no more of the map.
+  width = (share * F64(world.size)).ceil().to_int_clamped(0, world.size)
+  corner = world.project(bounds.north_west())
+  bottom = world.project(bounds.south_west()).y
   Rect { left: corner.x, top: corner.y, right: corner.x + width, bottom }
 }

@@ -17,16 +17,22 @@ pub data Spot { x: Coordinate, y: Coordinate }
 
 // Any longitude has one meaning, and a map that's been dragged round the world reports those past
 // 180. A latitude past 90 has none, and is usually a longitude in the wrong field.
-pub fn Point.is_valid(self) -> Bool { @latitude.abs() <= 90.0 and @longitude.is_finite() }
+pub fn Point.is_valid(self) -> Bool { @latitude.abs() <= 90.0 and x_of(@longitude) is not none }
+
+// This is none if the longitude isn't finite.
+fn x_of(longitude: F64) -> Coordinate? {
+  east = (longitude % 360.0) / 360.0 + 0.5
+  x = try (east * F64(size)).round().to_int()
+  x.floor_mod(size)
+}
 
 // The map ends at about 85.05 degrees north and south. A point beyond that goes on its edge.
 pub fn project(point: Point) -> Spot {
   require point.is_valid()
 
-  east = (point.longitude % 360.0) / 360.0 + 0.5
+  x = x_of(point.longitude) else never
   south = 0.5 - point.latitude.to_radians().tan().asinh() / tau
-  x = (east * F64(size)).round().to_int() else panic("a longitude is within a turn of the map")
-  Spot { x: x.floor_mod(size), y: (south * F64(size)).round().to_int_clamped(0, size - 1) }
+  Spot { x, y: (south * F64(size)).round().to_int_clamped(0, size - 1) }
 }
 
 pub fn unproject(spot: Spot) -> Point {

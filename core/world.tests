@@ -15,6 +15,10 @@ test "longitudes wrap, and the poles are on the map's edges" {
   expect at(90.0, 0.0).y == 0 and at(-90.0, 0.0).y == size - 1
 }
 
+test "any finite longitude is valid" (longitude: F64) {
+  expect Point { latitude: 0.0, longitude }.is_valid() == longitude.is_finite()
+}
+
 test "every valid point has a spot" (point: Point) {
   if point.is_valid() { expect unproject(project(point)).is_valid() }
 }

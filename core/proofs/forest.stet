@@ -2,10 +2,11 @@
 
 part of forest
 
-// Whether this forest has all of an earlier one's groups, unchanged.
+// Whether this forest has all of an earlier one's groups, unchanged, and has only added merges.
 pub spec fn Forest.extends(self, earlier: Forest) -> Bool {
   @groups.size >= earlier.groups.size
     and every id, group in earlier.groups { identical(@groups[id], group) }
+    and every id in earlier.groups.size..@groups.size { @groups[id].merge is not none }
 }
 
 // Whether each group's badge is what `measure` gives for its count.
@@ -16,6 +17,12 @@ pub spec fn Forest.is_measured_by(self, measure: fn(Int) -> Badge) -> Bool {
 
 pub spec fn Forest.has_all(self, ids: [Size]) -> Bool {
   every id in ids { id < @groups.size }
+}
+
+spec fn Forest.can_merge(self, merge: Merge) -> Bool {
+  merge.first < @groups.size
+    and merge.second < @groups.size
+    and @groups[merge.first].count + @groups[merge.second].count <= Size.largest()
 }
 
 // How many times a group has a point or, if no point is given, the number on its badge. Merging

@@ -1,0 +1,100 @@
+// All the zoom levels, each made from the next one in.
+
+part proofs/pyramid
+
+import ./badges { InvalidBadge }
+import ./forest { Forest }
+import ./level { Scale }
+import ./rect { Badge }
+import ./rect_tree { RectTree }
+import ./world { Spot }
+
+pub const zoom_limit = 30
+
+pub data Levels { min_zoom: Int = 0, max_zoom: Int, tile_size: Int = 256 }
+
+pub fn Levels.is_valid(self) -> Bool {
+  0 <= @min_zoom <= @max_zoom <= zoom_limit and @tile_size > 0
+}
+
+fn Levels.scale_at(self, zoom: Int) -> Scale {
+  Scale { zoom, units_per_pixel: world.units_per_pixel(F64(zoom), @tile_size) }
+}
+
+pub type Pyramid {
+  pub readonly levels: Levels,
+  pub readonly point_count: Size,
+  pub readonly forest: Forest,
+  // Each level's badges, starting with max_zoom's.
+  placed: List<RectTree>,
+}
+  claim @levels.is_valid() and @placed.size == @levels.max_zoom - @levels.min_zoom + 1
+  claim every id, group in @forest.groups { (group.merge is none) == (id < @point_count) }
+  claim every tree in @placed { @forest.is_partition(tree.ids(), @point_count) }
+  claim every depth in 1..@placed.size {
+    @forest.nests(@placed[depth].ids(), @placed[depth - 1].ids())
+  }
+  claim every depth, tree in @placed {
+    level.is_clear(@forest, tree, @levels.scale_at(@levels.max_zoom - depth))
+  }
+
+pub fn Pyramid.new(spots: [Spot], levels: Levels, measure: fn(Int) -> Badge) -> Pyramid
+    fails InvalidBadge {
+  require levels.is_valid()
+
+  claim if succeeds { result.levels == levels and result.point_count == spots.size }
+  claim if succeeds { result.forest.is_measured_by(measure) }
+
+  var forest = Forest.new(spots, measure)
+  var ids = pins_in_z_order(forest)
+
+  // Points on the very same spot are merged first, at a scale where badges have no size. Otherwise
+  // a neighbor could take one of them, move away and leave the rest.
+  exact = Scale { zoom: levels.max_zoom, units_per_pixel: 0.0 }
+  ids = level.merge_colliding(edit forest, ids, exact, measure).ids()
+
+  var placed = List<RectTree>()
+  for zoom in reverse levels.min_zoom..levels.max_zoom + 1 {
+    invariant placed.size == levels.max_zoom + 1 - zoom
+    invariant forest.is_partition(ids, spots.size)
+    invariant every done in placed { forest.is_partition(done.ids(), spots.size) }
+    invariant if placed.last() is some(last) { ids == last.ids() }
+    invariant every depth in 1..placed.size {
+      forest.nests(placed[depth].ids(), placed[depth - 1].ids())
+    }
+
+    invariant every depth, done in placed {
+      level.is_clear(forest, done, levels.scale_at(levels.max_zoom - depth))
+    }
+
+    spec earlier = forest
+    tree = level.merge_colliding(edit forest, ids, levels.scale_at(zoom), measure)
+    prove every done in placed { forest.is_partition(done.ids(), spots.size) } by {
+      forest.keeps_partition(earlier, done.ids(), spots.size)
+    }
+
+    ids = tree.ids()
+    placed.push(tree)
+  }
+
+  Pyramid { levels, point_count: spots.size, forest, placed }
+}
+
+fn pins_in_z_order(forest: Forest) -> List<Size> {
+  proved require every id, group in forest.groups { group.points == [id] }
+
+  claim forest.is_partition(result, forest.groups.size)
+
+  var ids = List<Size>.filled_by(forest.groups.size, id => id)
+  proof forest.pins_are_a_partition(ids)
+  ids.sort_with((a, b) => forest.groups[a].spot.precedes(forest.groups[b].spot))
+  ids
+}
+
+pub fn Pyramid.nearest_level(self, zoom: Int) -> Int {
+  zoom.clamp(@levels.min_zoom, @levels.max_zoom)
+}
+
+pub fn Pyramid.level_at(self, zoom: Int) -> read RectTree {
+  @placed[@levels.max_zoom - @nearest_level(zoom)]
+}
