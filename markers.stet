@@ -155,6 +155,12 @@ pub fn Clusters.markers_at(self, zoom: Int) -> List<Marker> {
 // it, whose badges are then further apart than they need to be. Each marker is listed once, even if
 // the screen is wider than the world.
 pub fn Clusters.markers_in(self, viewport: Viewport) -> List<Marker> fails Problem {
+  claim succeeds == (viewport.is_valid() and is_valid_zoom(viewport.zoom))
+  claim if succeeds {
+    screen = view.viewport_area(viewport, @pyramid.levels.tile_size)
+    @is_what_shows(result, @markers_at(level_below(viewport.zoom)), screen, viewport.zoom)
+  }
+
   check_viewport(viewport)
 
   // allow(slow-guard): its only loop is in a remainder.
@@ -163,6 +169,11 @@ pub fn Clusters.markers_in(self, viewport: Viewport) -> List<Marker> fails Probl
 
 // The same as `markers_in`, for a map that gives its edges. They may cross the date line.
 pub fn Clusters.markers_within(self, bounds: Bounds, zoom: F64) -> List<Marker> fails Problem {
+  claim succeeds == (bounds.is_valid() and is_valid_zoom(zoom))
+  claim if succeeds {
+    @is_what_shows(result, @markers_at(level_below(zoom)), view.bounds_area(bounds), zoom)
+  }
+
   if not bounds.is_valid() { fail :invalid_bounds }
   check_zoom(zoom)
 
@@ -212,21 +223,19 @@ fn is_valid_zoom(zoom: F64) -> Bool { -F64(zoom_limit) <= zoom <= F64(zoom_limit
 fn Clusters.markers_touching(self, area: Rect, zoom: F64) -> List<Marker> {
   proved require is_valid_zoom(zoom)
 
-  whole_zoom = zoom.floor().to_int() else never
-  placed = @pyramid.level_at(whole_zoom)
+  claim @is_what_shows(result, @markers_at(level_below(zoom)), area, zoom)
 
-  // The tree has what each badge covers at the level's own zoom. It covers less further in, so the
-  // tree's answers need sifting. Below min_zoom it covers more, and the tree would miss some.
-  ids = if whole_zoom < @pyramid.levels.min_zoom { placed.ids() } else { placed.ids_touching(area) }
+  whole_zoom = zoom.floor().to_int() else never
+  prove whole_zoom == level_below(zoom)
   units_per_pixel = world.units_per_pixel(zoom, @pyramid.levels.tile_size)
-  shown = ids.filter(id => @pyramid.forest.groups[id].footprint(units_per_pixel).touches(area))
-  @markers_for(shown)
+  @markers_for(@pyramid.ids_showing(whole_zoom, area, units_per_pixel))
 }
 
 fn Clusters.markers_for(self, ids: [Size]) -> List<Marker> {
   proved require @pyramid.forest.has_all(ids)
 
   claim result.size == ids.size
+  claim every id: Size { result.count(marker => marker.id == id) == ids.count_of(id) }
   claim every at, marker in result { identical(marker, @marker(ids[at])) }
   claim every at, marker in result {
     marker.id == ids[at] and marker.count == @members(marker.id).size > 0
@@ -273,6 +282,24 @@ spec fn Clusters.footprint(self, marker: Marker, zoom: F64) -> Rect {
     marker.badge,
     world.units_per_pixel(zoom, @pyramid.levels.tile_size),
   )
+}
+
+spec fn level_below(zoom: F64) -> Int { zoom.floor().to_int_clamped() }
+
+// `shown` has each of a level's markers whose badge touches an area, once, and nothing else.
+spec fn Clusters.is_what_shows(
+  self,
+  shown: [Marker],
+  level: [Marker],
+  area: Rect,
+  zoom: F64,
+) -> Bool {
+  every marker in shown {
+    any other in level { identical(marker, other) }
+  }
+    and every marker in level {
+      shown.count(other => other.id == marker.id) == Int(@footprint(marker, zoom).touches(area))
+    }
 }
 
 // Each marker's points are all in one marker of the next level out.

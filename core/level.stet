@@ -4,7 +4,7 @@ part proofs/level
 
 import ./badges { InvalidBadge }
 import ./forest { Forest, Merge }
-import ./rect { Badge }
+import ./rect { Badge, Rect }
 import ./rect_tree { Entry, RectTree }
 
 pub data Scale { zoom: Int, units_per_pixel: F64 }

@@ -5,7 +5,7 @@ part proofs/pyramid
 import ./badges { InvalidBadge }
 import ./forest { Forest }
 import ./level { Scale }
-import ./rect { Badge }
+import ./rect { Badge, Rect }
 import ./rect_tree { RectTree }
 import ./world { Spot }
 
@@ -97,4 +97,31 @@ pub fn Pyramid.nearest_level(self, zoom: Int) -> Int {
 
 pub fn Pyramid.level_at(self, zoom: Int) -> read RectTree {
   @placed[@levels.max_zoom - @nearest_level(zoom)]
+}
+
+// The groups of a level whose badges touch an area, when they're drawn at some scale.
+pub fn Pyramid.ids_showing(self, zoom: Int, area: Rect, units_per_pixel: F64) -> List<Size> {
+  claim every id in result { @level_at(zoom).ids().has(id) }
+  claim every id in @level_at(zoom).ids() {
+    result.count_of(id) == Int(@forest.groups[id].footprint(units_per_pixel).touches(area))
+  }
+
+  // The tree has what each badge covers at the level's own zoom. It covers less further in, so the
+  // tree's answers need sifting. Below min_zoom it covers more, and the tree would miss some.
+  placed = @level_at(zoom)
+  scale = @levels.scale_at(@nearest_level(zoom))
+  can_use_tree = 0.0 <= units_per_pixel <= scale.units_per_pixel
+  ids = if can_use_tree { placed.ids_touching(area) } else { placed.ids() }
+  prove every id in placed.ids() {
+    if @forest.groups[id].footprint(units_per_pixel).touches(area) { ids.count_of(id) == 1 }
+  } by {
+    level.is_listed_once(@forest, placed, scale, id)
+    if can_use_tree {
+      group = @forest.groups[id]
+      rect.covers_less_further_in(group.spot, group.badge, units_per_pixel, scale.units_per_pixel)
+      level.is_found_once(@forest, placed, scale, id, area)
+    }
+  }
+
+  ids.filter(id => @forest.groups[id].footprint(units_per_pixel).touches(area))
 }

@@ -95,3 +95,29 @@ pub proof fn apart_in_every_copy(
 
   claim not (a.has(x, y) and b.has(x + turns * world.size, y))
 }
+
+// Zooming in only shrinks what a badge covers on the map.
+pub proof fn covers_less_further_in(spot: Spot, badge: Badge, inner: F64, outer: F64) {
+  require 0.0 <= inner <= outer
+
+  claim covers(footprint(spot, badge, outer), footprint(spot, badge, inner))
+
+  reaches_less_further_in(badge.width * badge.anchor_x, inner, outer)
+  reaches_less_further_in(badge.height * badge.anchor_y, inner, outer)
+  reaches_less_further_in(badge.width * (1.0 - badge.anchor_x), inner, outer)
+  reaches_less_further_in(badge.height * (1.0 - badge.anchor_y), inner, outer)
+}
+
+proof fn reaches_less_further_in(pixels: F64, inner: F64, outer: F64) {
+  require 0.0 <= inner <= outer
+
+  claim reach(pixels, inner) <= reach(pixels, outer)
+
+  if pixels * inner > 0.0 {
+    prove pixels > 0.0
+    prove inner > 0.0
+    prove pixels * inner <= pixels * outer
+  } else {
+    prove reach(pixels, inner) == 0
+  }
+}

@@ -92,6 +92,9 @@ fn bounds_of(slots: [Entry?]) -> Rect? {
 
 pub fn RectTree.ids_touching(self, area: Rect) -> List<Size> {
   claim every id in result { @ids().has(id) }
+  claim every slot: Size, id: Size {
+    if @is_touching(slot, area) and @has_only_at(slot, id) { result.count_of(id) == 1 }
+  }
 
   @touching(area).map(slot => @id_at(slot))
 }

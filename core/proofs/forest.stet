@@ -82,3 +82,10 @@ pub spec fn Forest.are_apart(self, ids: [Size], units_per_pixel: F64) -> Bool {
     }
   }
 }
+
+// A badge touches itself, so no group can be listed twice.
+pub proof fn Forest.apart_means_distinct(self, ids: [Size], units_per_pixel: F64, id: Size) {
+  require @are_apart(ids, units_per_pixel)
+
+  claim ids.count_of(id) <= 1
+}

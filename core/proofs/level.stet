@@ -67,3 +67,21 @@ pub proof fn clear_means_apart(forest: Forest, placed: RectTree, scale: Scale) {
 
   claim forest.are_apart(placed.ids(), scale.units_per_pixel)
 }
+
+pub proof fn is_listed_once(forest: Forest, placed: RectTree, scale: Scale, id: Size) {
+  require is_clear(forest, placed, scale), placed.ids().has(id)
+
+  claim placed.ids().count_of(id) == 1
+
+  clear_means_apart(forest, placed, scale)
+  forest.apart_means_distinct(placed.ids(), scale.units_per_pixel, id)
+}
+
+pub proof fn is_found_once(forest: Forest, placed: RectTree, scale: Scale, id: Size, area: Rect) {
+  require is_clear(forest, placed, scale), placed.ids().has(id)
+  require forest.groups[id].footprint(scale.units_per_pixel).touches(area)
+
+  claim any slot in 0..placed.slots.size {
+    placed.is_touching(slot, area) and placed.has_only_at(slot, id)
+  }
+}

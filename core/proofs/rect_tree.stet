@@ -31,3 +31,8 @@ proof fn ancestor_covers(bounds: [Rect?], lower: Int, upper: Int) {
 
   if lower > root { ancestor_covers(bounds, lower / 2, upper) }
 }
+
+// Whether an id is in this slot, and in no other.
+pub spec fn RectTree.has_only_at(self, slot: Int, id: Size) -> Bool {
+  every at, entry in @slots { (entry?.id == id) == (at == slot) }
+}
