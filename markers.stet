@@ -317,3 +317,25 @@ pub proof fn Clusters.zooming_in_only_splits(self, zoom: Int, next_zoom: Int) {
   outer_ids = @pyramid.level_at(zoom).ids()
   prove @pyramid.forest.nests(outer_ids, inner_ids)
 }
+
+// A group's points share a marker at every zoom below its split zoom, and at no other. If it never
+// splits, they share one at every zoom.
+pub proof fn Clusters.splits_just_where_it_says(self, zoom: Int, at: Size, other_zoom: Int) {
+  require at < @markers_at(zoom).size
+
+  spec marker = @markers_at(zoom)[at]
+  spec is_together = any other in @markers_at(other_zoom) {
+    every point in @members(marker.id) { @members(other.id).has(point) }
+  }
+
+  claim match marker.kind {
+    :pin => marker.count == 1
+    :splits_at(split_zoom) => marker.count > 1 and is_together == (other_zoom < split_zoom)
+    :never_splits => marker.count > 1 and is_together
+  }
+
+  id = @pyramid.level_at(zoom).ids()[at]
+  prove marker.id == id
+  @pyramid.splits_past_where_made(zoom, id, other_zoom)
+  prove is_together == @pyramid.forest.is_within(id, @pyramid.level_at(other_zoom).ids())
+}

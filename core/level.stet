@@ -24,6 +24,7 @@ internal fn merge_colliding(
   claim if succeeds and (old forest).is_measured_by(measure) { forest.is_measured_by(measure) }
   claim if succeeds { is_clear(forest, result, scale) }
   claim if succeeds { forest.nests(result.ids(), ids) }
+  claim if succeeds { forest.all_grew_from(result.ids(), ids, scale.zoom) }
   claim if succeeds {
     every point: Int? {
       forest.tally_all(result.ids(), point) == (old forest).tally_all(ids, point)
@@ -35,7 +36,10 @@ internal fn merge_colliding(
     // The placed badges never touch, and hold just the points of the groups that are done.
     invariant is_clear(forest, placed, scale)
     invariant every done in ids[..slot] { is_placed(forest, placed.slots, done) }
-    invariant every later in slot..ids.size { placed.slots[later] is none }
+    invariant every at, held in placed.slots {
+      if held is some(done) { at < slot and forest.grew_from(done.id, ids[at], scale.zoom) }
+    }
+
     invariant every point: Int? {
       tally_placed(forest, placed.slots, point) == (old forest).tally_all(ids[..slot], point)
     }
@@ -75,6 +79,7 @@ fn absorb_neighbors(
     every slot in 0..placed.slots.size { not placed.is_touching(slot, result.rect) }
   }
 
+  claim if succeeds { forest.grew_from(result.id, id, scale.zoom) }
   claim only_lost_entries(old placed.slots, placed.slots)
   claim if succeeds {
     has_absorbed(forest, result.id, id, old placed.slots, placed.slots)
@@ -89,6 +94,8 @@ fn absorb_neighbors(
 
   var entry = entry_for(forest, id, scale)
   loop {
+    invariant forest.grew_from(entry.id, id, scale.zoom)
+
     // Each pass absorbs at least the nearest neighbor.
     decreases entry_count(placed.slots)
 
@@ -100,6 +107,7 @@ fn absorb_neighbors(
       invariant if at == 0 { placed.is_touching(slots[0], entry.rect) }
       invariant entry_count(placed.slots) <= started_with - min(at, 1)
       invariant is_clear(forest, placed, scale) and is_measured(forest, entry, scale)
+      invariant forest.grew_from(entry.id, id, scale.zoom)
       invariant has_absorbed(forest, entry.id, id, old placed.slots, placed.slots)
       invariant every point: Int? {
         tally_placed(forest, placed.slots, point) + forest.tally(entry.id, point)
@@ -109,6 +117,11 @@ fn absorb_neighbors(
       // Each merge moves the badge, and may take it clear of a neighbor that it touched before.
       if placed.remove_if_touching(slot, entry.rect) is some(neighbor) {
         merge = Merge { first: neighbor.id, second: entry.id, zoom: scale.zoom }
+        prove tally_placed(forest, placed.slots, none) >= 0
+        prove tally_placed(forest, placed.slots, none)
+            + forest.tally(neighbor.id, none)
+            + forest.tally(entry.id, none)
+          <= Size.largest()
         spec earlier = forest
         merged = forest.add(merge, measure)
         proof placed_are_unchanged(earlier, forest, placed.slots)

@@ -32,8 +32,9 @@ pub type Pyramid {
   claim every id, group in @forest.groups { (group.merge is none) == (id < @point_count) }
   claim every tree in @placed { @forest.is_partition(tree.ids(), @point_count) }
   claim every depth in 1..@placed.size {
-    @forest.nests(@placed[depth].ids(), @placed[depth - 1].ids())
+    is_next_out(@forest, @placed[depth], @placed[depth - 1], @levels.max_zoom - depth)
   }
+  claim were_made_at(@forest, @placed[0].ids(), @levels.max_zoom)
   claim every depth, tree in @placed {
     level.is_clear(@forest, tree, @levels.scale_at(@levels.max_zoom - depth))
   }
@@ -60,8 +61,14 @@ pub fn Pyramid.new(spots: [Spot], levels: Levels, measure: fn(Int) -> Badge) -> 
     invariant every done in placed { forest.is_partition(done.ids(), spots.size) }
     invariant if placed.last() is some(last) { ids == last.ids() }
     invariant every depth in 1..placed.size {
-      forest.nests(placed[depth].ids(), placed[depth - 1].ids())
+      is_next_out(forest, placed[depth], placed[depth - 1], levels.max_zoom - depth)
     }
+
+    invariant were_made_at(
+      forest,
+      if placed.is_empty() { ids } else { placed[0].ids() },
+      levels.max_zoom,
+    )
 
     invariant every depth, done in placed {
       level.is_clear(forest, done, levels.scale_at(levels.max_zoom - depth))
@@ -71,6 +78,17 @@ pub fn Pyramid.new(spots: [Spot], levels: Levels, measure: fn(Int) -> Badge) -> 
     tree = level.merge_colliding(edit forest, ids, levels.scale_at(zoom), measure)
     prove every done in placed { forest.is_partition(done.ids(), spots.size) } by {
       forest.keeps_partition(earlier, done.ids(), spots.size)
+    }
+
+    prove every depth in 1..placed.size {
+      is_next_out(forest, placed[depth], placed[depth - 1], levels.max_zoom - depth)
+    } by {
+      forest.keeps_growth(
+        earlier,
+        placed[depth].ids(),
+        placed[depth - 1].ids(),
+        levels.max_zoom - depth,
+      )
     }
 
     ids = tree.ids()

@@ -76,6 +76,12 @@ pub fn RectTree.set(edit self, slot: Size, entry: Entry?) {
 internal fn RectTree.remove_if_touching(edit self, slot: Size, area: Rect) -> Entry? {
   proved require slot < @slots.size
 
+  claim if (old self).is_touching(slot, area) {
+    result == (old @slots)[slot] and @slots == (old @slots).with_item_at(slot, none)
+  } else {
+    result is none and identical(self, old self)
+  }
+
   entry = try @slots[slot]
   if not entry.rect.touches(area) { return none }
   @set(slot, none)

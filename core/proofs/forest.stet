@@ -67,11 +67,14 @@ pub spec fn Forest.includes(self, outer: Size, inner: Size) -> Bool {
     and every point in @groups[inner].points { @groups[outer].points.has(point) }
 }
 
+// Whether one of these groups has all of a group's points.
+pub spec fn Forest.is_within(self, id: Size, ids: [Size]) -> Bool {
+  any other in ids { @includes(other, id) }
+}
+
 // Each inner group is wholly inside one of the outer ones.
 pub spec fn Forest.nests(self, outer: [Size], inner: [Size]) -> Bool {
-  every id in inner {
-    any other in outer { @includes(other, id) }
-  }
+  every id in inner { @is_within(id, outer) }
 }
 
 // No two of these groups' badges touch.
@@ -88,4 +91,71 @@ pub proof fn Forest.apart_means_distinct(self, ids: [Size], units_per_pixel: F64
   require @are_apart(ids, units_per_pixel)
 
   claim ids.count_of(id) <= 1
+}
+
+// A group is either the one that it started as, or a larger one that was made at this zoom.
+pub spec fn Forest.grew_from(self, id: Size, start: Size, zoom: Int) -> Bool {
+  @includes(id, start)
+    and (id == start
+      or (@groups[id].count > @groups[start].count and @groups[id].merge?.zoom == zoom))
+}
+
+pub spec fn Forest.all_grew_from(self, outer: [Size], inner: [Size], zoom: Int) -> Bool {
+  every id in outer {
+    any start in inner { @grew_from(id, start, zoom) }
+  }
+}
+
+pub proof fn Forest.keeps_growth(self, earlier: Forest, outer: [Size], inner: [Size], zoom: Int) {
+  require @extends(earlier), earlier.nests(outer, inner), earlier.all_grew_from(outer, inner, zoom)
+
+  claim @nests(outer, inner) and @all_grew_from(outer, inner, zoom)
+}
+
+// A group that has grown doesn't fit in any one group of the level that it grew from.
+pub proof fn Forest.outgrows(
+  self,
+  outer: [Size],
+  inner: [Size],
+  total: Int,
+  id: Size,
+  start: Size,
+  other: Size,
+) {
+  require @is_partition(outer, total), @is_partition(inner, total)
+  require outer.has(id), inner.has(start), inner.has(other)
+  require @includes(id, start), @groups[id].count > @groups[start].count
+
+  claim not @includes(other, id)
+
+  if other != start {
+    @tallies_both(inner, start, other, @groups[start].points[0])
+  } else if @includes(start, id) {
+    prove every point in @groups[id].points { @tally(id, point) <= 1 } by {
+      @tallies_one(outer, id, point)
+    }
+
+    pigeonhole(@groups[id].points, point => point, @groups[start].points)
+  }
+}
+
+proof fn Forest.tallies_one(self, ids: [Size], id: Size, point: Int) {
+  require ids.has(id)
+
+  claim @tally(id, point) <= @tally_all(ids, point)
+}
+
+proof fn Forest.tallies_both(self, ids: [Size], first: Size, second: Size, point: Int) {
+  require ids.has(first), ids.has(second), first != second
+
+  claim @tally(first, point) + @tally(second, point) <= @tally_all(ids, point)
+
+  rest = ids[..ids.size - 1]
+  if not rest.has(first) {
+    @tallies_one(rest, second, point)
+  } else if not rest.has(second) {
+    @tallies_one(rest, first, point)
+  } else {
+    @tallies_both(rest, first, second, point)
+  }
 }
