@@ -203,10 +203,18 @@ pub fn Clusters.points_of(self, id: Int) -> List<Int> fails Problem {
 // never splits. The pins don't overlap each other or the marker's badge, but may cover other
 // markers.
 pub fn Clusters.fan_out(self, id: Int) -> List<Leg> fails Problem {
+  // Every point can be reached, by one leg.
+  claim fails == @members(id).is_empty()
+  claim if succeeds {
+    is_permutation(result.map(leg => leg.point_index), @members(id))
+  }
+
   members = @points_of(id)
   pin = @pyramid.forest.groups[members[0]].badge
   offsets = spiral.offsets(members.size, pin, @pyramid.forest.groups[id].badge)
-  List.filled_by(members.size, at => Leg { point_index: members[at], offset: offsets[at] })
+  legs = List.filled_by(members.size, at => Leg { point_index: members[at], offset: offsets[at] })
+  prove legs.map(leg => leg.point_index) == members
+  legs
 }
 
 fn check_viewport(viewport: Viewport) fails Problem {
