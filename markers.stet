@@ -88,13 +88,18 @@ Problem is Shown {
 
 // The markers of every level.
 pub type Clusters { points: List<Point>, pyramid: Pyramid }
-  claim @points.size == @pyramid.point_count
+  claim @points.size == @pyramid.point_count <= @pyramid.forest.groups.size
+  claim every id, point in @points { world.projects_to(point, @pyramid.forest.groups[id].spot) }
 
 // Groups the points at each level. `measure` gives the badge for a count, and for 1 it gives a
 // single pin. It's called at most once for each count.
 pub fn cluster(points: [Point], levels: Levels, measure: fn(Int) -> Badge) -> Clusters
     fails Problem {
-  claim if succeeds { result.point_count() == points.size }
+  claim if succeeds {
+    identical(result.points, points) and result.point_count() == points.size
+  }
+
+  claim if succeeds { result.pyramid.levels == levels }
   claim terminates
 
   // Each marker has the badge that `measure` gives for its count.
@@ -113,13 +118,15 @@ pub fn cluster(points: [Point], levels: Levels, measure: fn(Int) -> Badge) -> Cl
 }
 
 fn project_all(points: [Point]) -> List<Spot> fails Problem {
-  claim if succeeds { result.size == points.size }
+  claim succeeds == points.all(point => point.is_valid())
+  claim if succeeds {
+    result.size == points.size
+      and every index, point in points { world.projects_to(point, result[index]) }
+  }
 
   var spots = List<Spot>()
   for index, point in points {
     if not point.is_valid() { fail :invalid_point(index) }
-
-    // allow(slow-guard): its only loop is in a remainder.
     spots.push(world.project(point))
   }
 
@@ -138,6 +145,18 @@ pub fn Clusters.markers_at(self, zoom: Int) -> List<Marker> {
 
   claim every marker in result { marker.count == @members(marker.id).size > 0 }
   claim result.sum(marker => marker.count) == @point_count()
+
+  // A marker is drawn at the spot where it was tested for collisions, and a pin on its own point.
+  claim every marker in result {
+    spot = @pyramid.forest.groups[marker.id].spot
+    if marker.kind is :pin {
+      @members(marker.id) == [marker.id]
+        and identical(marker.position, @points[marker.id])
+        and world.projects_to(marker.position, spot)
+    } else {
+      identical(marker.position, world.unproject(spot))
+    }
+  }
 
   // No two badges overlap, or even touch.
   claim every at, marker in result {
@@ -162,8 +181,6 @@ pub fn Clusters.markers_in(self, viewport: Viewport) -> List<Marker> fails Probl
   }
 
   check_viewport(viewport)
-
-  // allow(slow-guard): its only loop is in a remainder.
   @markers_touching(view.viewport_area(viewport, @pyramid.levels.tile_size), viewport.zoom)
 }
 
@@ -176,8 +193,6 @@ pub fn Clusters.markers_within(self, bounds: Bounds, zoom: F64) -> List<Marker> 
 
   if not bounds.is_valid() { fail :invalid_bounds }
   check_zoom(zoom)
-
-  // allow(slow-guard): its only loop is in a remainder.
   @markers_touching(view.bounds_area(bounds), zoom)
 }
 
@@ -185,8 +200,6 @@ pub fn Clusters.markers_within(self, bounds: Bounds, zoom: F64) -> List<Marker> 
 pub fn Clusters.to_screen(self, position: Point, viewport: Viewport) -> Offset fails Problem {
   if not position.is_valid() { fail :invalid_position }
   check_viewport(viewport)
-
-  // allow(slow-guard): its only loop is in a remainder.
   view.to_screen(position, viewport, @pyramid.levels.tile_size)
 }
 

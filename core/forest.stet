@@ -41,7 +41,9 @@ pub fn Forest.new(spots: [Spot], measure: fn(Int) -> Badge) -> Forest fails Inva
   }
 
   claim if succeeds {
-    every id, group in result.groups { group.points == [id] and group.merge is none }
+    every id, group in result.groups {
+      group.points == [id] and group.merge is none and group.spot == spots[id]
+    }
   }
 
   var kept = Badges.new()

@@ -45,6 +45,10 @@ pub fn Pyramid.new(spots: [Spot], levels: Levels, measure: fn(Int) -> Badge) -> 
 
   claim if succeeds { result.levels == levels and result.point_count == spots.size }
   claim if succeeds { result.forest.is_measured_by(measure) }
+  claim if succeeds {
+    spots.size <= result.forest.groups.size
+      and every id, spot in spots { result.forest.groups[id].spot == spot }
+  }
 
   var forest = Forest.new(spots, measure)
   var ids = pins_in_z_order(forest)

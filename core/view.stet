@@ -14,6 +14,7 @@ pub fn Viewport.is_valid(self) -> Bool {
   @center.is_valid() and 0.0 <= @width < F64.infinity() and 0.0 <= @height < F64.infinity()
 }
 
+// allow(slow-guard): the only loop in its `require` is the one inside a float's `%`.
 pub fn viewport_area(viewport: Viewport, tile_size: Int) -> Rect {
   require viewport.is_valid()
 
@@ -26,6 +27,7 @@ pub fn viewport_area(viewport: Viewport, tile_size: Int) -> Rect {
 }
 
 // Where a point is, from the top left corner, in the copy of the world that's nearest the center.
+// allow(slow-guard): the only loop in its `require` is the one inside a float's `%`.
 pub fn to_screen(point: Point, viewport: Viewport, tile_size: Int) -> Offset {
   require point.is_valid(), viewport.is_valid()
 
@@ -49,6 +51,7 @@ pub fn Bounds.is_valid(self) -> Bool {
 }
 
 // Some maps write a view across the date line as 170 to -170, and others as 170 to 190.
+// allow(slow-guard): the only loop in its `require` is the one inside a float's `%`.
 pub fn bounds_area(bounds: Bounds) -> Rect {
   require bounds.is_valid()
 

@@ -27,12 +27,17 @@ fn x_of(longitude: F64) -> Coordinate? {
 }
 
 // The map ends at about 85.05 degrees north and south. A point beyond that goes on its edge.
+// allow(slow-guard): the only loop in its `require` is the one inside a float's `%`.
 pub fn project(point: Point) -> Spot {
   require point.is_valid()
 
   x = x_of(point.longitude) else never
   south = 0.5 - point.latitude.to_radians().tan().asinh() / tau
   Spot { x, y: (south * F64(size)).round().to_int_clamped(0, size - 1) }
+}
+
+pub spec fn projects_to(point: Point, spot: Spot) -> Bool {
+  point.is_valid() and project(point) == spot
 }
 
 pub fn unproject(spot: Spot) -> Point {
