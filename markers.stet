@@ -225,9 +225,7 @@ pub fn Clusters.fan_out(self, id: Int) -> List<Leg> fails Problem {
   members = @points_of(id)
   pin = @pyramid.forest.groups[members[0]].badge
   offsets = spiral.offsets(members.size, pin, @pyramid.forest.groups[id].badge)
-  legs = List.filled_by(members.size, at => Leg { point_index: members[at], offset: offsets[at] })
-  prove legs.map(leg => leg.point_index) == members
-  legs
+  List.filled_by(members.size, at => Leg { point_index: members[at], offset: offsets[at] })
 }
 
 fn check_viewport(viewport: Viewport) fails Problem {

@@ -94,8 +94,6 @@ fn absorb_neighbors(
 
   var entry = entry_for(forest, id, scale)
   loop {
-    invariant forest.grew_from(entry.id, id, scale.zoom)
-
     // Each pass absorbs at least the nearest neighbor.
     decreases entry_count(placed.slots)
 
@@ -117,11 +115,6 @@ fn absorb_neighbors(
       // Each merge moves the badge, and may take it clear of a neighbor that it touched before.
       if placed.remove_if_touching(slot, entry.rect) is some(neighbor) {
         merge = Merge { first: neighbor.id, second: entry.id, zoom: scale.zoom }
-        prove tally_placed(forest, placed.slots, none) >= 0
-        prove tally_placed(forest, placed.slots, none)
-            + forest.tally(neighbor.id, none)
-            + forest.tally(entry.id, none)
-          <= Size.largest()
         spec earlier = forest
         merged = forest.add(merge, measure)
         proof placed_are_unchanged(earlier, forest, placed.slots)

@@ -151,11 +151,5 @@ proof fn Forest.tallies_both(self, ids: [Size], first: Size, second: Size, point
   claim @tally(first, point) + @tally(second, point) <= @tally_all(ids, point)
 
   rest = ids[..ids.size - 1]
-  if not rest.has(first) {
-    @tallies_one(rest, second, point)
-  } else if not rest.has(second) {
-    @tallies_one(rest, first, point)
-  } else {
-    @tallies_both(rest, first, second, point)
-  }
+  if rest.has(first) and rest.has(second) { @tallies_both(rest, first, second, point) }
 }

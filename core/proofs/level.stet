@@ -73,6 +73,7 @@ pub proof fn is_listed_once(forest: Forest, placed: RectTree, scale: Scale, id: 
 
   claim placed.ids().count_of(id) == 1
 
+  // Two slots with one id would have the same rectangle, and so would touch.
   clear_means_apart(forest, placed, scale)
   forest.apart_means_distinct(placed.ids(), scale.units_per_pixel, id)
 }

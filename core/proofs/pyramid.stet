@@ -46,6 +46,8 @@ pub proof fn Pyramid.splits_past_where_made(self, zoom: Int, id: Size, other_zoo
     @stays_together(id, made, other)
   } else {
     @is_apart_further_in(made, id)
+
+    // If they were together any further in, they'd still be together there.
     @stays_together(id, other, made - 1)
   }
 }
