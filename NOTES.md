@@ -25,7 +25,10 @@
 - A zoom past max_zoom gets max_zoom's markers.
 - Levels are whole zooms from 0 to 30. A view's zoom may be anything from -30 to 30.
 - Longitudes wrap. A latitude past 90 is refused, and one past 85.05 goes on the map's edge.
+- Bounds run east from `west` to `east`. If `east` is a full turn or more past `west`, they cover every longitude.
+- A screen may have any finite size, even 0.
 - A badge needs a width and a height above 0 and at most 1e300, and an anchor that's within it.
 - `measure` is called at most once for each count, including counts that a group only passes through.
 - A screen that's wider than the world still gets each marker once, in the copy nearest its center.
+- A fan starts straight up, and goes clockwise.
 - A fan may cover other markers, and a large one may not fit on the screen. Any marker can be fanned.

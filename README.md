@@ -64,15 +64,24 @@ demo/main.stet is a store finder with 50,000 stores, which prints four of its sc
 ## What's proved
 - At every level, each point is in exactly one marker. A marker's count is the number of its points, and a level's counts add up to the total.
 - Zooming in only splits groups: each marker's points are all in one marker of the next level out.
-- No two badges at a level overlap or touch, even across the date line. This is proved of their rectangles on the package's own grid, which is 2^48 units across the world. Converting degrees and pixels to and from that grid is only tested, as is that each marker has the badge that was measured for its count.
-- Clustering comes to an end, however often a growing badge reaches a new neighbor.
+- Each marker's `badge` is the one that `measure` gives for its count, and no two of those badges at a level overlap or touch, even across the date line. A single pin's position is exactly its point.
+- `markers_in` and `markers_within` give each marker of the level whose badge shows at the view's zoom, once, and no others. They're the same markers that `markers_at` gives.
+- A group's points share a marker at every zoom below its split zoom, and at none from there on. If it never splits, they share one at every zoom.
+- A fan has one leg for each of its marker's points, and no others.
+- No call panics or runs forever, whatever its input, unless your `measure` does or memory runs out.
 
-The first three are about what `markers_at` and `points_of` return. The proofs are checked with the `measure` functions that this project passes.
+## Where the proofs stop
+- "Overlap" and "shows" are proved of rectangles on the package's own grid, which is 2^48 units across the world. The claims use the code's own conversions of degrees, pixels and zooms to and from that grid, and its own test of whether two rectangles touch. That test is proved never to miss an overlap. The rest is only tested.
+- The claim about `measure` is for one that only works out a badge from its count. If yours has effects or changes a variable, a marker gets the first answer for its count, which isn't proved.
+- The proofs about clustering are checked with the `measure` functions that this project passes. Your build doesn't check them again for yours, and keeps the run-time checks that they show can't fail.
+- They take Stet's standard library to work as it says.
 
 ## What's only tested
-These are tried on examples and on generated maps, with badges that grow, shrink and change shape. The first three rules above are also tried on 50,000 points.
-- A viewport gets each marker that shows in it, once, and their badges don't overlap on the screen at min_zoom or above.
-- A group stays whole until its split zoom, and comes apart there.
-- A group only forms where badges collide. Points on one spot are always together, and the order of the points doesn't change the groups.
-- A fan has each of its points, and its pins cover neither each other nor the group's badge.
-- Good input is accepted, bad input is refused, and neither causes a panic.
+These are tried on examples and on generated maps, with badges that grow, shrink and change shape. The rules about points, splitting and overlap are also tried on 50,000 points.
+- The grid agrees with plain geometry in pixels, at whole zooms and between them: for overlap, for what a viewport or bounds show, and for where `to_screen` puts a position.
+- Badges don't overlap on the screen between whole zooms, at min_zoom or above.
+- A group only forms where badges collide, and sits at the center of its points. Points on one spot are always together, and the order of the points doesn't change the groups.
+- A group keeps its id at each level that has it, and each count is measured once.
+- A fan's pins cover neither each other nor the group's badge.
+- Good input is accepted and bad input is refused, on both sides of each limit.
+- Another program can add the package with no warning of panics or endless loops, and can release with a `measure` that has effects (test/import.sh).
