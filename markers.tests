@@ -17,6 +17,22 @@ test "groups split as the map zooms in, apart from points on one spot" {
   expect (clusters.markers_at(5)[0].position.longitude - 1.0 / 3.0).abs() < 1e-9
 }
 
+test "a pin between two others joins the nearer, to its east or to its west" {
+  // At zoom 5, the middle pin is 30 pixels from the first and 20 from the last.
+  east = each(1.0, -1.0)
+  points = on_equator([0.0, 1.3 * east, 2.2 * east])
+  clusters = cluster(points, Levels { max_zoom: 18 }, square)
+  expect clusters.markers_at(5).map(marker => clusters.points_of(marker.id)).sorted()
+    == [[0], [1, 2]]
+}
+
+test "a close pair doesn't take in a pin that its badge is clear of" {
+  // At zoom 5, the pair's center is 34 pixels from the first pin.
+  east = each(1.0, -1.0)
+  clusters = cluster(on_equator([0.0, 1.3 * east, 1.7 * east]), Levels { max_zoom: 5 }, square)
+  expect clusters.markers_at(5).map(marker => marker.count).sorted() == [1, 2]
+}
+
 test "larger tiles split a group one level sooner" {
   clusters = cluster(on_equator([0.0, 1.0]), Levels { max_zoom: 18, tile_size: 512 }, square)
   expect clusters.summary(0) == [([0, 1], :splits_at(5))]
