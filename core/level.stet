@@ -139,5 +139,6 @@ fn nearest_first(forest: Forest, placed: RectTree, entry: Entry) -> List<Size> {
 fn entry_for(forest: Forest, id: Size, scale: Scale) -> Entry {
   proved require id < forest.groups.size
 
-  Entry { id, rect: forest.groups[id].footprint(scale.units_per_pixel) }
+  group = forest.groups[id]
+  Entry { id, spot: group.spot, rect: group.footprint(scale.units_per_pixel) }
 }

@@ -55,6 +55,20 @@ fn Rect.meets_shifted(self, other: Rect, east: Edge) -> Bool {
   @left <= other.right + east and other.left + east <= @right
 }
 
+// The rectangle that covers just one spot.
+pub fn around(spot: Spot) -> Rect {
+  Rect { left: spot.x, top: spot.y, right: spot.x, bottom: spot.y }
+}
+
+// The square of the distance to a spot from the nearest part of a rectangle that's within the map.
+pub fn Rect.squared_distance_to(self, spot: Spot) -> i128 {
+  direct = max(max(@left - spot.x, spot.x - @right), 0)
+  over_date_line = min(@left - spot.x, spot.x - @right) + world.size
+  across = i128(min(direct, over_date_line))
+  down = i128(max(max(@top - spot.y, spot.y - @bottom), 0))
+  across * across + down * down
+}
+
 // The smallest rectangle that covers both. Either may be missing.
 pub fn union(first: Rect?, second: Rect?) -> Rect? {
   claim covers(result, first) and covers(result, second)

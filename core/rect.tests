@@ -27,6 +27,14 @@ test "a badge that's larger than the map touches everything" (spot: Spot, other:
   expect footprint(spot, giant, 1e9).touches(square_at(other.x, other.y))
 }
 
+test "a rectangle is as far from a spot as its nearest part is" (a: Spot, b: Spot, spot: Spot) {
+  bounds = union(around(a), around(b)) else panic("both are given")
+  xs = [a.x, b.x, spot.x.clamp(min(a.x, b.x), max(a.x, b.x))]
+  y = spot.y.clamp(min(a.y, b.y), max(a.y, b.y))
+  expect bounds.squared_distance_to(spot)
+    == xs.map(x => spot.squared_distance_to(Spot { x, y })).min()
+}
+
 test "a badge needs a size, and an anchor that's inside it" {
   badge = Badge { width: 1.0, height: 1.0, anchor_x: 0.0, anchor_y: 1.0 }
   expect badge.is_valid()

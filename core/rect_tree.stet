@@ -1,4 +1,4 @@
-// A row of slots for rectangles, which can find those that touch an area.
+// A row of slots for rectangles, which can find those that touch an area, or just the nearest.
 //
 // A binary tree keeps the bounds of each run of slots. Unlike a grid it has no cell size, so one
 // huge badge among small ones doesn't slow it down. It's right whichever slots are used, and it's
@@ -7,17 +7,25 @@
 part proofs/rect_tree
 
 import ./rect { Rect }
+import ./world { Spot }
 
 const slots_per_leaf = 8
 const root = 1
 
-pub data Entry { id: Size, rect: Rect }
+// Distances are measured between the entries' spots.
+pub data Entry { id: Size, spot: Spot, rect: Rect }
+
+pub data Neighbor { slot: Size, squared_distance: i128 }
 
 pub type RectTree {
   pub readonly slots: List<Entry?>,
   // The children of node n are 2n and 2n + 1, and the second half of the nodes are the leaves.
   bounds: List<Rect?>,
+  // The bounds of just the spots. In a crowd, where all the rectangles overlap, only these can tell
+  // what's near.
+  spot_bounds: List<Rect?>,
 }
+  claim @spot_bounds.size == @bounds.size
   claim @bounds.size > root and @bounds.size % 2 == 0
   claim @slots.size == @bounds.size / 2 * slots_per_leaf
   claim every slot, entry in @slots {
@@ -34,6 +42,7 @@ pub fn RectTree.new(capacity: Size) -> RectTree {
   RectTree {
     slots: List.filled(leaf_count * slots_per_leaf, none),
     bounds: List.filled(leaf_count * 2, none),
+    spot_bounds: List.filled(leaf_count * 2, none),
   }
 }
 
@@ -61,7 +70,9 @@ pub fn RectTree.set(edit self, slot: Size, entry: Entry?) {
   @slots[slot] = entry
   leaf = slot / slots_per_leaf
   var node = @bounds.size / 2 + leaf
-  @bounds[node] = bounds_of(@slots[leaf * slots_per_leaf..(leaf + 1) * slots_per_leaf])
+  run = @slots[leaf * slots_per_leaf..(leaf + 1) * slots_per_leaf]
+  @bounds[node] = bounds_of(run)
+  @spot_bounds[node] = spot_bounds_of(run)
   while node > root {
     invariant every other in root + 1..@bounds.size {
       other == node or rect.covers(@bounds[other / 2], @bounds[other])
@@ -69,6 +80,7 @@ pub fn RectTree.set(edit self, slot: Size, entry: Entry?) {
 
     node /= 2
     @bounds[node] = rect.union(@bounds[2 * node], @bounds[2 * node + 1])
+    @spot_bounds[node] = rect.union(@spot_bounds[2 * node], @spot_bounds[2 * node + 1])
   }
 }
 
@@ -93,6 +105,15 @@ fn bounds_of(slots: [Entry?]) -> Rect? {
 
   var bounds: Rect? = none
   for entry in slots { bounds = rect.union(bounds, entry?.rect) }
+  bounds
+}
+
+fn spot_bounds_of(slots: [Entry?]) -> Rect? {
+  var bounds: Rect? = none
+  for entry in slots {
+    bounds = rect.union(bounds, entry.map(held => rect.around(held.spot)))
+  }
+
   bounds
 }
 
@@ -159,4 +180,56 @@ fn RectTree.search(self, node: Size, area: Rect, edit found: List<Size>) {
 
     if @slots[slot] is some(entry) and entry.rect.touches(area) { found.push(slot) }
   }
+}
+
+// The nearest of the other entries that touch the one in a slot.
+pub fn RectTree.nearest_touching(self, slot: Size) -> Neighbor? {
+  require slot < @slots.size
+
+  entry = try @slots[slot]
+  var nearest: Neighbor? = none
+  @search_nearer(root, slot, entry, edit nearest)
+  nearest
+}
+
+fn RectTree.search_nearer(self, node: Size, own_slot: Size, entry: Entry, edit nearest: Neighbor?) {
+  require root <= node < @bounds.size
+  decreases u64(node).leading_zeros()
+
+  bounds = @bounds[node] else return
+  if not bounds.touches(entry.rect) { return }
+  if not is_nearer(@squared_distance(node, entry.spot), nearest) { return }
+
+  leaf = node - @bounds.size / 2
+  if leaf < 0 {
+    // What's found under the nearer child usually rules out the other.
+    starts_right =
+      @squared_distance(2 * node + 1, entry.spot) < @squared_distance(2 * node, entry.spot)
+    @search_nearer(2 * node + Int(starts_right), own_slot, entry, edit nearest)
+    @search_nearer(2 * node + Int(not starts_right), own_slot, entry, edit nearest)
+    return
+  }
+
+  for slot in leaf * slots_per_leaf..(leaf + 1) * slots_per_leaf {
+    if slot != own_slot and @slots[slot] is some(other) and other.rect.touches(entry.rect) {
+      squared_distance = entry.spot.squared_distance_to(other.spot)
+      if is_nearer(squared_distance, nearest) { nearest = Neighbor { slot, squared_distance } }
+    }
+  }
+}
+
+// No spot under a node is nearer than this.
+fn RectTree.squared_distance(self, node: Size, spot: Spot) -> i128 {
+  require node < @spot_bounds.size
+
+  if @spot_bounds[node] is some(bounds) {
+    bounds.squared_distance_to(spot)
+  } else {
+    i128.max_value()
+  }
+}
+
+fn is_nearer(squared_distance: i128, than: Neighbor?) -> Bool {
+  neighbor = than else return true
+  squared_distance < neighbor.squared_distance
 }

@@ -1,5 +1,3 @@
-import ./world
-
 // A coarse rectangle, so that generated ones often touch, and often cross the date line.
 data Patch { x: u8, y: u8, reach: u8 }
 
@@ -14,6 +12,11 @@ fn Patch.rect(self) -> Rect {
   }
 }
 
+fn Patch.entry(self, id: Size) -> Entry {
+  unit = world.size / 256
+  Entry { id, spot: Spot { x: @x * unit, y: @y * unit }, rect: @rect() }
+}
+
 expect RectTree.new(0).touching(Patch { x: 0, y: 0, reach: 255 }.rect()).is_empty()
 
 test "it finds what a look at every slot finds" (last: u8, changes: List<(u8, Patch?, Patch)>) {
@@ -22,7 +25,7 @@ test "it finds what a look at every slot finds" (last: u8, changes: List<(u8, Pa
   for (pick, patch, area) in changes {
     slot = Int(pick) % capacity
     model[slot] = patch.map(new => new.rect())
-    tree.set(slot, patch.map(new => Entry { id: slot, rect: new.rect() }))
+    tree.set(slot, patch.map(new => new.entry(slot)))
 
     var expected = List<Size>()
     for at, held in model {
@@ -33,12 +36,31 @@ test "it finds what a look at every slot finds" (last: u8, changes: List<(u8, Pa
   }
 }
 
+test "it finds the nearest that a look at every slot finds" (changes: List<(u8, Patch?)>) {
+  var tree = RectTree.new(256)
+  for (slot, patch) in changes { tree.set(slot, patch.map(new => new.entry(slot))) }
+
+  for slot, held in tree.slots {
+    var touching = List<Neighbor>()
+    for at, other in tree.slots {
+      if at != slot and held is some(a) and other is some(b) and a.rect.touches(b.rect) {
+        touching.push(Neighbor { slot: at, squared_distance: a.spot.squared_distance_to(b.spot) })
+      }
+    }
+
+    found = tree.nearest_touching(slot)
+    expect found?.squared_distance == touching.map(neighbor => neighbor.squared_distance).min()
+    if found is some(neighbor) { expect touching.has(neighbor) }
+  }
+}
+
 // Bounds that only grew would still be right, but a crowd of pins would then take quadratic time.
 test "emptying a slot shrinks the bounds" {
-  small = Patch { x: 9, y: 9, reach: 4 }.rect()
+  small = Patch { x: 9, y: 9, reach: 4 }
   var tree = RectTree.new(100)
-  tree.set(3, Entry { id: 0, rect: small })
-  tree.set(70, Entry { id: 1, rect: Patch { x: 9, y: 9, reach: 255 }.rect() })
+  tree.set(3, small.entry(0))
+  tree.set(70, Patch { x: 99, y: 99, reach: 255 }.entry(1))
   tree.set(70, none)
-  expect tree.bounds[root] == small
+  expect tree.bounds[root] == small.rect()
+  expect tree.spot_bounds[root] == rect.around(small.entry(0).spot)
 }

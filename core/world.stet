@@ -54,6 +54,13 @@ pub fn Spot.east_to(self, other: Spot) -> Int {
 
 pub fn Spot.distance_to(self, other: Spot) -> F64 { F64(@east_to(other)).hypot(F64(other.y - @y)) }
 
+// The square of the distance, which is exact, and orders spots as their distances do.
+pub fn Spot.squared_distance_to(self, other: Spot) -> i128 {
+  east = i128(@east_to(other))
+  south = i128(other.y - @y)
+  east * east + south * south
+}
+
 // The center of mass of two weighted spots, which may be on either side of the date line.
 pub fn center_of(a: Spot, a_weight: Size, b: Spot, b_weight: Size) -> Spot {
   require a_weight > 0, b_weight > 0
