@@ -52,12 +52,6 @@ pub fn Pyramid.new(spots: [Spot], levels: Levels, measure: fn(Int) -> Badge) -> 
 
   var forest = Forest.new(spots, measure)
   var ids = pins_in_z_order(forest)
-
-  // Points on the very same spot are merged first, at a scale where badges have no size. Otherwise
-  // a neighbor could take one of them, move away and leave the rest.
-  exact = Scale { zoom: levels.max_zoom, units_per_pixel: 0.0 }
-  ids = level.merge_colliding(edit forest, ids, exact, measure).ids()
-
   var placed = List<RectTree>()
   for zoom in reverse levels.min_zoom..levels.max_zoom + 1 {
     invariant placed.size == levels.max_zoom + 1 - zoom

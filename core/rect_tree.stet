@@ -84,22 +84,6 @@ pub fn RectTree.set(edit self, slot: Size, entry: Entry?) {
   }
 }
 
-// Empties a slot if its rectangle touches an area, and returns what it held.
-internal fn RectTree.remove_if_touching(edit self, slot: Size, area: Rect) -> Entry? {
-  proved require slot < @slots.size
-
-  claim if (old self).is_touching(slot, area) {
-    result == (old @slots)[slot] and @slots == (old @slots).with_item_at(slot, none)
-  } else {
-    result is none and identical(self, old self)
-  }
-
-  entry = try @slots[slot]
-  if not entry.rect.touches(area) { return none }
-  @set(slot, none)
-  entry
-}
-
 fn bounds_of(slots: [Entry?]) -> Rect? {
   claim every entry in slots { rect.covers(result, entry?.rect) }
 

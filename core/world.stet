@@ -52,8 +52,6 @@ pub fn Spot.east_to(self, other: Spot) -> Int {
   (other.x - @x + size / 2).floor_mod(size) - size / 2
 }
 
-pub fn Spot.distance_to(self, other: Spot) -> F64 { F64(@east_to(other)).hypot(F64(other.y - @y)) }
-
 // The square of the distance, which is exact, and orders spots as their distances do.
 pub fn Spot.squared_distance_to(self, other: Spot) -> i128 {
   east = i128(@east_to(other))

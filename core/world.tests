@@ -28,7 +28,7 @@ test "a spot's point projects back to that spot" (spot: Spot) {
 }
 
 test "a distance is a straight line, by the shorter way round" {
-  expect Spot { x: size - 1, y: 10 }.distance_to(Spot { x: 2, y: 6 }) == 5.0
+  expect Spot { x: size - 1, y: 10 }.squared_distance_to(Spot { x: 2, y: 6 }) == 25
 }
 
 test "a center is nearer to the heavier spot, by the shorter way round" {

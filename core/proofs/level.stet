@@ -18,24 +18,6 @@ pub spec fn is_clear(forest: Forest, placed: RectTree, scale: Scale) -> Bool {
   }
 }
 
-spec fn only_lost_entries(before: [Entry?], after: [Entry?]) -> Bool {
-  after.size == before.size and every at, slot in after { slot is none or slot == before[at] }
-}
-
-// A group includes the one that it started as, and each one whose slot has been emptied.
-spec fn has_absorbed(
-  forest: Forest,
-  id: Size,
-  start: Size,
-  before: [Entry?],
-  after: [Entry?],
-) -> Bool {
-  forest.includes(id, start) and after.size == before.size and every at, slot in before {
-    slot == after[at]
-      or (after[at] is none and slot is some(entry) and forest.includes(id, entry.id))
-  }
-}
-
 spec fn entry_count(slots: [Entry?]) -> Int { slots.count(slot => slot is not none) }
 
 spec fn tally_placed(forest: Forest, slots: [Entry?], point: Int?) -> Int {

@@ -1,0 +1,50 @@
+// A queue of the collisions between a tree's entries, which gives the closest first.
+//
+// A crowd has too many collisions to list, so an entry only queues the one with its nearest
+// neighbor. If that neighbor has been merged away when its turn comes, it queues another.
+
+import ./rect_tree { RectTree }
+
+pub data Collision { slot: Size, other_slot: Size, other_id: Size, squared_distance: i128 }
+
+pub type Collisions { queue: Heap<Collision> }
+
+pub fn Collisions.new(tree: RectTree) -> Collisions {
+  var collisions = Collisions { queue: Heap() }
+  for slot in 0..tree.slots.size { collisions.add(tree, slot) }
+  collisions
+}
+
+// Queues a slot's nearest collision, if it has any.
+pub fn Collisions.add(edit self, tree: RectTree, slot: Size) {
+  require slot < tree.slots.size
+
+  nearest = tree.nearest_touching(slot) else return
+  collision = Collision {
+    slot,
+    other_slot: nearest.slot,
+    other_id: tree.id_at(nearest.slot),
+    squared_distance: nearest.squared_distance,
+  }
+
+  @queue.push(collision, comes_first)
+}
+
+// Takes the closest collision out. The caller has to empty its other slot, and to `add` its own
+// slot again once that has the merged entry.
+pub fn Collisions.pop(edit self, tree: RectTree) -> Collision? {
+  loop {
+    collision = try @queue.pop(comes_first)
+    if collision.is_current(tree) { return collision }
+    @add(tree, collision.slot)
+  }
+}
+
+fn Collision.is_current(self, tree: RectTree) -> Bool {
+  tree.slots[@slot] is not none and tree.slots[@other_slot]?.id == @other_id
+}
+
+// Ties go by slot, which depends on where the points are and not on the order they were given in.
+fn comes_first(a: Collision, b: Collision) -> Bool {
+  (a.squared_distance, a.slot) < (b.squared_distance, b.slot)
+}
