@@ -31,9 +31,7 @@ internal fn merge_colliding(
     }
   }
 
-  var placed = RectTree.new(ids.size)
-  for slot, id in ids { placed.set(slot, entry_for(forest, id, scale)) }
-
+  var placed = RectTree.new(ids.map(id => some(entry_for(forest, id, scale))))
   var pending = Collisions.new(placed)
   while pending.pop(placed) is some(collision) {
     merge = Merge {

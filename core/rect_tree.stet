@@ -12,6 +12,9 @@ import ./world { Spot }
 const slots_per_leaf = 8
 const root = 1
 
+// This is more than any squared distance on the map.
+const out_of_reach = i128.max_value()
+
 // Distances are measured between the entries' spots.
 pub data Entry { id: Size, spot: Spot, rect: Rect }
 
@@ -33,17 +36,28 @@ pub type RectTree {
   }
   claim every node in root + 1..@bounds.size { rect.covers(@bounds[node / 2], @bounds[node]) }
 
-// Makes an empty tree with at least this many slots.
-pub fn RectTree.new(capacity: Size) -> RectTree {
-  claim result.slots.size >= capacity
-  claim every entry in result.slots { entry is none }
+// Makes a tree that starts with these slots. Any others are empty.
+pub fn RectTree.new(take first_slots: List<Entry?>) -> RectTree {
+  claim result.slots.size >= first_slots.size
+  claim every slot, entry in result.slots { entry == (first_slots.get(slot) else none) }
 
-  leaf_count = capacity / slots_per_leaf + 1
-  RectTree {
-    slots: List.filled(leaf_count * slots_per_leaf, none),
-    bounds: List.filled(leaf_count * 2, none),
-    spot_bounds: List.filled(leaf_count * 2, none),
+  leaf_count = first_slots.size / slots_per_leaf + 1
+  var slots = first_slots
+  slots.grow_to(leaf_count * slots_per_leaf, none)
+
+  var bounds: List<Rect?> = List.filled(leaf_count * 2, none), spot_bounds = copy bounds
+  for leaf in 0..leaf_count {
+    run = slots[leaf * slots_per_leaf..(leaf + 1) * slots_per_leaf]
+    bounds[leaf_count + leaf] = bounds_of(run)
+    spot_bounds[leaf_count + leaf] = spot_bounds_of(run)
   }
+
+  for node in reverse root..leaf_count {
+    bounds[node] = rect.union(bounds[2 * node], bounds[2 * node + 1])
+    spot_bounds[node] = rect.union(spot_bounds[2 * node], spot_bounds[2 * node + 1])
+  }
+
+  RectTree { slots, bounds, spot_bounds }
 }
 
 // The entries' ids, in the order of their slots.
@@ -180,17 +194,18 @@ fn RectTree.search_nearer(self, node: Size, own_slot: Size, entry: Entry, edit n
   require root <= node < @bounds.size
   decreases u64(node).leading_zeros()
 
-  bounds = @bounds[node] else return
-  if not bounds.touches(entry.rect) { return }
-  if not is_nearer(@squared_distance(node, entry.spot), nearest) { return }
-
   leaf = node - @bounds.size / 2
   if leaf < 0 {
     // What's found under the nearer child usually rules out the other.
-    starts_right =
-      @squared_distance(2 * node + 1, entry.spot) < @squared_distance(2 * node, entry.spot)
-    @search_nearer(2 * node + Int(starts_right), own_slot, entry, edit nearest)
-    @search_nearer(2 * node + Int(not starts_right), own_slot, entry, edit nearest)
+    var near: Size = 2 * node, far: Size = 2 * node + 1
+    var near_gap = @least_gap(near, entry), far_gap = @least_gap(far, entry)
+    if far_gap < near_gap {
+      swap(edit near, edit far)
+      swap(edit near_gap, edit far_gap)
+    }
+
+    if is_nearer(near_gap, nearest) { @search_nearer(near, own_slot, entry, edit nearest) }
+    if is_nearer(far_gap, nearest) { @search_nearer(far, own_slot, entry, edit nearest) }
     return
   }
 
@@ -202,18 +217,16 @@ fn RectTree.search_nearer(self, node: Size, own_slot: Size, entry: Entry, edit n
   }
 }
 
-// No spot under a node is nearer than this.
-fn RectTree.squared_distance(self, node: Size, spot: Spot) -> i128 {
-  require node < @spot_bounds.size
+// Nothing under a node that touches an entry has a squared distance from it that's less than this.
+fn RectTree.least_gap(self, node: Size, entry: Entry) -> i128 {
+  require node < @bounds.size
 
-  if @spot_bounds[node] is some(bounds) {
-    bounds.squared_distance_to(spot)
-  } else {
-    i128.max_value()
-  }
+  bounds = @bounds[node] else return out_of_reach
+  if not bounds.touches(entry.rect) { return out_of_reach }
+  spots = @spot_bounds[node] else return out_of_reach
+  spots.squared_distance_to(entry.spot)
 }
 
 fn is_nearer(squared_distance: i128, than: Neighbor?) -> Bool {
-  neighbor = than else return true
-  squared_distance < neighbor.squared_distance
+  squared_distance < (than?.squared_distance else out_of_reach)
 }

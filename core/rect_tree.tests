@@ -17,11 +17,12 @@ fn Patch.entry(self, id: Size) -> Entry {
   Entry { id, spot: Spot { x: @x * unit, y: @y * unit }, rect: @rect() }
 }
 
-expect RectTree.new(0).touching(Patch { x: 0, y: 0, reach: 255 }.rect()).is_empty()
+expect RectTree.new([]).touching(Patch { x: 0, y: 0, reach: 255 }.rect()).is_empty()
 
 test "it finds what a look at every slot finds" (last: u8, changes: List<(u8, Patch?, Patch)>) {
   capacity = Int(last) + 1
-  var tree = RectTree.new(capacity), model: List<Rect?> = List.filled(capacity, none)
+  var tree = RectTree.new(List.filled(capacity, none))
+  var model: List<Rect?> = List.filled(capacity, none)
   for (pick, patch, area) in changes {
     slot = Int(pick) % capacity
     model[slot] = patch.map(new => new.rect())
@@ -37,7 +38,7 @@ test "it finds what a look at every slot finds" (last: u8, changes: List<(u8, Pa
 }
 
 test "it finds the nearest that a look at every slot finds" (changes: List<(u8, Patch?)>) {
-  var tree = RectTree.new(256)
+  var tree = RectTree.new(List.filled(256, none))
   for (slot, patch) in changes { tree.set(slot, patch.map(new => new.entry(slot))) }
 
   for slot, held in tree.slots {
@@ -54,10 +55,17 @@ test "it finds the nearest that a look at every slot finds" (changes: List<(u8, 
   }
 }
 
+test "a new tree is the same as one that's filled a slot at a time" (patches: List<Patch?>) {
+  entries = patches.map(patch => patch.map(new => new.entry(0)))
+  var filled = RectTree.new(List.filled(entries.size, none))
+  for slot, entry in entries { filled.set(slot, entry) }
+  expect RectTree.new(entries) == filled
+}
+
 // Bounds that only grew would still be right, but a crowd of pins would then take quadratic time.
 test "emptying a slot shrinks the bounds" {
   small = Patch { x: 9, y: 9, reach: 4 }
-  var tree = RectTree.new(100)
+  var tree = RectTree.new(List.filled(100, none))
   tree.set(3, small.entry(0))
   tree.set(70, Patch { x: 99, y: 99, reach: 255 }.entry(1))
   tree.set(70, none)
