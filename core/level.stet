@@ -3,7 +3,7 @@
 part proofs/level
 
 import ./badges { InvalidBadge }
-import ./collisions { Collisions }
+import ./collisions { Collision, Collisions }
 import ./forest { Forest, Merge }
 import ./rect { Badge, Rect }
 import ./rect_tree { Entry, RectTree }
@@ -31,24 +31,84 @@ internal fn merge_colliding(
     }
   }
 
-  var placed = RectTree.new(ids.map(id => some(entry_for(forest, id, scale))))
+  var placed = tree_of(forest, ids, scale)
   var pending = Collisions.new(placed)
-  while pending.pop(placed) is some(collision) {
+  loop {
+    // The badges hold all of the points, and the queue misses no two that touch.
+    invariant forest.extends(old forest)
+    invariant has_grown_from(forest, placed.slots, ids, scale)
+    invariant every point: Int? {
+      tally_placed(forest, placed.slots, point) == (old forest).tally_all(ids, point)
+    }
+
+    invariant pending.fits(placed) and pending.misses_none(placed, none)
+    decreases entry_count(placed.slots)
+
+    collision = pending.pop(placed) else break
     merge = Merge {
       first: placed.id_at(collision.slot),
       second: collision.other_id,
       zoom: scale.zoom,
     }
 
+    spec earlier = forest
+    proof tallies_both(forest, placed.slots, collision.slot, collision.other_slot)
     merged = forest.add(merge, measure)
-    placed.set(collision.other_slot, none)
-    placed.set(collision.slot, entry_for(forest, merged, scale))
+    proof placed_are_unchanged(earlier, forest, placed.slots)
 
-    // The new badge has its own size and place, so it may touch new neighbors.
-    pending.add(placed, collision.slot)
+    spec before = placed.slots
+    entry = entry_for(forest, merged, scale)
+    replace_pair(edit placed, edit pending, collision, entry)
+    proof keeps_growing(earlier, forest, before, collision, entry, ids, scale)
+  }
+
+  prove every point: Int? {
+    forest.tally_all(placed.ids(), point) == tally_placed(forest, placed.slots, point)
+  } by {
+    ids_have_the_same_tally(forest, placed.slots, point)
   }
 
   placed
+}
+
+// Puts a merged group in place of its two parts. This is apart from `merge_colliding` because a
+// claim can't prove a guard in code that takes `measure`.
+fn replace_pair(
+  edit placed: RectTree,
+  edit pending: Collisions,
+  collision: Collision,
+  merged: Entry,
+) {
+  proved require collision.fits(placed) and collision.is_current(placed)
+  proved require pending.fits(placed) and pending.misses_none(placed, collision.slot)
+
+  claim placed.slots == after_merge(old placed.slots, collision, merged)
+  claim entry_count(placed.slots) < entry_count(old placed.slots)
+  claim pending.fits(placed) and pending.misses_none(placed, none)
+
+  placed.set(collision.other_slot, none)
+  placed.set(collision.slot, merged)
+
+  // The new badge has its own size and place, so it may touch new neighbors.
+  pending.add(placed, collision.slot)
+}
+
+fn tree_of(forest: Forest, ids: [Size], scale: Scale) -> RectTree {
+  proved require forest.has_all(ids)
+
+  claim has_grown_from(forest, result.slots, ids, scale)
+  claim every point: Int? {
+    tally_placed(forest, result.slots, point) == forest.tally_all(ids, point)
+  }
+
+  tree = RectTree.new(ids.map(id => some(entry_for(forest, id, scale))))
+  prove every point: Int? {
+    tally_placed(forest, tree.slots, point) == forest.tally_all(ids, point)
+  } by {
+    starts_with_the_same_tally(forest, tree.slots, ids, point)
+  }
+
+  tree
 }
 
 fn entry_for(forest: Forest, id: Size, scale: Scale) -> Entry {

@@ -28,7 +28,7 @@ pub type RectTree {
   // what's near.
   spot_bounds: List<Rect?>,
 }
-  claim @spot_bounds.size == @bounds.size
+  claim are_set_alike(@bounds, @spot_bounds)
   claim @bounds.size > root and @bounds.size % 2 == 0
   claim @slots.size == @bounds.size / 2 * slots_per_leaf
   claim every slot, entry in @slots {
@@ -47,12 +47,24 @@ pub fn RectTree.new(take first_slots: List<Entry?>) -> RectTree {
 
   var bounds: List<Rect?> = List.filled(leaf_count * 2, none), spot_bounds = copy bounds
   for leaf in 0..leaf_count {
+    invariant are_set_alike(bounds, spot_bounds)
+    invariant every slot in 0..leaf * slots_per_leaf {
+      rect.covers(bounds[leaf_of(slot, bounds.size)], slots[slot]?.rect)
+    }
+
     run = slots[leaf * slots_per_leaf..(leaf + 1) * slots_per_leaf]
     bounds[leaf_count + leaf] = bounds_of(run)
     spot_bounds[leaf_count + leaf] = spot_bounds_of(run)
   }
 
   for node in reverse root..leaf_count {
+    invariant are_set_alike(bounds, spot_bounds)
+    invariant every slot, entry in slots {
+      rect.covers(bounds[leaf_of(slot, bounds.size)], entry?.rect)
+    }
+
+    invariant every child in 2 * node..bounds.size { rect.covers(bounds[child / 2], bounds[child]) }
+
     bounds[node] = rect.union(bounds[2 * node], bounds[2 * node + 1])
     spot_bounds[node] = rect.union(spot_bounds[2 * node], spot_bounds[2 * node + 1])
   }
@@ -88,6 +100,7 @@ pub fn RectTree.set(edit self, slot: Size, entry: Entry?) {
   @bounds[node] = bounds_of(run)
   @spot_bounds[node] = spot_bounds_of(run)
   while node > root {
+    invariant are_set_alike(@bounds, @spot_bounds)
     invariant every other in root + 1..@bounds.size {
       other == node or rect.covers(@bounds[other / 2], @bounds[other])
     }
@@ -100,6 +113,7 @@ pub fn RectTree.set(edit self, slot: Size, entry: Entry?) {
 
 fn bounds_of(slots: [Entry?]) -> Rect? {
   claim every entry in slots { rect.covers(result, entry?.rect) }
+  claim (result is none) == slots.all(entry => entry is none)
 
   var bounds: Rect? = none
   for entry in slots { bounds = rect.union(bounds, entry?.rect) }
@@ -107,6 +121,8 @@ fn bounds_of(slots: [Entry?]) -> Rect? {
 }
 
 fn spot_bounds_of(slots: [Entry?]) -> Rect? {
+  claim (result is none) == slots.all(entry => entry is none)
+
   var bounds: Rect? = none
   for entry in slots {
     bounds = rect.union(bounds, entry.map(held => rect.around(held.spot)))
@@ -184,6 +200,16 @@ fn RectTree.search(self, node: Size, area: Rect, edit found: List<Size>) {
 pub fn RectTree.nearest_touching(self, slot: Size) -> Neighbor? {
   require slot < @slots.size
 
+  claim if result is some(neighbor) {
+    @collides(slot, neighbor.slot)
+  } else {
+    every other: Size { not @collides(slot, other) }
+  }
+
+  prove every other in 0..@slots.size { is_under(leaf_of(other, @bounds.size), root) } by {
+    all_are_under_root(leaf_of(other, @bounds.size))
+  }
+
   entry = try @slots[slot]
   var nearest: Neighbor? = none
   @search_nearer(root, slot, entry, edit nearest)
@@ -193,6 +219,20 @@ pub fn RectTree.nearest_touching(self, slot: Size) -> Neighbor? {
 fn RectTree.search_nearer(self, node: Size, own_slot: Size, entry: Entry, edit nearest: Neighbor?) {
   require root <= node < @bounds.size
   decreases u64(node).leading_zeros()
+
+  claim nearest == old nearest
+    or (nearest is some(found) and found.slot != own_slot and @is_touching(found.slot, entry.rect))
+
+  claim if nearest is none {
+    every slot: Size {
+      slot == own_slot or not @is_touching_under(node, slot, entry.rect)
+    }
+  }
+
+  prove every lower in root..@bounds.size {
+    is_under(lower, node)
+      == (lower == node or is_under(lower, 2 * node) or is_under(lower, 2 * node + 1))
+  }
 
   leaf = node - @bounds.size / 2
   if leaf < 0 {
@@ -210,6 +250,17 @@ fn RectTree.search_nearer(self, node: Size, own_slot: Size, entry: Entry, edit n
   }
 
   for slot in leaf * slots_per_leaf..(leaf + 1) * slots_per_leaf {
+    invariant nearest == old nearest
+      or (nearest is some(found)
+        and found.slot != own_slot
+        and @is_touching(found.slot, entry.rect))
+
+    invariant if nearest is none {
+      every other in leaf * slots_per_leaf..slot {
+        other == own_slot or not @is_touching(other, entry.rect)
+      }
+    }
+
     if slot != own_slot and @slots[slot] is some(other) and other.rect.touches(entry.rect) {
       squared_distance = entry.spot.squared_distance_to(other.spot)
       if is_nearer(squared_distance, nearest) { nearest = Neighbor { slot, squared_distance } }
@@ -219,11 +270,19 @@ fn RectTree.search_nearer(self, node: Size, own_slot: Size, entry: Entry, edit n
 
 // Nothing under a node that touches an entry has a squared distance from it that's less than this.
 fn RectTree.least_gap(self, node: Size, entry: Entry) -> i128 {
-  require node < @bounds.size
+  require root <= node < @bounds.size
+
+  claim result < out_of_reach or every slot: Size { not @is_touching_under(node, slot, entry.rect) }
+
+  prove every slot, held in @slots {
+    if is_under(leaf_of(slot, @bounds.size), node) { rect.covers(@bounds[node], held?.rect) }
+  } by {
+    ancestor_covers(@bounds, leaf_of(slot, @bounds.size), node)
+  }
 
   bounds = @bounds[node] else return out_of_reach
   if not bounds.touches(entry.rect) { return out_of_reach }
-  spots = @spot_bounds[node] else return out_of_reach
+  spots = @spot_bounds[node] else never
   spots.squared_distance_to(entry.spot)
 }
 

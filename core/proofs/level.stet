@@ -44,6 +44,73 @@ spec fn is_placed(forest: Forest, slots: [Entry?], id: Size) -> Bool {
   any slot in slots { slot is some(entry) and forest.includes(entry.id, id) }
 }
 
+// Each group is inside a slot's, and each slot has the badge of a group that grew from its first.
+spec fn has_grown_from(forest: Forest, slots: [Entry?], ids: [Size], scale: Scale) -> Bool {
+  every id in ids { is_placed(forest, slots, id) } and every at, slot in slots {
+    if slot is some(entry) {
+      at < ids.size
+        and is_measured(forest, entry, scale)
+        and forest.grew_from(entry.id, ids[at], scale.zoom)
+    }
+  }
+}
+
+spec fn after_merge(slots: [Entry?], collision: Collision, merged: Entry) -> [Entry?] {
+  slots.with_item_at(collision.other_slot, none).with_item_at(collision.slot, merged)
+}
+
+proof fn keeps_growing(
+  earlier: Forest,
+  later: Forest,
+  slots: [Entry?],
+  collision: Collision,
+  merged: Entry,
+  ids: [Size],
+  scale: Scale,
+) {
+  require later.extends(earlier), has_grown_from(earlier, slots, ids, scale)
+  require collision.slot < slots.size,
+    collision.other_slot < slots.size,
+    collision.slot != collision.other_slot
+  require is_measured(later, merged, scale), later.groups[merged.id].merge?.zoom == scale.zoom
+  require slots[collision.slot] is some(first)
+    and slots[collision.other_slot] is some(second)
+    and later.groups[merged.id].points
+      == later.groups[first.id].points + later.groups[second.id].points
+
+  claim has_grown_from(later, after_merge(slots, collision, merged), ids, scale)
+
+  prove has_grown_from(later, slots, ids, scale)
+
+  after = after_merge(slots, collision, merged)
+  prove after[collision.slot] == merged
+  prove every id in ids { is_placed(later, after, id) }
+}
+
+proof fn starts_with_the_same_tally(forest: Forest, slots: [Entry?], ids: [Size], point: Int?) {
+  require slots.size >= ids.size
+  require every at, slot in slots { slot?.id == ids.get(at) }
+
+  claim tally_placed(forest, slots, point) == forest.tally_all(ids, point)
+
+  if slots.size > 0 {
+    last = slots.size - 1
+    starts_with_the_same_tally(forest, slots[..last], ids[..min(last, ids.size)], point)
+  }
+}
+
+proof fn tallies_both(forest: Forest, slots: [Entry?], first: Size, second: Size) {
+  require first < slots.size, second < slots.size, first != second
+
+  claim if slots[first] is some(a) and slots[second] is some(b) {
+    forest.tally(a.id, none) + forest.tally(b.id, none) <= tally_placed(forest, slots, none)
+  }
+
+  if max(first, second) < slots.size - 1 {
+    tallies_both(forest, slots[..slots.size - 1], first, second)
+  }
+}
+
 pub proof fn clear_means_apart(forest: Forest, placed: RectTree, scale: Scale) {
   require is_clear(forest, placed, scale)
 

@@ -6,6 +6,23 @@ pub spec fn RectTree.is_touching(self, slot: Int, area: Rect) -> Bool {
   0 <= slot < @slots.size and @slots[slot] is some(entry) and entry.rect.touches(area)
 }
 
+// Whether two different slots have rectangles that touch.
+pub spec fn RectTree.collides(self, slot: Size, other: Size) -> Bool {
+  slot != other
+    and slot < @slots.size
+    and @slots[slot] is some(entry)
+    and @is_touching(other, entry.rect)
+}
+
+spec fn RectTree.is_touching_under(self, node: Int, slot: Int, area: Rect) -> Bool {
+  @is_touching(slot, area) and is_under(leaf_of(slot, @bounds.size), node)
+}
+
+spec fn are_set_alike(bounds: [Rect?], spot_bounds: [Rect?]) -> Bool {
+  spot_bounds.size == bounds.size
+    and every node in 0..bounds.size { (bounds[node] is none) == (spot_bounds[node] is none) }
+}
+
 spec fn leaf_of(slot: Int, node_count: Int) -> Int { node_count / 2 + slot / slots_per_leaf }
 
 // A node counts as being under itself.
