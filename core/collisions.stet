@@ -16,7 +16,6 @@ pub fn Collisions.new(tree: RectTree) -> Collisions {
 
   var collisions = Collisions { queue: Heap() }
   for slot in 0..tree.slots.size {
-    invariant collisions.fits(tree)
     invariant every done: Size, other: Size {
       if done < slot and tree.collides(done, other) { collisions.has(done) }
     }

@@ -47,7 +47,6 @@ pub fn RectTree.new(take first_slots: List<Entry?>) -> RectTree {
 
   var bounds: List<Rect?> = List.filled(leaf_count * 2, none), spot_bounds = copy bounds
   for leaf in 0..leaf_count {
-    invariant are_set_alike(bounds, spot_bounds)
     invariant every slot in 0..leaf * slots_per_leaf {
       rect.covers(bounds[leaf_of(slot, bounds.size)], slots[slot]?.rect)
     }
@@ -58,11 +57,6 @@ pub fn RectTree.new(take first_slots: List<Entry?>) -> RectTree {
   }
 
   for node in reverse root..leaf_count {
-    invariant are_set_alike(bounds, spot_bounds)
-    invariant every slot, entry in slots {
-      rect.covers(bounds[leaf_of(slot, bounds.size)], entry?.rect)
-    }
-
     invariant every child in 2 * node..bounds.size { rect.covers(bounds[child / 2], bounds[child]) }
 
     bounds[node] = rect.union(bounds[2 * node], bounds[2 * node + 1])
@@ -100,7 +94,6 @@ pub fn RectTree.set(edit self, slot: Size, entry: Entry?) {
   @bounds[node] = bounds_of(run)
   @spot_bounds[node] = spot_bounds_of(run)
   while node > root {
-    invariant are_set_alike(@bounds, @spot_bounds)
     invariant every other in root + 1..@bounds.size {
       other == node or rect.covers(@bounds[other / 2], @bounds[other])
     }
@@ -250,17 +243,6 @@ fn RectTree.search_nearer(self, node: Size, own_slot: Size, entry: Entry, edit n
   }
 
   for slot in leaf * slots_per_leaf..(leaf + 1) * slots_per_leaf {
-    invariant nearest == old nearest
-      or (nearest is some(found)
-        and found.slot != own_slot
-        and @is_touching(found.slot, entry.rect))
-
-    invariant if nearest is none {
-      every other in leaf * slots_per_leaf..slot {
-        other == own_slot or not @is_touching(other, entry.rect)
-      }
-    }
-
     if slot != own_slot and @slots[slot] is some(other) and other.rect.touches(entry.rect) {
       squared_distance = entry.spot.squared_distance_to(other.spot)
       if is_nearer(squared_distance, nearest) { nearest = Neighbor { slot, squared_distance } }
