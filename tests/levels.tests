@@ -99,6 +99,28 @@ test "a group only forms if two of its parts collide" (scene: Scene) {
   }
 }
 
+// Points that reach half way round the world have no one center.
+test "a group sits at the center of its points" (scene: Scene) {
+  clusters = scene.cluster()
+  points = scene.points()
+  sheet = Sheet.new(scene.levels(), 0.0)
+  for marker in zooms_of(scene).flat_map(zoom => clusters.markers_at(zoom)) {
+    (x, y) = sheet.pixel(marker.position)
+    pixels = clusters.points_of(marker.id).map(index => sheet.pixel(points[index]))
+    var east = 0.0, south = 0.0
+    for pixel in pixels {
+      east += sheet.wrapped(pixel.0 - x) / F64(marker.count)
+      south += (pixel.1 - y) / F64(marker.count)
+    }
+
+    // Each merge rounds once.
+    rounding = F64(marker.count) * sheet.rounding()
+    is_narrow = pixels.all(pixel => sheet.wrapped(pixel.0 - pixels[0].0).abs() < sheet.width / 4.0)
+    expect south.abs() <= rounding
+    if is_narrow { expect east.abs() <= rounding }
+  }
+}
+
 test "points on one spot are always in one marker" (scene: Scene) {
   points = scene.points()
   for group in groups_at(scene.cluster(), scene.levels().max_zoom) {
