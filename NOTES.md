@@ -6,7 +6,19 @@
 - **What shape is a badge?** We take a rectangle. Two round badges merge when the squares around
   them touch, which on a diagonal is a little before the circles do.
 - **What does a viewport show when it's zoomed out past the lowest level?** SPEC.md says "any
-  viewport", so it shows the lowest level, and doesn't fail. Badges can overlap on that screen.
+  viewport", so it shows the lowest level, and doesn't fail. Badges can overlap on that screen:
+  with a min_zoom of 14, a phone at zoom 8 got 5,303 markers for a city of 50,000 pins. The other
+  choice is to refuse such a zoom. The default min_zoom of 0 avoids it.
+- **What should happen when a fan is too large for the screen?** We give every pin a leg, and leave
+  the rest to the caller. With 30-pixel pins, about 60 fit across a phone, and 1,000 reach 780 pixels
+  from the hub. A fan may also cover other markers. The other choice is to fan out a page at a time.
+- **Should a marker say which copy of the world it shows in?** `to_screen` is given only a position,
+  and picks the copy nearest the center. If nearly the whole world is on the screen, a badge that's
+  anchored at its side may show only in the other copy, and is then drawn off the screen. At zoom 1
+  on a 400-pixel phone, a 100-pixel flag at longitude 175 is put at x = 449, though 37 pixels of it
+  show at the left. To mend that, `to_screen` would have to take the marker.
+- **May `measure` be slow?** We take it to be quick. A group grows a merge at a time, so 50,000
+  points on one spot have it called 50,000 times.
 
 ## Rules that must always hold
 1. No pin is lost or shown twice: at every level, each point belongs to exactly one marker.
@@ -19,8 +31,13 @@
 
 ## Other rules
 - Badges that only share an edge count as colliding.
-- A marker that touches several others joins the nearest first, and then those that it still touches.
+- Of the markers that collide, the two whose positions are closest merge first, and the new badge is
+  then checked like any other. A tie is settled by where they are on the map.
 - A group sits at the center of its points, on the map. A single pin sits exactly on its point.
+  If a group reaches half way round the world, its longitude depends on the order of its merges.
+- A group's longitude is from -180 to 180, and a pin's is as it was given, whatever the view's are.
+- An id only has a meaning in the `Clusters` that gave it. `points_of` and `fan_out` also accept the
+  id of a pin or a group that's only ever part of a larger marker.
 - A group "never splits" if it's still together at max_zoom, even if its points aren't on one spot.
 - A zoom past max_zoom gets max_zoom's markers.
 - Levels are whole zooms from 0 to 30. A view's zoom may be anything from -30 to 30.
@@ -31,4 +48,4 @@
 - `measure` is called at most once for each count, including counts that a group only passes through.
 - A screen that's wider than the world still gets each marker once, in the copy nearest its center.
 - A fan starts straight up, and goes clockwise.
-- A fan may cover other markers, and a large one may not fit on the screen. Any marker can be fanned.
+- Any marker can be fanned.

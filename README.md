@@ -47,7 +47,7 @@ zoom 13.5: 1 at 301, 495: open store 2
 | Call | What it gives |
 |-|-|
 | `cluster(points, levels, measure)` | The `Clusters` that has the methods below. `levels` has `max_zoom`, `min_zoom` (0 by default) and `tile_size` (256 by default; use 512 with MapLibre or Mapbox). |
-| `markers_in(viewport)` | The markers whose badges show on a screen, even in part. A fractional zoom gets the level below it. |
+| `markers_in(viewport)` | The markers whose badges show on a screen, even in part. A fractional zoom gets the level below it. A zoom below `min_zoom` gets that level, whose badges may then overlap. |
 | `markers_within(bounds, zoom)` | The same, for a screen's `west`, `south`, `east` and `north`. They may cross the date line. |
 | `markers_at(zoom)` | All the markers of a level. |
 | `to_screen(position, viewport)` | A position in pixels from the screen's top left corner. |
@@ -56,7 +56,7 @@ zoom 13.5: 1 at 301, 495: open store 2
 
 A marker has an `id`, a `position`, a `count`, its measured `badge` and a `kind`. Its id is the same at each level that has the same group, so you can reuse what you drew for it. Bad input fails with a `Problem` that says what's wrong.
 
-demo/main.stet is a store finder with 50,000 stores, which prints four of its screens as a picture. bench/main.stet times the package. On a small Linux machine, 50,000 points over 21 levels took up to 0.6 seconds and about 70 MB to cluster, and a phone's viewport then took about 10 microseconds.
+demo/main.stet is a store finder with 50,000 stores, which prints four of its screens as a picture. bench/main.stet times the package. On a small Linux machine, 50,000 points over 21 levels took about a second and 120 MB to cluster, and a phone's viewport then took about 10 microseconds.
 
     stet build demo/main.stet -o tmp/demo && tmp/demo > tmp/demo.svg
     stet build bench/main.stet -o tmp/bench && tmp/bench 50000
@@ -71,6 +71,7 @@ demo/main.stet is a store finder with 50,000 stores, which prints four of its sc
 - No call panics or runs forever, whatever its input, unless your `measure` does or memory runs out.
 
 ## Where the proofs stop
+- They don't say which markers merge, or where a group sits. One marker for everything would meet them all, so those rules are only tested.
 - "Overlap" and "shows" are proved of rectangles on the package's own grid, which is 2^48 units across the world. The claims use the code's own conversions of degrees, pixels and zooms to and from that grid, and its own test of whether two rectangles touch. That test is proved never to miss an overlap. The rest is only tested.
 - The claim about `measure` is for one that only works out a badge from its count. If yours has effects or changes a variable, a marker gets the first answer for its count, which isn't proved.
 - The proofs about clustering are checked with the `measure` functions that this project passes. Your build doesn't check them again for yours, and keeps the run-time checks that they show can't fail.
@@ -80,7 +81,8 @@ demo/main.stet is a store finder with 50,000 stores, which prints four of its sc
 These are tried on examples and on generated maps, with badges that grow, shrink and change shape. The rules about points, splitting and overlap are also tried on 50,000 points.
 - The grid agrees with plain geometry in pixels, at whole zooms and between them: for overlap, for what a viewport or bounds show, and for where `to_screen` puts a position.
 - Badges don't overlap on the screen between whole zooms, at min_zoom or above.
-- A group only forms where badges collide, and sits at the center of its points. Points on one spot are always together, and the order of the points doesn't change the groups.
+- Markers only merge if their badges collide, and the closest two merge first.
+- A group sits at the center of its points. Points on one spot are always together, and the order of the points doesn't change the groups.
 - A group keeps its id at each level that has it, and each count is measured once.
 - A fan's pins cover neither each other nor the group's badge.
 - Good input is accepted and bad input is refused, on both sides of each limit.
