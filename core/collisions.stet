@@ -64,16 +64,22 @@ internal fn Collisions.pop(edit self, tree: RectTree) -> Collision? {
     every slot: Size, other: Size { not tree.collides(slot, other) }
   }
 
-  loop {
+  // A stale collision is replaced by a current one, so each takes one pass at most. With a plain
+  // `loop`, `stet add` would warn users that it may not end.
+  pass_limit = @queue.size + 1
+  for pass in 0..pass_limit {
     invariant @fits(tree) and @misses_none(tree, none)
-    decreases @stale_count(tree)
+    invariant pass + @stale_count(tree) < pass_limit
 
     collision = try @queue.pop(comes_first)
     if collision.is_current(tree) { return collision }
     @add(tree, collision.slot)
   }
+
+  never
 }
 
+// A collision goes stale when either of its entries is merged away.
 pub fn Collision.is_current(self, tree: RectTree) -> Bool {
   tree.slots.get(@slot) is some(some(_))
     and tree.slots.get(@other_slot) is some(some(other))
