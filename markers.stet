@@ -203,6 +203,26 @@ pub fn Clusters.to_screen(self, position: Point, viewport: Viewport) -> Offset f
   view.to_screen(position, viewport, @pyramid.levels.tile_size)
 }
 
+// Where to draw a marker, from a viewport's top left corner. Of the copies of the world in which
+// its badge shows, this picks the one that has its position nearest the screen's center. If none
+// shows, it answers as `to_screen` does.
+pub fn Clusters.marker_to_screen(self, marker: Marker, viewport: Viewport) -> Offset fails Problem {
+  claim succeeds
+    == (marker.position.is_valid() and viewport.is_valid() and is_valid_zoom(viewport.zoom))
+  claim if succeeds {
+    tile_size = @pyramid.levels.tile_size
+    spot = world.project(marker.position)
+    covered = rect.footprint(spot, marker.badge, world.units_per_pixel(viewport.zoom, tile_size))
+    if covered.touches(view.viewport_area(viewport, tile_size)) {
+      view.is_nearest_showing(result, spot, marker.badge, viewport, tile_size)
+    } else {
+      identical(result, @to_screen(marker.position, viewport))
+    }
+  }
+
+  @to_screen(marker.position, viewport)
+}
+
 // The indexes of a marker's points, in rising order.
 pub fn Clusters.points_of(self, id: Int) -> List<Int> fails Problem {
   claim fails == @members(id).is_empty()
@@ -357,4 +377,18 @@ pub proof fn Clusters.splits_just_where_it_says(self, zoom: Int, at: Size, other
   prove marker.id == id
   @pyramid.splits_past_where_made(zoom, id, other_zoom)
   prove is_together == @pyramid.forest.is_within(id, @pyramid.level_at(other_zoom).ids())
+}
+
+// A marker that a viewport lists is drawn where its badge shows. That its position projects to its
+// spot is proved for a pin, by `markers_at`, and only tested for a group.
+pub proof fn Clusters.draws_what_it_lists(self, viewport: Viewport, at: Size) {
+  require @markers_in(viewport) returns listed and at < listed.size
+
+  spec marker = @markers_in(viewport)[at]
+  spec spot = @pyramid.forest.groups[marker.id].spot
+
+  claim if world.projects_to(marker.position, spot) {
+    drawn = @marker_to_screen(marker, viewport)
+    view.is_nearest_showing(drawn, spot, marker.badge, viewport, @pyramid.levels.tile_size)
+  }
 }

@@ -51,6 +51,14 @@ pub fn Rect.touches(self, other: Rect) -> Bool {
       or @meets_shifted(other, -world.size))
 }
 
+// Whether a rectangle touches the one copy of another that's `east` units east of it.
+pub spec fn Rect.touches_copy(self, other: Rect, east: Int) -> Bool {
+  @top <= other.bottom
+    and other.top <= @bottom
+    and @left <= other.right + east
+    and other.left + east <= @right
+}
+
 fn Rect.meets_shifted(self, other: Rect, east: Edge) -> Bool {
   @left <= other.right + east and other.left + east <= @right
 }

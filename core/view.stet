@@ -1,7 +1,7 @@
 // The two ways in which a map says what it's showing.
 
 import ./rect { Badge, Rect }
-import ./world { Point }
+import ./world { Point, Spot }
 
 pub data Viewport { center: Point, zoom: F64, width: F64, height: F64 }
 
@@ -33,11 +33,40 @@ pub fn to_screen(point: Point, viewport: Viewport, tile_size: Int) -> Offset {
 
   center = world.project(viewport.center)
   spot = world.project(point)
-  units_per_pixel = world.units_per_pixel(viewport.zoom, tile_size)
+  viewport.pixel_at(center.east_to(spot), spot.y - center.y, tile_size)
+}
+
+// The place on the screen that's so many of the map's units from its center.
+fn Viewport.pixel_at(self, east: Int, south: Int, tile_size: Int) -> Offset {
+  units_per_pixel = world.units_per_pixel(@zoom, tile_size)
   Offset {
-    x: viewport.width / 2.0 + F64(center.east_to(spot)) / units_per_pixel,
-    y: viewport.height / 2.0 + F64(spot.y - center.y) / units_per_pixel,
+    x: @width / 2.0 + F64(east) / units_per_pixel,
+    y: @height / 2.0 + F64(south) / units_per_pixel,
   }
+}
+
+// Whether `at` is a spot's place on the screen in a copy of the world in which its badge shows, and
+// no such copy has the spot nearer the center.
+pub spec fn is_nearest_showing(
+  at: Offset,
+  spot: Spot,
+  badge: Badge,
+  viewport: Viewport,
+  tile_size: Int,
+) -> Bool {
+  center = world.project(viewport.center)
+  screen = viewport_area(viewport, tile_size)
+  covered = rect.footprint(spot, badge, world.units_per_pixel(viewport.zoom, tile_size))
+  [-world.size, 0, world.size].any(shift => {
+    east = spot.x + shift - center.x
+    identical(at, viewport.pixel_at(east, spot.y - center.y, tile_size))
+      and screen.touches_copy(covered, shift)
+      and every turns: Int {
+        if screen.touches_copy(covered, turns * world.size) {
+          east.abs() <= (spot.x + turns * world.size - center.x).abs()
+        }
+      }
+  })
 }
 
 fn Bounds.north_west(self) -> Point { Point { latitude: @north, longitude: @west } }

@@ -1,6 +1,7 @@
 // Which copy of the world a marker is drawn in.
 
 import markers { Badge, Levels, Point, Viewport }
+import ./scenes { Area, Scene, Sheet }
 
 const origin = Point { latitude: 0.0, longitude: 0.0 }
 const flag = Badge { width: 100.0, height: 30.0, anchor_x: 0.0 }
@@ -12,7 +13,45 @@ test "a flag that only shows in the further copy of the world is drawn there" {
   (longitude, anchor_x, x) = each((175.0, 0.0, "-63.1"), (-175.0, 1.0, "463.1"))
   store = Point { ..origin, longitude }
   clusters = markers.cluster([store], Levels { max_zoom: 18 }, _ => Badge { ..flag, anchor_x })
-  at = clusters.to_screen(clusters.markers_in(narrow)[0].position, narrow)
+  at = clusters.marker_to_screen(clusters.markers_in(narrow)[0], narrow)
   expect at.x.to_fixed(1) == x
   expect at.y == 400.0
+}
+
+// The world is 32 to 1,024 pixels wide, so a screen shows anything from a sliver to many copies.
+test "a marker that's listed is drawn in the nearest copy that shows its badge" (
+  scene: Scene,
+  width: u8,
+  height: u8,
+) {
+  clusters = scene.cluster()
+  for index, near in scene.points() {
+    viewport = Viewport {
+      center: Point { ..near, longitude: near.longitude + 47.0 * F64(index) },
+      zoom: F64(index % 9) / 2.0 - 3.0,
+      width: F64(width),
+      height: F64(height),
+    }
+
+    sheet = Sheet.new(scene.levels(), viewport.zoom)
+    screen = Area { left: 0.0, top: 0.0, width: viewport.width, height: viewport.height }
+    listed = clusters.markers_in(viewport)
+    for marker in clusters.markers_at(viewport.zoom.floor().to_int_clamped()) {
+      at = clusters.marker_to_screen(marker, viewport)
+      plain = clusters.to_screen(marker.position, viewport)
+      if not listed.has(marker) {
+        expect at == plain
+        continue
+      }
+
+      expect at.y == plain.y and sheet.wrapped(at.x - plain.x).abs() <= sheet.rounding()
+      expect screen.gap_to(scenes.area_at(at.x, at.y, marker.badge)) <= sheet.rounding()
+      for x in [at.x - sheet.width, at.x + sheet.width] {
+        if screen.gap_to(scenes.area_at(x, at.y, marker.badge)) < -sheet.rounding() {
+          middle = viewport.width / 2.0
+          expect (at.x - middle).abs() <= (x - middle).abs() + sheet.rounding()
+        }
+      }
+    }
+  }
 }

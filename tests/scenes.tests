@@ -86,6 +86,13 @@ pub fn area_at(x: F64, y: F64, badge: Badge) -> Area {
   Area { left: x - width * anchor_x, top: y - height * anchor_y, width, height }
 }
 
+// The space between two areas on a screen. It's negative if they overlap.
+pub fn Area.gap_to(self, other: Area) -> F64 {
+  across = max(@left - other.left - other.width, other.left - @left - @width)
+  down = max(@top - other.top - other.height, other.top - @top - @height)
+  max(across, down)
+}
+
 // The space between two areas on a world that repeats. It's negative if they overlap.
 pub fn Sheet.gap(self, a: Area, b: Area) -> F64 {
   across = @wrapped(a.left + a.width / 2.0 - b.left - b.width / 2.0).abs()
