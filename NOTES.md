@@ -12,11 +12,6 @@
 - **What should happen when a fan is too large for the screen?** We give every pin a leg, and leave
   the rest to the caller. With 30-pixel pins, about 60 fit across a phone, and 1,000 reach 780 pixels
   from the hub. A fan may also cover other markers. The other choice is to fan out a page at a time.
-- **Should a marker say which copy of the world it shows in?** `to_screen` is given only a position,
-  and picks the copy nearest the center. If nearly the whole world is on the screen, a badge that's
-  anchored at its side may show only in the other copy, and is then drawn off the screen. At zoom 1
-  on a 400-pixel phone, a 100-pixel flag at longitude 175 is put at x = 449, though 37 pixels of it
-  show at the left. To mend that, `to_screen` would have to take the marker.
 - **May `measure` be slow?** We take it to be quick. A group grows a merge at a time, so 50,000
   points on one spot have it called 50,000 times.
 
@@ -28,6 +23,7 @@
 5. A viewport gets every marker whose badge shows in it, once, and no others.
 6. Zooming to a group's split zoom does split it, and no lower zoom does.
 7. Every point can be reached: points that never separate fan out, and no pin covers another.
+8. A marker that a viewport lists is drawn where its badge shows.
 
 ## Other rules
 - Badges that only share an edge count as colliding.
@@ -46,6 +42,9 @@
 - A screen may have any finite size, even 0.
 - A badge needs a width and a height above 0 and at most 1e300, and an anchor that's within it.
 - `measure` is called at most once for each count, including counts that a group only passes through.
-- A screen that's wider than the world still gets each marker once, in the copy nearest its center.
+- A screen that's wider than the world still gets each marker once. Of two copies that show and are
+  equally near its center, the marker is drawn in the western one.
+- A badge that only touches the screen's edge counts as showing, both to list it and to draw it.
+- `marker_to_screen` goes by the marker's position and badge, and not by its id.
 - A fan starts straight up, and goes clockwise.
 - Any marker can be fanned.

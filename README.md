@@ -26,7 +26,7 @@ fn main() {
   for zoom in [10.0, 13.5] {
     viewport = Viewport { center: stores[0], zoom, width: 400.0, height: 800.0 }
     for marker in clusters.markers_in(viewport) {
-      at = clusters.to_screen(marker.position, viewport)
+      at = clusters.marker_to_screen(marker, viewport)
       on_tap = match marker.kind {
         :pin => "open store {marker.id}"
         :splits_at(split_zoom) => "zoom to {split_zoom}"
@@ -50,7 +50,8 @@ zoom 13.5: 1 at 301, 495: open store 2
 | `markers_in(viewport)` | The markers whose badges show on a screen, even in part. A fractional zoom gets the level below it. A zoom below `min_zoom` gets that level, whose badges may then overlap. |
 | `markers_within(bounds, zoom)` | The same, for a screen's `west`, `south`, `east` and `north`. They may cross the date line. |
 | `markers_at(zoom)` | All the markers of a level. |
-| `to_screen(position, viewport)` | A position in pixels from the screen's top left corner. |
+| `marker_to_screen(marker, viewport)` | Where to draw a marker, in pixels from the screen's top left corner. Of the copies of the world in which its badge shows, it picks the one that has its position nearest the screen's center. If none shows, it answers as `to_screen` does. |
+| `to_screen(position, viewport)` | The same for a plain position, in the copy nearest the center. |
 | `points_of(marker.id)` | The indexes of a marker's points. |
 | `fan_out(marker.id)` | A `point_index` and an `offset` for each of those points, in pixels from the marker's position, in a spiral. |
 

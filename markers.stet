@@ -196,7 +196,8 @@ pub fn Clusters.markers_within(self, bounds: Bounds, zoom: F64) -> List<Marker> 
   @markers_touching(view.bounds_area(bounds), zoom)
 }
 
-// Where to draw a position, from a viewport's top left corner.
+// Where a plain position is, from a viewport's top left corner, in the copy of the world that's
+// nearest the center. A badge may only show in another, so draw markers by `marker_to_screen`.
 pub fn Clusters.to_screen(self, position: Point, viewport: Viewport) -> Offset fails Problem {
   if not position.is_valid() { fail :invalid_position }
   check_viewport(viewport)
@@ -220,7 +221,9 @@ pub fn Clusters.marker_to_screen(self, marker: Marker, viewport: Viewport) -> Of
     }
   }
 
-  @to_screen(marker.position, viewport)
+  if not marker.position.is_valid() { fail :invalid_position }
+  check_viewport(viewport)
+  view.badge_to_screen(marker.position, marker.badge, viewport, @pyramid.levels.tile_size)
 }
 
 // The indexes of a marker's points, in rising order.

@@ -59,7 +59,8 @@ pub spec fn Rect.touches_copy(self, other: Rect, east: Int) -> Bool {
     and other.left + east <= @right
 }
 
-fn Rect.meets_shifted(self, other: Rect, east: Edge) -> Bool {
+// Whether they meet from side to side, at any height, once the other is moved east.
+pub fn Rect.meets_shifted(self, other: Rect, east: Edge) -> Bool {
   @left <= other.right + east and other.left + east <= @right
 }
 

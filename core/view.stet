@@ -36,6 +36,26 @@ pub fn to_screen(point: Point, viewport: Viewport, tile_size: Int) -> Offset {
   viewport.pixel_at(center.east_to(spot), spot.y - center.y, tile_size)
 }
 
+// The same, but in the nearest copy in which a badge on that point shows, if there is one.
+// allow(slow-guard): the only loop in its `require` is the one inside a float's `%`.
+pub fn badge_to_screen(point: Point, badge: Badge, viewport: Viewport, tile_size: Int) -> Offset {
+  require point.is_valid(), viewport.is_valid()
+
+  center = world.project(viewport.center)
+  spot = world.project(point)
+  screen = viewport_area(viewport, tile_size)
+  covered = rect.footprint(spot, badge, world.units_per_pixel(viewport.zoom, tile_size))
+
+  // If the nearest copy is off one side of the screen, so are those beyond it. That leaves the next
+  // one on the other side.
+  var east = center.east_to(spot)
+  if covered.touches(screen) and not screen.meets_shifted(covered, center.x + east - spot.x) {
+    east += if east < 0 { world.size } else { -world.size }
+  }
+
+  viewport.pixel_at(east, spot.y - center.y, tile_size)
+}
+
 // The place on the screen that's so many of the map's units from its center.
 fn Viewport.pixel_at(self, east: Int, south: Int, tile_size: Int) -> Offset {
   units_per_pixel = world.units_per_pixel(@zoom, tile_size)

@@ -65,7 +65,7 @@ fn scatter(around: Point, degrees: F64, edit rng: random.Rng) -> Point {
 }
 
 fn draw_screen(clusters: Clusters, viewport: Viewport, shown: [Marker], fan: List<Html>) -> Html {
-  drawn = shown.map(marker => draw_marker(marker, clusters.to_screen(marker.position, viewport)))
+  drawn = shown.map(marker => draw_marker(marker, clusters.marker_to_screen(marker, viewport)))
   """
     <rect width="{screen_width}" height="{screen_height}" fill="#e8eee4"/>
     <g opacity="{if fan.is_empty() { 1.0 } else { 0.3 }}">{drawn}</g>{fan}
@@ -98,7 +98,7 @@ fn draw_pin(at: Offset) -> Html {
 }
 
 fn draw_fan(clusters: Clusters, viewport: Viewport, marker: Marker) -> List<Html> {
-  hub = clusters.to_screen(marker.position, viewport)
+  hub = clusters.marker_to_screen(marker, viewport)
   var lines = List<Html>(), pins = List<Html>()
   for leg in clusters.fan_out(marker.id) {
     tip = Offset { x: hub.x + leg.offset.x, y: hub.y + leg.offset.y }

@@ -1,6 +1,6 @@
 // Which copy of the world a marker is drawn in.
 
-import markers { Badge, Levels, Point, Viewport }
+import markers { Badge, Clusters, Levels, Offset, Point, Viewport }
 import ./scenes { Area, Scene, Sheet }
 
 const origin = Point { latitude: 0.0, longitude: 0.0 }
@@ -9,13 +9,50 @@ const flag = Badge { width: 100.0, height: 30.0, anchor_x: 0.0 }
 // The world is 512 pixels wide at this zoom.
 const narrow = Viewport { center: origin, zoom: 1.0, width: 400.0, height: 800.0 }
 
+fn one_store(store: Point, badge: Badge) -> Clusters {
+  markers.cluster([store], Levels { max_zoom: 18 }, _ => badge)
+}
+
+fn drawn_at(store: Point, badge: Badge, viewport: Viewport) -> Offset {
+  clusters = one_store(store, badge)
+  clusters.marker_to_screen(clusters.markers_at(0)[0], viewport)
+}
+
 test "a flag that only shows in the further copy of the world is drawn there" {
-  (longitude, anchor_x, x) = each((175.0, 0.0, "-63.1"), (-175.0, 1.0, "463.1"))
+  (longitude, anchor_x, x, plain_x) =
+    each((175.0, 0.0, "-63.1", "448.9"), (-175.0, 1.0, "463.1", "-48.9"))
+
   store = Point { ..origin, longitude }
-  clusters = markers.cluster([store], Levels { max_zoom: 18 }, _ => Badge { ..flag, anchor_x })
+  clusters = one_store(store, Badge { ..flag, anchor_x })
   at = clusters.marker_to_screen(clusters.markers_in(narrow)[0], narrow)
   expect at.x.to_fixed(1) == x
   expect at.y == 400.0
+  expect clusters.to_screen(store, narrow).x.to_fixed(1) == plain_x
+}
+
+test "of two copies that show, the one whose position is nearer the center is drawn" {
+  at = drawn_at(Point { ..origin, longitude: 175.0 }, flag, Viewport { ..narrow, width: 600.0 })
+  expect at.x.to_fixed(1) == "548.9" and at.y == 400.0
+}
+
+test "a tie goes to the western copy, unless only the eastern one shows" {
+  store = Point { ..origin, longitude: each(180.0, -180.0) }
+  points_west = Badge { ..flag, anchor_x: 1.0 }
+  expect drawn_at(store, each(flag, points_west), Viewport { ..narrow, width: 600.0 }).x == 44.0
+  expect drawn_at(store, points_west, narrow).x == 456.0
+}
+
+test "a copy that only touches the screen's edge counts as showing" {
+  store = Point { ..origin, longitude: 157.5 }
+  expect drawn_at(store, Badge { ..flag, width: 88.0 }, narrow).x == -88.0
+  expect drawn_at(store, flag, Viewport { ..narrow, width: 448.0 }).x == 448.0
+}
+
+test "a badge that shows in no copy goes where its position does" {
+  (latitude, width) = each((0.0, 63.0), (60.0, 100.0), (-60.0, 100.0))
+  store = Point { latitude, longitude: 175.0 }
+  viewport = Viewport { ..narrow, height: 100.0 }
+  expect drawn_at(store, Badge { ..flag, width }, viewport).x.to_fixed(1) == "448.9"
 }
 
 // The world is 32 to 1,024 pixels wide, so a screen shows anything from a sliver to many copies.

@@ -1,11 +1,12 @@
 // Each limit in NOTES.md, from both sides, in every call that has it.
 
-import markers { Badge, Bounds, Clusters, Levels, Point, Viewport }
+import markers { Badge, Bounds, Clusters, Levels, Marker, Point, Viewport }
 
 const origin = Point { latitude: 0.0, longitude: 0.0 }
 const phone = Viewport { center: origin, zoom: 2.0, width: 400.0, height: 800.0 }
 const earth = Bounds { west: -180.0, south: -90.0, east: 180.0, north: 90.0 }
 const square = Badge { width: 30.0, height: 30.0 }
+const pin = Marker { id: 0, position: origin, count: 1, badge: square, kind: :pin }
 
 fn one_pin(point: Point = origin, badge: Badge = square) -> Clusters {
   markers.cluster([point], Levels { max_zoom: 18 }, _ => badge)
@@ -18,6 +19,7 @@ test "a view's zoom goes from -30 to 30, with tiles of any size" {
   expect clusters.markers_in(Viewport { ..phone, zoom }).size == 1
   expect clusters.markers_within(earth, zoom).size == 1
   expect clusters.to_screen(origin, Viewport { ..phone, zoom }).x == 200.0
+  expect clusters.marker_to_screen(pin, Viewport { ..phone, zoom }).x == 200.0
 }
 
 test "any other zoom is refused" {
@@ -25,6 +27,7 @@ test "any other zoom is refused" {
   expect one_pin().markers_in(Viewport { ..phone, zoom }) fails :invalid_zoom
   expect one_pin().markers_within(earth, zoom) fails :invalid_zoom
   expect one_pin().to_screen(origin, Viewport { ..phone, zoom }) fails :invalid_zoom
+  expect one_pin().marker_to_screen(pin, Viewport { ..phone, zoom }) fails :invalid_zoom
 }
 
 test "a point may be at a pole, or any number of turns round the world" {
@@ -33,6 +36,7 @@ test "a point may be at a pole, or any number of turns round the world" {
   expect one_pin(point).markers_in(viewport).map(marker => marker.position) == [point]
   expect one_pin(point).markers_within(earth, 18.0).size == 1
   expect one_pin(point).to_screen(point, viewport).y == 400.0
+  expect one_pin(point).marker_to_screen(Marker { ..pin, position: point }, viewport).y == 400.0
 }
 
 test "a point that isn't on Earth is refused" {
@@ -47,6 +51,8 @@ test "a point that isn't on Earth is refused" {
   expect one_pin(point) fails :invalid_point(0)
   expect one_pin().markers_in(Viewport { ..phone, center: point }) fails :invalid_viewport
   expect one_pin().to_screen(point, phone) fails :invalid_position
+  expect one_pin()
+    .marker_to_screen(Marker { ..pin, position: point }, phone) fails :invalid_position
 
   south_west = Bounds { ..earth, south: point.latitude, west: point.longitude }
   north_east = Bounds { ..earth, north: point.latitude, east: point.longitude }
@@ -61,6 +67,7 @@ test "a screen may have any finite size, even 0" {
   }
 
   expect one_pin().markers_in(viewport).size == 1
+  expect one_pin().marker_to_screen(pin, viewport).x == viewport.width / 2.0
 }
 
 test "any other screen is refused" {
@@ -68,6 +75,7 @@ test "any other screen is refused" {
   viewport = each(Viewport { ..phone, width: size }, Viewport { ..phone, height: size })
   expect one_pin().markers_in(viewport) fails :invalid_viewport
   expect one_pin().to_screen(origin, viewport) fails :invalid_viewport
+  expect one_pin().marker_to_screen(pin, viewport) fails :invalid_viewport
 }
 
 test "a badge may have any size up to 1e300" {

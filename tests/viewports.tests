@@ -116,7 +116,7 @@ test "badges don't overlap on the screen, at whole zooms or between them" (scene
     viewport = Viewport { ..phone, center, zoom }
     sheet = Sheet.new(scene.levels(), zoom)
     areas = clusters.markers_in(viewport).map(marker => {
-      at = clusters.to_screen(marker.position, viewport)
+      at = clusters.marker_to_screen(marker, viewport)
       scenes.area_at(at.x, at.y, marker.badge)
     })
 
