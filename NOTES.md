@@ -1,19 +1,7 @@
 # Notes
 
 ## Open questions
-- **What are the points' coordinates?** SPEC.md doesn't say. We take latitudes and longitudes, on
-  the Web Mercator map that web and phone maps use, which wraps at the date line.
-- **What shape is a badge?** We take a rectangle. Two round badges merge when the squares around
-  them touch, which on a diagonal is a little before the circles do.
-- **What does a viewport show when it's zoomed out past the lowest level?** SPEC.md says "any
-  viewport", so it shows the lowest level, and doesn't fail. Badges can overlap on that screen:
-  with a min_zoom of 14, a phone at zoom 8 got 5,303 markers for a city of 50,000 pins. The other
-  choice is to refuse such a zoom. The default min_zoom of 0 avoids it.
-- **What should happen when a fan is too large for the screen?** We give every pin a leg, and leave
-  the rest to the caller. With 30-pixel pins, about 60 fit across a phone, and 1,000 reach 780 pixels
-  from the hub. A fan may also cover other markers. The other choice is to fan out a page at a time.
-- **May `measure` be slow?** We take it to be quick. A group grows a merge at a time, so 50,000
-  points on one spot have it called 50,000 times.
+None.
 
 ## Rules that must always hold
 1. No pin is lost or shown twice: at every level, each point belongs to exactly one marker.
@@ -24,17 +12,24 @@
 6. Zooming to a group's split zoom does split it, and no lower zoom does.
 7. Every point can be reached: points that never separate fan out, and no pin covers another.
 8. A marker that a viewport lists is drawn where its badge shows.
+9. Each of a marker's points is on exactly one page of its fan, once.
+10. Each pin of a page is wholly on the screen, and covers neither another of its pins nor the
+    marker's badge.
 
 ## Other rules
+- Points are latitudes and longitudes on the Web Mercator map, which wraps at the date line.
+- Badges are rectangles. Two round ones merge when the squares around them touch.
 - Badges that only share an edge count as colliding.
 - Of the markers that collide, the two whose positions are closest merge first, and the new badge is
-  then checked like any other. A tie is settled by where they are on the map.
+  then checked like any other. A tie is settled by where they are on the map. This order is worth
+  the time that it costs.
 - A group sits at the center of its points, on the map. A single pin sits exactly on its point.
   If a group reaches half way round the world, its longitude depends on the order of its merges.
 - A group's longitude is from -180 to 180, and a pin's is as it was given, whatever the view's are.
-- An id only has a meaning in the `Clusters` that gave it. `points_of` and `fan_out` also accept the
-  id of a pin or a group that's only ever part of a larger marker.
+- An id only has a meaning in the `Clusters` that gave it. `points_of`, `fan_out` and `fan_page` also
+  accept the id of a pin or a group that's only ever part of a larger marker.
 - A group "never splits" if it's still together at max_zoom, even if its points aren't on one spot.
+- A zoom below min_zoom gets the lowest level, whose badges may then overlap on the screen.
 - A zoom past max_zoom gets max_zoom's markers.
 - Levels are whole zooms from 0 to 30. A view's zoom may be anything from -30 to 30.
 - Longitudes wrap. A latitude past 90 is refused, and one past 85.05 goes on the map's edge.
@@ -42,9 +37,15 @@
 - A screen may have any finite size, even 0.
 - A badge needs a width and a height above 0 and at most 1e300, and an anchor that's within it.
 - `measure` is called at most once for each count, including counts that a group only passes through.
+  That may be about as many calls as there are points, so it has to be quick.
 - A screen that's wider than the world still gets each marker once. Of two copies that show and are
   equally near its center, the marker is drawn in the western one.
 - A badge that only touches the screen's edge counts as showing, both to list it and to draw it.
 - `marker_to_screen` goes by the marker's position and badge, and not by its id.
 - A fan starts straight up, and goes clockwise.
-- Any marker can be fanned.
+- Any marker can be fanned, even one that's off the screen. A fan may cover other markers.
+- A page's places are those of the spiral's first 10,000 where a pin lies wholly on the screen, in
+  order. A pin may touch the edge. Every page uses the same places, and the points fill them in rising
+  order, so every page but the last is full, and none is empty.
+- `fan_page` fails with the first of these that applies: an unknown id, a bad viewport, no room for a
+  pin, and a page number that's negative or past the last.

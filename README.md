@@ -46,7 +46,7 @@ zoom 13.5: 1 at 301, 495: open store 2
 
 | Call | What it gives |
 |-|-|
-| `cluster(points, levels, measure)` | The `Clusters` that has the methods below. `levels` has `max_zoom`, `min_zoom` (0 by default) and `tile_size` (256 by default; use 512 with MapLibre or Mapbox). |
+| `cluster(points, levels, measure)` | The `Clusters` that has the methods below. `levels` has `max_zoom`, `min_zoom` (0 by default) and `tile_size` (256 by default; use 512 with MapLibre or Mapbox). `measure` has to be quick, as it may be called about as many times as there are points. |
 | `markers_in(viewport)` | The markers whose badges show on a screen, even in part. A fractional zoom gets the level below it. A zoom below `min_zoom` gets that level, whose badges may then overlap. |
 | `markers_within(bounds, zoom)` | The same, for a screen's `west`, `south`, `east` and `north`. They may cross the date line. |
 | `markers_at(zoom)` | All the markers of a level. |
