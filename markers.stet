@@ -59,6 +59,9 @@ pub type Kind = pin | splits_at(Int) | never_splits
 // One pin of a group that's fanned out. The offset is from the group's position, at any zoom.
 pub data Leg { point_index: Int, offset: Offset }
 
+// The part of a fan that's on the screen at one time, and the number of pages in the whole fan.
+pub data FanPage { legs: List<Leg>, page_count: Int }
+
 pub type Problem =
   | invalid_levels
   | invalid_point(Int)
@@ -68,6 +71,8 @@ pub type Problem =
   | invalid_zoom
   | invalid_position
   | unknown_marker(Int)
+  | no_room
+  | unknown_page(Int)
 
 Problem is Shown {
   fn text(self) -> Text {
@@ -82,6 +87,8 @@ Problem is Shown {
       :invalid_zoom => "a view needs a zoom from -{zoom_limit} to {zoom_limit}"
       :invalid_position => "a position needs a latitude from -90 to 90, and a finite longitude"
       :unknown_marker(id) => "no marker has the id {id}"
+      :no_room => "there's no room on the screen for any of the fan's pins"
+      :unknown_page(page) => "the fan has no page {page}"
     }
   }
 }
@@ -248,7 +255,30 @@ pub fn Clusters.fan_out(self, id: Int) -> List<Leg> fails Problem {
   members = @points_of(id)
   pin = @pyramid.forest.groups[members[0]].badge
   offsets = spiral.offsets(members.size, pin, @pyramid.forest.groups[id].badge)
-  List.filled_by(members.size, at => Leg { point_index: members[at], offset: offsets[at] })
+  legs_for(members, offsets)
+}
+
+// One page of a fan, counting from 0, with each pin wholly on the screen. The offsets are from
+// where `marker_to_screen` draws the marker. Every page has the same places, which are those that
+// fit among the spiral's first 10,000, and the points fill them in rising order.
+pub fn Clusters.fan_page(self, id: Int, viewport: Viewport, page: Int) -> FanPage fails Problem {
+  members = @points_of(id)
+  marker = @marker(id)
+  pin = @pyramid.forest.groups[members[0]].badge
+  places =
+    spiral.offsets_on_screen(pin, marker.badge, @marker_to_screen(marker, viewport), viewport)
+  if places.is_empty() { fail :no_room }
+
+  page_count = members.size.ceil_div(places.size)
+  if not 0 <= page < page_count { fail :unknown_page(page) }
+  on_page = members[page * places.size..].first_items(places.size)
+  FanPage { legs: legs_for(on_page, places), page_count }
+}
+
+fn legs_for(points: [Int], offsets: [Offset]) -> List<Leg> {
+  proved require points.size <= offsets.size
+
+  List.filled_by(points.size, at => Leg { point_index: points[at], offset: offsets[at] })
 }
 
 fn check_viewport(viewport: Viewport) fails Problem {

@@ -2,11 +2,14 @@
 
 import math { tau }
 import ./rect { Badge }
-import ./view { Offset }
+import ./view { Offset, Viewport }
 
 // How far the spiral moves outward in one turn, in diagonals of a pin. It's more than 1 because the
 // turns slant, which brings them up to 2% closer than this.
 const pitch = 1.05
+
+// How many of the spiral's places are tried for a page of a fan.
+const place_limit = 10_000
 
 // Where each pin's anchor goes, from the hub's anchor, starting straight up and going clockwise.
 //
@@ -34,6 +37,17 @@ pub fn offsets(count: Size, pin: Badge, hub: Badge) -> List<Offset> {
   }
 
   placed
+}
+
+// The places, in order, where a pin lies wholly on the screen when the hub is drawn at `hub_at`.
+pub fn offsets_on_screen(
+  pin: Badge,
+  hub: Badge,
+  hub_at: Offset,
+  viewport: Viewport,
+) -> List<Offset> {
+  offsets(place_limit, pin, hub)
+    .filter(offset => viewport.holds(pin, hub_at.x + offset.x, hub_at.y + offset.y))
 }
 
 fn diagonal(badge: Badge) -> F64 { badge.width.hypot(badge.height) }

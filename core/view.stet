@@ -14,6 +14,13 @@ pub fn Viewport.is_valid(self) -> Bool {
   @center.is_valid() and 0.0 <= @width < F64.infinity() and 0.0 <= @height < F64.infinity()
 }
 
+// Whether a badge that's anchored at x, y lies wholly on the screen. It may touch an edge.
+pub fn Viewport.holds(self, badge: Badge, x: F64, y: F64) -> Bool {
+  left = x - badge.width * badge.anchor_x
+  top = y - badge.height * badge.anchor_y
+  0.0 <= left and left + badge.width <= @width and 0.0 <= top and top + badge.height <= @height
+}
+
 // allow(slow-guard): the only loop in its `require` is the one inside a float's `%`.
 pub fn viewport_area(viewport: Viewport, tile_size: Int) -> Rect {
   require viewport.is_valid()

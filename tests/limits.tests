@@ -20,6 +20,7 @@ test "a view's zoom goes from -30 to 30, with tiles of any size" {
   expect clusters.markers_within(earth, zoom).size == 1
   expect clusters.to_screen(origin, Viewport { ..phone, zoom }).x == 200.0
   expect clusters.marker_to_screen(pin, Viewport { ..phone, zoom }).x == 200.0
+  expect clusters.fan_page(0, Viewport { ..phone, zoom }, 0).page_count == 1
 }
 
 test "any other zoom is refused" {
@@ -28,6 +29,7 @@ test "any other zoom is refused" {
   expect one_pin().markers_within(earth, zoom) fails :invalid_zoom
   expect one_pin().to_screen(origin, Viewport { ..phone, zoom }) fails :invalid_zoom
   expect one_pin().marker_to_screen(pin, Viewport { ..phone, zoom }) fails :invalid_zoom
+  expect one_pin().fan_page(0, Viewport { ..phone, zoom }, 0) fails :invalid_zoom
 }
 
 test "a point may be at a pole, or any number of turns round the world" {
@@ -37,6 +39,7 @@ test "a point may be at a pole, or any number of turns round the world" {
   expect one_pin(point).markers_within(earth, 18.0).size == 1
   expect one_pin(point).to_screen(point, viewport).y == 400.0
   expect one_pin(point).marker_to_screen(Marker { ..pin, position: point }, viewport).y == 400.0
+  expect one_pin(point).fan_page(0, viewport, 0).page_count == 1
 }
 
 test "a point that isn't on Earth is refused" {
@@ -50,6 +53,7 @@ test "a point that isn't on Earth is refused" {
 
   expect one_pin(point) fails :invalid_point(0)
   expect one_pin().markers_in(Viewport { ..phone, center: point }) fails :invalid_viewport
+  expect one_pin().fan_page(0, Viewport { ..phone, center: point }, 0) fails :invalid_viewport
   expect one_pin().to_screen(point, phone) fails :invalid_position
   expect one_pin()
     .marker_to_screen(Marker { ..pin, position: point }, phone) fails :invalid_position
@@ -68,6 +72,11 @@ test "a screen may have any finite size, even 0" {
 
   expect one_pin().markers_in(viewport).size == 1
   expect one_pin().marker_to_screen(pin, viewport).x == viewport.width / 2.0
+  if min(viewport.width, viewport.height) == 0.0 {
+    expect one_pin().fan_page(0, viewport, 0) fails :no_room
+  } else {
+    expect one_pin().fan_page(0, viewport, 0).page_count == 1
+  }
 }
 
 test "any other screen is refused" {
@@ -76,6 +85,7 @@ test "any other screen is refused" {
   expect one_pin().markers_in(viewport) fails :invalid_viewport
   expect one_pin().to_screen(origin, viewport) fails :invalid_viewport
   expect one_pin().marker_to_screen(pin, viewport) fails :invalid_viewport
+  expect one_pin().fan_page(0, viewport, 0) fails :invalid_viewport
 }
 
 test "a badge may have any size up to 1e300" {
