@@ -1,4 +1,6 @@
 import markers { Badge, Clusters, FanPage, Levels, Marker, Offset, Point, Problem, Viewport }
+import /core/spiral
+import ./scenes { Area, Scene, Sheet }
 
 const origin = Point { latitude: 0.0, longitude: 0.0 }
 const phone = Viewport { center: origin, zoom: 18.0, width: 390.0, height: 700.0 }
@@ -108,3 +110,62 @@ test "a page takes the ids that fan_out does, and checks its id first" {
 
 expect "{Problem.no_room}" == "there's no room on the screen for any of the fan's pins"
 expect "{Problem.unknown_page(6)}" == "the fan has no page 6"
+
+// Those of the spiral's first 10,000 places where a pin is wholly on the screen.
+fn places_for(pin: Badge, badge: Badge, hub: Offset, viewport: Viewport) -> List<Offset> {
+  spiral.offsets(10_000, pin, badge).filter(offset => {
+    Area { left, top, width, height } = scenes.area_at(hub.x + offset.x, hub.y + offset.y, pin)
+    min(left, top) >= 0.0 and left + width <= viewport.width and top + height <= viewport.height
+  })
+}
+
+// The marker may be anywhere on the screen, or a little way off it.
+test "the pages deal each point out once, over the places that fit" (
+  scene: Scene,
+  shift: (i8, i8),
+  width: u8,
+  height: u8,
+) {
+  clusters = scene.cluster()
+  zoom = scene.levels().min_zoom
+  marker = clusters.markers_at(zoom).max_by(each => each.count) else return
+  degrees_per_pixel = 360.0 / Sheet.new(scene.levels(), F64(zoom)).width
+  center = Point {
+    latitude: (marker.position.latitude + F64(shift.1) * degrees_per_pixel).clamp(-90.0, 90.0),
+    longitude: marker.position.longitude + F64(shift.0) * degrees_per_pixel,
+  }
+
+  viewport = Viewport {
+    center,
+    zoom: F64(zoom),
+    width: 300.0 - F64(width),
+    height: 300.0 - F64(height),
+  }
+
+  hub = clusters.marker_to_screen(marker, viewport)
+  pin = scene.style.measure(1)
+  places = places_for(pin, marker.badge, hub, viewport)
+  if places.is_empty() {
+    expect clusters.fan_page(marker.id, viewport, 0) fails :no_room
+    return
+  }
+
+  page_count = clusters.fan_page(marker.id, viewport, 0).page_count
+  var dealt = List<Int>()
+  for number in 0..page_count {
+    page = clusters.fan_page(marker.id, viewport, number)
+    expect page.page_count == page_count and not page.legs.is_empty()
+    expect page.legs.map(leg => leg.offset) == places.first_items(marker.count - dealt.size)
+    dealt.extend(points_on(page))
+
+    var drawn: List<Area> = [scenes.area_at(hub.x, hub.y, marker.badge)]
+    for leg in page.legs {
+      area = scenes.area_at(hub.x + leg.offset.x, hub.y + leg.offset.y, pin)
+      expect drawn.all(other => area.gap_to(other) >= 0.0)
+      drawn.push(area)
+    }
+  }
+
+  expect dealt == clusters.points_of(marker.id)
+  expect clusters.fan_page(marker.id, viewport, page_count) fails :unknown_page(page_count)
+}
