@@ -30,7 +30,11 @@ fn main() {
       on_tap = match marker.kind {
         :pin => "open store {marker.id}"
         :splits_at(split_zoom) => "zoom to {split_zoom}"
-        :never_splits => "fan out {clusters.fan_out(marker.id).map(leg => leg.point_index)}"
+        :never_splits => {
+          // Draw each leg's pin at its offset from `at`, and offer the other pages.
+          page = clusters.fan_page(marker.id, viewport, 0)
+          "fan out {page.legs.map(leg => leg.point_index)}, page 1 of {page.page_count}"
+        }
       }
 
       Console.print("zoom {zoom}: {marker.count} at {at.x.round()}, {at.y.round()}: {on_tap}")
@@ -40,7 +44,7 @@ fn main() {
 ```
 ```text
 zoom 10: 3 at 203, 403: zoom to 12
-zoom 13.5: 2 at 200, 400: fan out [0, 1]
+zoom 13.5: 2 at 200, 400: fan out [0, 1], page 1 of 1
 zoom 13.5: 1 at 301, 495: open store 2
 ```
 
@@ -53,7 +57,8 @@ zoom 13.5: 1 at 301, 495: open store 2
 | `marker_to_screen(marker, viewport)` | Where to draw a marker, in pixels from the screen's top left corner. Of the copies of the world in which its badge shows, it picks the one that has its position nearest the screen's center. If none shows, it answers as `to_screen` does. |
 | `to_screen(position, viewport)` | The same for a plain position, in the copy nearest the center. |
 | `points_of(marker.id)` | The indexes of a marker's points. |
-| `fan_out(marker.id)` | A `point_index` and an `offset` for each of those points, in pixels from the marker's position, in a spiral. |
+| `fan_out(marker.id)` | A `point_index` and an `offset` for each of those points, in pixels from the marker's position, in a spiral. It may not fit the screen. |
+| `fan_page(marker.id, viewport, page)` | The `legs` of one page of that fan, counting from 0, and the `page_count`. Offsets are from where `marker_to_screen` draws the marker. Every page uses the same places: those of the spiral's first 10,000 where a pin lies wholly on the screen. It fails with `:no_room` if there are none, and otherwise with `:unknown_page` for a page that the fan doesn't have. |
 
 A marker has an `id`, a `position`, a `count`, its measured `badge` and a `kind`. Its id is the same at each level that has the same group, so you can reuse what you drew for it. Bad input fails with a `Problem` that says what's wrong.
 

@@ -97,16 +97,22 @@ fn draw_pin(at: Offset) -> Html {
     """
 }
 
+// A fan opens at its first page.
 fn draw_fan(clusters: Clusters, viewport: Viewport, marker: Marker) -> List<Html> {
   hub = clusters.marker_to_screen(marker, viewport)
+  page = clusters.fan_page(marker.id, viewport, 0)
   var lines = List<Html>(), pins = List<Html>()
-  for leg in clusters.fan_out(marker.id) {
+  for leg in page.legs {
     tip = Offset { x: hub.x + leg.offset.x, y: hub.y + leg.offset.y }
     lines.push("<path d='M{hub.x} {hub.y} L{tip.x} {tip.y}' stroke='#b0bec5'/>")
     pins.push(draw_pin(tip))
   }
 
-  lines + pins + [draw_marker(marker, hub)]
+  caption: Html = """
+    <text x="{screen_width / 2.0}" y="{screen_height - 12.0}" fill="#263238">page 1 of {page.page_count}</text>
+    """
+
+  lines + pins + [draw_marker(marker, hub), caption]
 }
 
 fn side_by_side(screens: [Html]) -> Html {
