@@ -116,6 +116,8 @@ pub fn cluster(points: [Point], levels: Levels, measure: fn(Int) -> Badge) -> Cl
     }
   }
 
+  claim if succeeds and not points.is_empty() { identical(result.pin_badge(), measure(1)) }
+
   if not levels.is_valid() { fail :invalid_levels }
   built = Pyramid.new(project_all(points), levels, measure) catch InvalidBadge(bad) {
     fail :invalid_badge(bad.count)
@@ -253,8 +255,7 @@ pub fn Clusters.fan_out(self, id: Int) -> List<Leg> fails Problem {
   }
 
   members = @points_of(id)
-  pin = @pyramid.forest.groups[members[0]].badge
-  offsets = spiral.offsets(members.size, pin, @pyramid.forest.groups[id].badge)
+  offsets = spiral.offsets(members.size, @pin_badge(), @pyramid.forest.groups[id].badge)
   legs_for(members, offsets)
 }
 
@@ -262,17 +263,45 @@ pub fn Clusters.fan_out(self, id: Int) -> List<Leg> fails Problem {
 // where `marker_to_screen` draws the marker. Every page has the same places, which are those that
 // fit among the spiral's first 10,000, and the points fill them in rising order.
 pub fn Clusters.fan_page(self, id: Int, viewport: Viewport, page: Int) -> FanPage fails Problem {
+  spec room = @places(id, viewport).size
+
+  // A page is given whenever there's room for a pin, and a point left to put there.
+  claim succeeds == (room > 0 and 0 <= page and page * room < @members(id).size)
+  claim if succeeds { result.page_count == @members(id).size.ceil_div(room) }
+  claim if succeeds {
+    result.legs.map(leg => leg.point_index)
+      == @points_of(id)[page * room..min(page * room + room, @members(id).size)]
+  }
+
+  claim if succeeds {
+    every at, leg in result.legs { identical(leg.offset, @places(id, viewport)[at]) }
+  }
+
+  // No pin is cut off or out of sight.
+  claim if succeeds {
+    drawn = @marker_to_screen(@marker(id), viewport)
+    every leg in result.legs {
+      viewport.holds(@pin_badge(), drawn.x + leg.offset.x, drawn.y + leg.offset.y)
+    }
+  }
+
   members = @points_of(id)
   marker = @marker(id)
-  pin = @pyramid.forest.groups[members[0]].badge
-  places =
-    spiral.offsets_on_screen(pin, marker.badge, @marker_to_screen(marker, viewport), viewport)
+  hub = @marker_to_screen(marker, viewport)
+  places = spiral.offsets_on_screen(@pin_badge(), marker.badge, hub, viewport)
   if places.is_empty() { fail :no_room }
 
   page_count = members.size.ceil_div(places.size)
   if not 0 <= page < page_count { fail :unknown_page(page) }
   on_page = members[page * places.size..].first_items(places.size)
   FanPage { legs: legs_for(on_page, places), page_count }
+}
+
+// Every pin has the same badge, and the first group is a pin.
+fn Clusters.pin_badge(self) -> Badge {
+  proved require not @pyramid.forest.groups.is_empty()
+
+  @pyramid.forest.groups[0].badge
 }
 
 fn legs_for(points: [Int], offsets: [Offset]) -> List<Leg> {
@@ -356,6 +385,25 @@ spec fn Clusters.footprint(self, marker: Marker, zoom: F64) -> Rect {
   )
 }
 
+// The places that a fan's pages use. There are none for a bad id or viewport.
+spec fn Clusters.places(self, id: Int, viewport: Viewport) -> [Offset] {
+  if 0 <= id < @pyramid.forest.groups.size
+      and @marker_to_screen(@marker(id), viewport) returns hub {
+    spiral.offsets_on_screen(@pin_badge(), @marker(id).badge, hub, viewport)
+  } else {
+    []
+  }
+}
+
+// The points on a fan's first few pages, one page after another.
+spec fn Clusters.points_on_pages(self, id: Int, viewport: Viewport, pages: Int) -> [Int] {
+  if pages > 0 and @fan_page(id, viewport, pages - 1) returns last {
+    @points_on_pages(id, viewport, pages - 1) + last.legs.map(leg => leg.point_index)
+  } else {
+    []
+  }
+}
+
 spec fn level_below(zoom: F64) -> Int { zoom.floor().to_int_clamped() }
 
 // `shown` has each of a level's markers whose badge touches an area, once, and nothing else.
@@ -424,4 +472,25 @@ pub proof fn Clusters.draws_what_it_lists(self, viewport: Viewport, at: Size) {
     drawn = @marker_to_screen(marker, viewport)
     view.is_nearest_showing(drawn, spot, marker.badge, viewport, @pyramid.levels.tile_size)
   }
+}
+
+// Each of a marker's points is on exactly one page of its fan, once.
+pub proof fn Clusters.pages_have_each_point_once(self, id: Int, viewport: Viewport, page: Int) {
+  require @fan_page(id, viewport, page) returns _
+
+  spec page_count = @fan_page(id, viewport, page).page_count
+
+  claim @points_on_pages(id, viewport, page_count) == @points_of(id)
+
+  @pages_fill_in_order(id, viewport, page_count)
+}
+
+proof fn Clusters.pages_fill_in_order(self, id: Int, viewport: Viewport, pages: Size) {
+  require @fan_page(id, viewport, pages - 1) returns _
+
+  spec dealt = min(pages * @places(id, viewport).size, @members(id).size)
+
+  claim @points_on_pages(id, viewport, pages) == @points_of(id)[..dealt]
+
+  if pages > 1 { @pages_fill_in_order(id, viewport, pages - 1) }
 }
