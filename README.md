@@ -72,24 +72,29 @@ demo/main.stet is a store finder with 50,000 stores, which prints four of its sc
 - Zooming in only splits groups: each marker's points are all in one marker of the next level out.
 - Each marker's `badge` is the one that `measure` gives for its count, and no two of those badges at a level overlap or touch, even across the date line. A single pin's position is exactly its point.
 - `markers_in` and `markers_within` give each marker of the level whose badge shows at the view's zoom, once, and no others. They're the same markers that `markers_at` gives.
+- A single pin that a viewport lists is drawn by `marker_to_screen` in the nearest copy of the world in which its badge shows. So is a group, given that its position converts back to its own spot on the grid, which is only tested.
 - A group's points share a marker at every zoom below its split zoom, and at none from there on. If it never splits, they share one at every zoom.
 - A fan has one leg for each of its marker's points, and no others.
+- If a fan has any page, each of its marker's points is on exactly one page, once. Every page but the last is full, and none is empty.
+- Each pin of a page, at the size that `measure` gives for 1, is wholly on the screen.
 - No call panics or runs forever, whatever its input, unless your `measure` does or memory runs out.
 
 ## Where the proofs stop
 - They don't say which markers merge, or where a group sits. One marker for everything would meet them all, so those rules are only tested.
 - "Overlap" and "shows" are proved of rectangles on the package's own grid, which is 2^48 units across the world. The claims use the code's own conversions of degrees, pixels and zooms to and from that grid, and its own test of whether two rectangles touch. That test is proved never to miss an overlap. The rest is only tested.
-- The claim about `measure` is for one that only works out a badge from its count. If yours has effects or changes a variable, a marker gets the first answer for its count, which isn't proved.
+- They don't say which places a fan's pages use, so a fan that never found room would meet them. "Wholly on the screen" is by the code's own test of a pin's four edges, in floating point. Both are only tested.
+- The claims about `measure` are for one that only works out a badge from its count. If yours has effects or changes a variable, a marker gets the first answer for its count, which isn't proved.
 - The proofs about clustering are checked with the `measure` functions that this project passes. Your build doesn't check them again for yours, and keeps the run-time checks that they show can't fail.
 - They take Stet's standard library to work as it says.
 
 ## What's only tested
 These are tried on examples and on generated maps, with badges that grow, shrink and change shape. The rules about points, splitting and overlap are also tried on 50,000 points.
-- The grid agrees with plain geometry in pixels, at whole zooms and between them: for overlap, for what a viewport or bounds show, and for where `to_screen` puts a position.
+- The grid agrees with plain geometry in pixels, at whole zooms and between them: for overlap, for what a viewport or bounds show, and for where `to_screen` and `marker_to_screen` put things. A tie between two copies of the world goes to the western one.
 - Badges don't overlap on the screen between whole zooms, at min_zoom or above.
 - Markers only merge if their badges collide, and the closest two merge first.
 - A group sits at the center of its points. Points on one spot are always together, and the order of the points doesn't change the groups.
 - A group keeps its id at each level that has it, and each count is measured once.
-- A fan's pins cover neither each other nor the group's badge.
+- A fan's pins cover neither each other nor the group's badge, whole or in pages.
+- A fan's pages use each of the spiral's first 10,000 places that fits, in order, and the points fill them in rising order.
 - Good input is accepted and bad input is refused, on both sides of each limit.
 - Another program can add the package with no warning of panics or endless loops, and can release with a `measure` that has effects (test/import.sh).
