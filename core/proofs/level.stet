@@ -122,8 +122,10 @@ pub proof fn is_listed_once(forest: Forest, placed: RectTree, scale: Scale, id: 
 
   claim placed.ids().count_of(id) == 1
 
-  // Two slots with one id would have the same rectangle, and so would touch.
+  // No two slots' rectangles touch.
   clear_means_apart(forest, placed, scale)
+
+  // Two slots with one id would have the same rectangle, and so would touch.
   forest.apart_means_distinct(placed.ids(), scale.units_per_pixel, id)
 }
 
