@@ -94,7 +94,7 @@ These are tried on examples and on generated maps, with badges that grow, shrink
 - Markers only merge if their badges collide, and the closest two merge first.
 - A group sits at the center of its points. Points on one spot are always together, and the order of the points doesn't change the groups.
 - A group keeps its id at each level that has it, and each count is measured once.
-- A fan's pins cover neither each other nor the group's badge, whole or in pages.
+- A fan's pins cover neither each other nor the group's badge, whole or in pages. That's to within rounding: pins some 10^16 times smaller than the badge can get the same offset.
 - A fan's pages use each of the spiral's first 10,000 places that fits, in order, and the points fill them in rising order.
 - Good input is accepted and bad input is refused, on both sides of each limit.
 - Another program can add the package with no warning of panics or endless loops, and can release with a `measure` that has effects (test/import.sh).
