@@ -4,6 +4,7 @@
 None.
 
 ## Rules that must always hold
+On a narrowed map, these are about the points that it shows.
 1. No pin is lost or shown twice: at every level, each point belongs to exactly one marker.
 2. A badge's number is the number of points behind it, and a level's numbers add up to the total.
 3. Zooming in only ever splits groups. Two points that are apart never join again further in.
@@ -15,6 +16,10 @@ None.
 9. Each of a marker's points is on exactly one page of its fan, once.
 10. Each pin of a page is wholly on the screen, and covers neither another of its pins nor the
     marker's badge.
+11. A narrowed map has each match once at every level, under its original index, and never a hidden
+    point.
+12. Going to a result puts its own pin wholly on the screen, alone or on the page given.
+13. A frame that says everything fits cuts off no badge.
 
 ## Other rules
 - Points are latitudes and longitudes on the Web Mercator map, which wraps at the date line.
@@ -27,7 +32,8 @@ None.
   If a group reaches half way round the world, its longitude depends on the order of its merges.
 - A group's longitude is from -180 to 180, and a pin's is as it was given, whatever the view's are.
 - An id only has a meaning in the `Clusters` that gave it. `points_of`, `fan_out` and `fan_page` also
-  accept the id of a pin or a group that's only ever part of a larger marker.
+  accept the id of a pin or a group that's only ever part of a larger marker, but not a hidden
+  point's index. No group's id is any point's index, hidden or not.
 - A group "never splits" if it's still together at max_zoom, even if its points aren't on one spot.
 - A zoom below min_zoom gets the lowest level, whose badges may then overlap on the screen.
 - A zoom past max_zoom gets max_zoom's markers.
@@ -36,8 +42,8 @@ None.
 - Bounds run east from `west` to `east`. If `east` is a full turn or more past `west`, they cover every longitude.
 - A screen may have any finite size, even 0.
 - A badge needs a width and a height above 0 and at most 1e300, and an anchor that's within it.
-- `measure` is called at most once for each count, including counts that a group only passes through.
-  That may be about as many calls as there are points, so it has to be quick.
+- `cluster` and `narrow` each call `measure` at most once for each count, including counts that a group
+  only passes through. That may be about as many calls as there are points, so it has to be quick.
 - A screen that's wider than the world still gets each marker once. Of two copies that show and are
   equally near its center, the marker is drawn in the western one.
 - A badge that only touches the screen's edge counts as showing, both to list it and to draw it.
@@ -49,3 +55,17 @@ None.
   order, so every page but the last is full, and none is empty.
 - `fan_page` fails with the first of these that applies: an unknown id, a bad viewport, no room for a
   pin, and a page number that's negative or past the last.
+- A narrowed map has the groups, positions, badges and split zooms that clustering its matches alone
+  would give, with the `measure` that `narrow` was given.
+- `narrow` names the first index in its list that's not a point's.
+- Finding a point's marker stays quick however many points the marker has.
+- Of equally narrow rectangles, `frame` takes the one whose west edge comes first, going east from
+  -180. An edge at 180 counts as -180. Widths that differ only by the grid's rounding, which is a
+  third of a micrometer, count as equal.
+- A frame's center has a longitude from -180 to 180. `frame` checks the screen's size before it checks
+  for an empty map.
+- For `frame` and `go_to`, a badge is wholly on the screen if it is so where `marker_to_screen` draws
+  it, whatever other copies of the world show. It may touch an edge.
+- For `go_to`, a zoom that's already the one that it would choose counts as staying.
+- `go_to` fails with the first of these that applies: an index that's no point's, a hidden point, a bad
+  viewport, and no room for the pin. It only looks for room with the marker at the screen's center.
