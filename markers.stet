@@ -4,6 +4,8 @@
 
 pub module
 
+part search
+
 // A program that imports this has to prove each `proved require` on a `pub` function in core/
 // again, for its own `measure`, which is slow and may fail. So functions that have one are
 // `internal`.
@@ -73,6 +75,7 @@ pub type Problem =
   | unknown_marker(Int)
   | no_room
   | unknown_page(Int)
+  | unknown_point(Int)
 
 Problem is Shown {
   fn text(self) -> Text {
@@ -89,13 +92,14 @@ Problem is Shown {
       :unknown_marker(id) => "no marker has the id {id}"
       :no_room => "there's no room on the screen for any of the fan's pins"
       :unknown_page(page) => "the fan has no page {page}"
+      :unknown_point(index) => "no point has the index {index}"
     }
   }
 }
 
-// The markers of every level.
+// The markers of every level. It keeps all of the points, even if it's narrowed to a few.
 pub type Clusters { points: List<Point>, pyramid: Pyramid }
-  claim @points.size == @pyramid.point_count <= @pyramid.forest.groups.size
+  claim @points.size == @pyramid.shown.size <= @pyramid.forest.groups.size
   claim every id, point in @points { world.projects_to(point, @pyramid.forest.groups[id].spot) }
 
 // Groups the points at each level. `measure` gives the badge for a count, and for 1 it gives a
@@ -104,6 +108,10 @@ pub fn cluster(points: [Point], levels: Levels, measure: fn(Int) -> Badge) -> Cl
     fails Problem {
   claim if succeeds {
     identical(result.points, points) and result.point_count() == points.size
+  }
+
+  claim if succeeds {
+    result.shown_count() == points.size and every index in 0..points.size { result.shows(index) }
   }
 
   claim if succeeds { result.pyramid.levels == levels }
@@ -118,8 +126,19 @@ pub fn cluster(points: [Point], levels: Levels, measure: fn(Int) -> Badge) -> Cl
 
   claim if succeeds and not points.is_empty() { identical(result.pin_badge(), measure(1)) }
 
+  cluster_shown(points, List.filled(points.size, true), levels, measure)
+}
+
+fn cluster_shown(
+  points: [Point],
+  shown: [Bool],
+  levels: Levels,
+  measure: fn(Int) -> Badge,
+) -> Clusters fails Problem {
+  require shown.size == points.size
+
   if not levels.is_valid() { fail :invalid_levels }
-  built = Pyramid.new(project_all(points), levels, measure) catch InvalidBadge(bad) {
+  built = Pyramid.new(project_all(points), shown, levels, measure) catch InvalidBadge(bad) {
     fail :invalid_badge(bad.count)
   }
 
@@ -147,13 +166,13 @@ pub fn Clusters.markers_at(self, zoom: Int) -> List<Marker> {
   claim result.map(marker => marker.id) == @pyramid.level_at(zoom).ids()
   claim every marker in result { identical(marker, @marker(marker.id)) }
 
-  // Each point is in exactly one marker, and the counts are right.
+  // Each shown point is in exactly one marker, a hidden one is in none, and the counts are right.
   claim every point: Int {
-    result.sum(marker => @members(marker.id).count_of(point)) == Int(0 <= point < @point_count())
+    result.sum(marker => @members(marker.id).count_of(point)) == Int(@shows(point))
   }
 
   claim every marker in result { marker.count == @members(marker.id).size > 0 }
-  claim result.sum(marker => marker.count) == @point_count()
+  claim result.sum(marker => marker.count) == @shown_count()
 
   // A marker is drawn at the spot where it was tested for collisions, and a pin on its own point.
   claim every marker in result {
@@ -240,7 +259,7 @@ pub fn Clusters.points_of(self, id: Int) -> List<Int> fails Problem {
   claim fails == @members(id).is_empty()
   claim if succeeds { is_permutation(result, @members(id)) }
 
-  if not 0 <= id < @pyramid.forest.groups.size { fail :unknown_marker(id) }
+  if not @pyramid.has(id) { fail :unknown_marker(id) }
   @pyramid.forest.points_of(id)
 }
 
@@ -333,7 +352,7 @@ fn Clusters.markers_touching(self, area: Rect, zoom: F64) -> List<Marker> {
 }
 
 fn Clusters.markers_for(self, ids: [Size]) -> List<Marker> {
-  proved require @pyramid.forest.has_all(ids)
+  proved require every id in ids { @pyramid.has(id) }
 
   claim result.size == ids.size
   claim every id: Size { result.count(marker => marker.id == id) == ids.count_of(id) }
@@ -352,7 +371,7 @@ fn Clusters.markers_for(self, ids: [Size]) -> List<Marker> {
 }
 
 fn Clusters.marker(self, id: Size) -> Marker {
-  proved require id < @pyramid.forest.groups.size
+  proved require @pyramid.has(id)
 
   claim result.id == id and result.count == @members(id).size > 0
 
@@ -371,9 +390,16 @@ fn Clusters.marker(self, id: Size) -> Marker {
 
 pub spec fn Clusters.point_count(self) -> Int { @points.size }
 
+// A map shows all of its points unless it has been narrowed.
+pub spec fn Clusters.shows(self, index: Int) -> Bool {
+  0 <= index < @points.size and @pyramid.shown[index]
+}
+
+pub spec fn Clusters.shown_count(self) -> Int { @pyramid.shown.count_of(true) }
+
 // The points of the marker with this id, which `points_of` returns.
 pub spec fn Clusters.members(self, id: Int) -> [Int] {
-  if @pyramid.forest.groups.get(id) is some(group) { group.points } else { [] }
+  if @pyramid.has(id) { @pyramid.forest.groups[id].points } else { [] }
 }
 
 // What a marker's badge covers on the map at some zoom.
@@ -387,8 +413,7 @@ spec fn Clusters.footprint(self, marker: Marker, zoom: F64) -> Rect {
 
 // The places that a fan's pages use. There are none for a bad id or viewport.
 spec fn Clusters.places(self, id: Int, viewport: Viewport) -> [Offset] {
-  if 0 <= id < @pyramid.forest.groups.size
-      and @marker_to_screen(@marker(id), viewport) returns hub {
+  if @pyramid.has(id) and @marker_to_screen(@marker(id), viewport) returns hub {
     spiral.offsets_on_screen(@pin_badge(), @marker(id).badge, hub, viewport)
   } else {
     []

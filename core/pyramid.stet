@@ -23,14 +23,16 @@ fn Levels.scale_at(self, zoom: Int) -> Scale {
 
 pub type Pyramid {
   pub readonly levels: Levels,
-  pub readonly point_count: Size,
+  // Whether each point is on the map. A hidden one has a pin in the forest, which keeps every pin's
+  // id the same as its point's index, but it's at no level.
+  pub readonly shown: List<Bool>,
   pub readonly forest: Forest,
   // Each level's badges, starting with max_zoom's.
   placed: List<RectTree>,
 }
   claim @levels.is_valid() and @placed.size == @levels.max_zoom - @levels.min_zoom + 1
-  claim every id, group in @forest.groups { (group.merge is none) == (id < @point_count) }
-  claim every tree in @placed { @forest.is_partition(tree.ids(), @point_count) }
+  claim every id, group in @forest.groups { (group.merge is none) == (id < @shown.size) }
+  claim every tree in @placed { @forest.is_partition(tree.ids(), @shown) }
   claim every depth in 1..@placed.size {
     is_next_out(@forest, @placed[depth], @placed[depth - 1], @levels.max_zoom - depth)
   }
@@ -39,11 +41,15 @@ pub type Pyramid {
     level.is_clear(@forest, tree, @levels.scale_at(@levels.max_zoom - depth))
   }
 
-pub fn Pyramid.new(spots: [Spot], levels: Levels, measure: fn(Int) -> Badge) -> Pyramid
-    fails InvalidBadge {
-  require levels.is_valid()
+pub fn Pyramid.new(
+  spots: [Spot],
+  shown: [Bool],
+  levels: Levels,
+  measure: fn(Int) -> Badge,
+) -> Pyramid fails InvalidBadge {
+  require levels.is_valid(), shown.size == spots.size
 
-  claim if succeeds { result.levels == levels and result.point_count == spots.size }
+  claim if succeeds { result.levels == levels and result.shown == shown }
   claim if succeeds { result.forest.is_measured_by(measure) }
   claim if succeeds {
     spots.size <= result.forest.groups.size
@@ -51,12 +57,12 @@ pub fn Pyramid.new(spots: [Spot], levels: Levels, measure: fn(Int) -> Badge) -> 
   }
 
   var forest = Forest.new(spots, measure)
-  var ids = pins_in_z_order(forest)
+  var ids = pins_in_z_order(forest, shown)
   var placed = List<RectTree>()
   for zoom in reverse levels.min_zoom..levels.max_zoom + 1 {
     invariant placed.size == levels.max_zoom + 1 - zoom
-    invariant forest.is_partition(ids, spots.size)
-    invariant every done in placed { forest.is_partition(done.ids(), spots.size) }
+    invariant forest.is_partition(ids, shown)
+    invariant every done in placed { forest.is_partition(done.ids(), shown) }
     invariant if placed.last() is some(last) { ids == last.ids() }
     invariant every depth in 1..placed.size {
       is_next_out(forest, placed[depth], placed[depth - 1], levels.max_zoom - depth)
@@ -74,8 +80,8 @@ pub fn Pyramid.new(spots: [Spot], levels: Levels, measure: fn(Int) -> Badge) -> 
 
     spec earlier = forest
     tree = level.merge_colliding(edit forest, ids, levels.scale_at(zoom), measure)
-    prove every done in placed { forest.is_partition(done.ids(), spots.size) } by {
-      forest.keeps_partition(earlier, done.ids(), spots.size)
+    prove every done in placed { forest.is_partition(done.ids(), shown) } by {
+      forest.keeps_partition(earlier, done.ids(), shown)
     }
 
     prove every depth in 1..placed.size {
@@ -93,18 +99,29 @@ pub fn Pyramid.new(spots: [Spot], levels: Levels, measure: fn(Int) -> Badge) -> 
     placed.push(tree)
   }
 
-  Pyramid { levels, point_count: spots.size, forest, placed }
+  Pyramid { levels, shown, forest, placed }
 }
 
-fn pins_in_z_order(forest: Forest) -> List<Size> {
+fn pins_in_z_order(forest: Forest, shown: [Bool]) -> List<Size> {
+  proved require shown.size == forest.groups.size
   proved require every id, group in forest.groups { group.points == [id] }
 
-  claim forest.is_partition(result, forest.groups.size)
+  claim forest.is_partition(result, shown)
 
-  var ids = List<Size>.filled_by(forest.groups.size, id => id)
-  proof forest.pins_are_a_partition(ids)
+  var ids = List<Size>()
+  for id, is_shown in shown {
+    invariant forest.is_partition(ids, shown[..id])
+
+    if is_shown { ids.push(id) }
+  }
+
   ids.sort_with((a, b) => forest.groups[a].spot.precedes(forest.groups[b].spot))
   ids
+}
+
+// Whether an id is a group's or a shown pin's.
+pub fn Pyramid.has(self, id: Int) -> Bool {
+  0 <= id < @forest.groups.size and (id >= @shown.size or @shown[id])
 }
 
 pub fn Pyramid.nearest_level(self, zoom: Int) -> Int {

@@ -62,7 +62,8 @@ test "each merge joins the closest two markers that collide" (
   max_zoom: MaxZoom,
 ) {
   levels = Levels { max_zoom }
-  built = Pyramid.new(crowd.spots(), levels, count => style.measure(count))
+  shown = List.filled(crowd.size, true)
+  built = Pyramid.new(crowd.spots(), shown, levels, count => style.measure(count))
   var ids = List<Size>.filled_by(crowd.size, id => id), next: Size = crowd.size
   for zoom in reverse 0..=max_zoom {
     while built.forest.groups.get(next)?.merge is some(merge) and merge.zoom == zoom {

@@ -61,6 +61,17 @@ pub fn Scene.cluster(self) -> Clusters {
   markers.cluster(@points(), @levels(), count => @style.measure(count))
 }
 
+// The indexes that a search finds, in rising order. They're anything from none of them to all.
+pub fn Scene.matches(self, search: u32) -> List<Int> {
+  var rng = random.new(search)
+  quarters = rng.below(5)
+  List<Int>.filled_by(@size, index => index).filter(_ => rng.below(4) < quarters)
+}
+
+pub fn Scene.narrowed(self, search: u32) -> Clusters {
+  @cluster().narrow(@matches(search), count => @style.measure(count))
+}
+
 // The world as it's drawn at some zoom.
 pub data Sheet { width: F64 }
 

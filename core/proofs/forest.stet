@@ -38,26 +38,17 @@ pub spec fn Forest.tally_all(self, ids: [Size], point: Int?) -> Int {
   ids.sum(id => @tally(id, point))
 }
 
-// These groups have each point once and nothing else, and their counts add up to the total.
-pub spec fn Forest.is_partition(self, ids: [Size], total: Int) -> Bool {
-  @has_all(ids)
-    and @tally_all(ids, none) == total
-    and every point: Int { @tally_all(ids, point) == Int(0 <= point < total) }
+// These groups have each shown point once and nothing else, and their counts add up to the total.
+pub spec fn Forest.is_partition(self, ids: [Size], shown: [Bool]) -> Bool {
+  @has_all(ids) and @tally_all(ids, none) == shown.count_of(true) and every point: Int {
+    @tally_all(ids, point) == Int(0 <= point < shown.size and shown[point])
+  }
 }
 
-pub proof fn Forest.pins_are_a_partition(self, ids: [Size]) {
-  require ids.size <= @groups.size
-  require every at, id in ids { id == at and @groups[at].points == [at] }
+pub proof fn Forest.keeps_partition(self, earlier: Forest, ids: [Size], shown: [Bool]) {
+  require @extends(earlier), earlier.is_partition(ids, shown)
 
-  claim @is_partition(ids, ids.size)
-
-  if ids.size > 0 { @pins_are_a_partition(ids[..ids.size - 1]) }
-}
-
-pub proof fn Forest.keeps_partition(self, earlier: Forest, ids: [Size], total: Int) {
-  require @extends(earlier), earlier.is_partition(ids, total)
-
-  claim @is_partition(ids, total)
+  claim @is_partition(ids, shown)
 }
 
 // Whether one group has all of another's points.
@@ -117,12 +108,12 @@ pub proof fn Forest.outgrows(
   self,
   outer: [Size],
   inner: [Size],
-  total: Int,
+  shown: [Bool],
   id: Size,
   start: Size,
   other: Size,
 ) {
-  require @is_partition(outer, total), @is_partition(inner, total)
+  require @is_partition(outer, shown), @is_partition(inner, shown)
   require outer.has(id), inner.has(start), inner.has(other)
   require @includes(id, start), @groups[id].count > @groups[start].count
 

@@ -83,7 +83,7 @@ proof fn Pyramid.is_apart_further_in(self, depth: Int, id: Size) {
   } else if inner.first_where(start => @forest.grew_from(id, start, @levels.max_zoom - depth))
       is some(start) {
     prove every other in inner { not @forest.includes(other, id) } by {
-      @forest.outgrows(@placed[depth].ids(), inner, @point_count, id, start, other)
+      @forest.outgrows(@placed[depth].ids(), inner, @shown, id, start, other)
     }
   }
 }

@@ -1,0 +1,49 @@
+// The calls that show a search on the map.
+
+part of markers
+
+// A map of only these points, with the same levels, grouped as if there were no others. Indexes
+// always mean the list that `cluster` was given, so this can bring hidden points back.
+pub fn Clusters.narrow(self, indexes: [Int], measure: fn(Int) -> Badge) -> Clusters fails Problem {
+  claim if succeeds {
+    identical(result.points, @points) and result.pyramid.levels == @pyramid.levels
+  }
+
+  // With the claims of `markers_at`, each match is at every level once, and no other point is.
+  claim if succeeds {
+    every index: Int { result.shows(index) == indexes.has(index) }
+  }
+
+  claim terminates
+
+  // Each marker has the badge that `measure` gives for its count.
+  claim if succeeds {
+    every zoom: Int {
+      every marker in result.markers_at(zoom) { identical(marker.badge, measure(marker.count)) }
+    }
+  }
+
+  claim if succeeds and not indexes.is_empty() { identical(result.pin_badge(), measure(1)) }
+
+  cluster_shown(@points, @mark_shown(indexes), @pyramid.levels, measure)
+}
+
+fn Clusters.mark_shown(self, indexes: [Int]) -> List<Bool> fails Problem {
+  claim succeeds == indexes.all(index => 0 <= index < @points.size)
+  claim if succeeds {
+    result.size == @points.size
+      and every index, is_shown in result { is_shown == indexes.has(index) }
+  }
+
+  var shown = List.filled(@points.size, false)
+  for index in indexes {
+    @check_index(index)
+    shown[index] = true
+  }
+
+  shown
+}
+
+fn Clusters.check_index(self, index: Int) fails Problem {
+  if not 0 <= index < @points.size { fail :unknown_point(index) }
+}
