@@ -76,6 +76,7 @@ pub type Problem =
   | no_room
   | unknown_page(Int)
   | unknown_point(Int)
+  | hidden_point(Int)
 
 Problem is Shown {
   fn text(self) -> Text {
@@ -93,6 +94,7 @@ Problem is Shown {
       :no_room => "there's no room on the screen for any of the fan's pins"
       :unknown_page(page) => "the fan has no page {page}"
       :unknown_point(index) => "no point has the index {index}"
+      :hidden_point(index) => "point {index} is hidden, since the map is narrowed to others"
     }
   }
 }

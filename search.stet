@@ -28,6 +28,26 @@ pub fn Clusters.narrow(self, indexes: [Int], measure: fn(Int) -> Badge) -> Clust
   cluster_shown(@points, @mark_shown(indexes), @pyramid.levels, measure)
 }
 
+// The marker that holds a point, just as `markers_at` lists it. A zoom outside the levels gets the
+// nearest one's. This is quick, however many points the marker has.
+pub fn Clusters.marker_of(self, index: Int, zoom: Int) -> Marker fails Problem {
+  claim if not 0 <= index < @point_count() {
+    fails :unknown_point(index)
+  } else if not @shows(index) {
+    fails :hidden_point(index)
+  } else {
+    succeeds
+  }
+
+  claim if succeeds { @members(result.id).has(index) }
+  claim if succeeds {
+    any listed in @markers_at(zoom) { identical(result, listed) }
+  }
+
+  @check_shown(index)
+  @marker(@pyramid.holder_of(index, zoom))
+}
+
 fn Clusters.mark_shown(self, indexes: [Int]) -> List<Bool> fails Problem {
   claim succeeds == indexes.all(index => 0 <= index < @points.size)
   claim if succeeds {
@@ -46,4 +66,9 @@ fn Clusters.mark_shown(self, indexes: [Int]) -> List<Bool> fails Problem {
 
 fn Clusters.check_index(self, index: Int) fails Problem {
   if not 0 <= index < @points.size { fail :unknown_point(index) }
+}
+
+fn Clusters.check_shown(self, index: Int) fails Problem {
+  @check_index(index)
+  if not @pyramid.shown[index] { fail :hidden_point(index) }
 }

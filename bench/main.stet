@@ -1,6 +1,6 @@
 // Times the package on ordinary and awkward maps. Its argument is the number of points.
 
-import markers { Badge, Levels, Point, Viewport }
+import markers { Badge, Clusters, Levels, Point, Viewport }
 import random
 
 const levels = Levels { max_zoom: 20 }
@@ -44,6 +44,25 @@ fn time(layout: Layout, size: Size) {
   Console.print(
     "{layout.name}: {(built - start).ms()} ms to cluster, {per_view} for a view, {shown} markers shown"
   )
+
+  time_search(layout, clusters, size)
+}
+
+// The search finds every point, which is the slowest case.
+fn time_search(layout: Layout, clusters: Clusters, size: Size) {
+  indexes = List<Int>.filled_by(size, index => index)
+  start = Clock.monotonic()
+  found = clusters.narrow(indexes, count => layout.measure(count))
+  narrowed = Clock.monotonic()
+
+  var counted = 0
+  for index in 0..view_count {
+    counted += found.marker_of(index * size / view_count, index % (levels.max_zoom + 1)).count
+  }
+
+  looked_up = Clock.monotonic()
+  Console.print("  {(narrowed - start).ms()} ms to narrow")
+  Console.print("  {looked_up - narrowed} to find {view_count} markers, which count {counted}")
 }
 
 fn main() -> u8 {

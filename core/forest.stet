@@ -91,6 +91,21 @@ fn Forest.merged_group(self, merge: Merge, badge: Badge) -> Group {
   Group { spot, count: @merged_count(merge), badge, merge, points }
 }
 
+// For each group that has been merged since the forest had `earlier_size` groups, the one that it's
+// now in. That's one step, however many merges it took.
+pub fn Forest.merged_since(self, earlier_size: Size) -> Map<Size, Size> {
+  var holders = Map<Size, Size>()
+  for id in reverse earlier_size..@groups.size {
+    if @groups[id].merge is some(merge) {
+      holder = holders.get(id) else id
+      holders[merge.first] = holder
+      holders[merge.second] = holder
+    }
+  }
+
+  holders
+}
+
 // The indexes of a group's points, in rising order.
 pub fn Forest.points_of(self, id: Size) -> List<Int> {
   require id < @groups.size

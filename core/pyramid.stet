@@ -29,8 +29,11 @@ pub type Pyramid {
   pub readonly forest: Forest,
   // Each level's badges, starting with max_zoom's.
   placed: List<RectTree>,
+  // For each of those levels, the marker that took in each group that was merged there.
+  merged_into: List<Map<Size, Size>>,
 }
   claim @levels.is_valid() and @placed.size == @levels.max_zoom - @levels.min_zoom + 1
+  claim @merged_into.size == @placed.size
   claim every id, group in @forest.groups { (group.merge is none) == (id < @shown.size) }
   claim every tree in @placed { @forest.is_partition(tree.ids(), @shown) }
   claim every depth in 1..@placed.size {
@@ -58,7 +61,7 @@ pub fn Pyramid.new(
 
   var forest = Forest.new(spots, measure)
   var ids = pins_in_z_order(forest, shown)
-  var placed = List<RectTree>()
+  var placed = List<RectTree>(), merged_into = List<Map<Size, Size>>()
   for zoom in reverse levels.min_zoom..levels.max_zoom + 1 {
     invariant placed.size == levels.max_zoom + 1 - zoom
     invariant forest.is_partition(ids, shown)
@@ -79,6 +82,7 @@ pub fn Pyramid.new(
     }
 
     spec earlier = forest
+    earlier_size = forest.groups.size
     tree = level.merge_colliding(edit forest, ids, levels.scale_at(zoom), measure)
     prove every done in placed { forest.is_partition(done.ids(), shown) } by {
       forest.keeps_partition(earlier, done.ids(), shown)
@@ -97,9 +101,10 @@ pub fn Pyramid.new(
 
     ids = tree.ids()
     placed.push(tree)
+    merged_into.push(forest.merged_since(earlier_size))
   }
 
-  Pyramid { levels, shown, forest, placed }
+  Pyramid { levels, shown, forest, placed, merged_into }
 }
 
 fn pins_in_z_order(forest: Forest, shown: [Bool]) -> List<Size> {
@@ -130,6 +135,20 @@ pub fn Pyramid.nearest_level(self, zoom: Int) -> Int {
 
 pub fn Pyramid.level_at(self, zoom: Int) -> read RectTree {
   @placed[@levels.max_zoom - @nearest_level(zoom)]
+}
+
+// The group of a level that has a shown point. This takes one step for each level.
+pub fn Pyramid.holder_of(self, point: Size, zoom: Int) -> Size {
+  require point < @shown.size and @shown[point]
+
+  claim @level_at(zoom).ids().has(result) and @forest.groups[result].points.has(point)
+
+  var id = point
+  for depth in 0..@levels.max_zoom - @nearest_level(zoom) + 1 {
+    id = @merged_into[depth].get(id) else id
+  }
+
+  id
 }
 
 // The groups of a level whose badges touch an area, when they're drawn at some scale.

@@ -40,6 +40,7 @@ test "fifty thousand pins in one city" {
       members = clusters.points_of(marker.id)
       expect members.size == marker.count
       expect members.all(member => outer_owners[member] == outer_owners[members[0]])
+      expect members.all(member => clusters.marker_of(member, zoom) == marker)
       for member in members { owners[member] = marker.id }
     }
 
@@ -58,6 +59,11 @@ test "fifty thousand pins on one spot" {
   level = clusters.markers_at(30)
   expect level.map(marker => (marker.count, marker.kind)) == [(size, :never_splits)]
   expect clusters.fan_out(level[0].id).size == size
+
+  // This would run out of time if it walked through the group's merges, or listed its points.
+  for zoom in 0..=30 {
+    for index in 0..size { expect clusters.marker_of(index, zoom) == level[0] }
+  }
 
   // This screen has room for them all, but a page only uses the spiral's first 10,000 places.
   wall = Viewport { center: points[0], zoom: 30.0, width: 1e6, height: 1e6 }
