@@ -64,6 +64,9 @@ pub data Leg { point_index: Int, offset: Offset }
 // The part of a fan that's on the screen at one time, and the number of pages in the whole fan.
 pub data FanPage { legs: List<Leg>, page_count: Int }
 
+// A view of all of a map's points, and whether every badge is wholly on its screen.
+pub data Frame { viewport: Viewport, everything_fits: Bool }
+
 pub type Problem =
   | invalid_levels
   | invalid_point(Int)
@@ -77,6 +80,7 @@ pub type Problem =
   | unknown_page(Int)
   | unknown_point(Int)
   | hidden_point(Int)
+  | empty_map
 
 Problem is Shown {
   fn text(self) -> Text {
@@ -95,6 +99,7 @@ Problem is Shown {
       :unknown_page(page) => "the fan has no page {page}"
       :unknown_point(index) => "no point has the index {index}"
       :hidden_point(index) => "point {index} is hidden, since the map is narrowed to others"
+      :empty_map => "the map is empty, so there's nothing to frame"
     }
   }
 }

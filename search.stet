@@ -28,6 +28,39 @@ pub fn Clusters.narrow(self, indexes: [Int], measure: fn(Int) -> Badge) -> Clust
   cluster_shown(@points, @mark_shown(indexes), @pyramid.levels, measure)
 }
 
+// A viewport of this size that's centered on the smallest rectangle around the shown points. Its
+// zoom is the highest level at which every badge is wholly on the screen, or else the lowest level.
+pub fn Clusters.frame(self, width: F64, height: F64) -> Frame fails Problem {
+  claim if not view.is_valid_size(width, height) {
+    fails :invalid_viewport
+  } else if @shown_count() == 0 {
+    fails :empty_map
+  }
+
+  claim if succeeds {
+    identical(result.viewport.width, width) and identical(result.viewport.height, height)
+  }
+
+  // A frame that says everything fits cuts off no badge.
+  claim if succeeds and result.everything_fits {
+    every marker in @markers_at(level_below(result.viewport.zoom)) {
+      @is_drawn_whole(marker, result.viewport)
+    }
+  }
+
+  if not view.is_valid_size(width, height) { fail :invalid_viewport }
+  center = world.unproject(world.middle_of(@pyramid.shown_spots()) else fail :empty_map)
+
+  // A level may fit although the next one out doesn't, as its badges are different.
+  for zoom in reverse @pyramid.levels.min_zoom..@pyramid.levels.max_zoom + 1 {
+    viewport = Viewport { center, zoom: F64(zoom), width, height }
+    if @level_fits(zoom, viewport) { return Frame { viewport, everything_fits: true } }
+  }
+
+  lowest = Viewport { center, zoom: F64(@pyramid.levels.min_zoom), width, height }
+  Frame { viewport: lowest, everything_fits: false }
+}
+
 // The marker that holds a point, just as `markers_at` lists it. A zoom outside the levels gets the
 // nearest one's. This is quick, however many points the marker has.
 pub fn Clusters.marker_of(self, index: Int, zoom: Int) -> Marker fails Problem {
@@ -62,6 +95,19 @@ fn Clusters.mark_shown(self, indexes: [Int]) -> List<Bool> fails Problem {
   }
 
   shown
+}
+
+fn Clusters.level_fits(self, zoom: Int, viewport: Viewport) -> Bool fails Problem {
+  for id in @pyramid.level_at(zoom).ids() {
+    if not @is_drawn_whole(@marker(id), viewport) { return false }
+  }
+
+  true
+}
+
+fn Clusters.is_drawn_whole(self, marker: Marker, viewport: Viewport) -> Bool fails Problem {
+  at = @marker_to_screen(marker, viewport)
+  viewport.holds(marker.badge, at.x, at.y)
 }
 
 fn Clusters.check_index(self, index: Int) fails Problem {

@@ -61,7 +61,11 @@ fn time_search(layout: Layout, clusters: Clusters, size: Size) {
   }
 
   looked_up = Clock.monotonic()
+  frame = found.frame(400.0, 800.0)
+  framed = Clock.monotonic()
+
   Console.print("  {(narrowed - start).ms()} ms to narrow")
+  Console.print("  {framed - looked_up} to frame, at zoom {frame.viewport.zoom}")
   Console.print("  {looked_up - narrowed} to find {view_count} markers, which count {counted}")
 }
 

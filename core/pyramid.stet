@@ -33,6 +33,7 @@ pub type Pyramid {
   merged_into: List<Map<Size, Size>>,
 }
   claim @levels.is_valid() and @placed.size == @levels.max_zoom - @levels.min_zoom + 1
+  claim @shown.size <= @forest.groups.size
   claim @merged_into.size == @placed.size
   claim every id, group in @forest.groups { (group.merge is none) == (id < @shown.size) }
   claim every tree in @placed { @forest.is_partition(tree.ids(), @shown) }
@@ -127,6 +128,15 @@ fn pins_in_z_order(forest: Forest, shown: [Bool]) -> List<Size> {
 // Whether an id is a group's or a shown pin's.
 pub fn Pyramid.has(self, id: Int) -> Bool {
   0 <= id < @forest.groups.size and (id >= @shown.size or @shown[id])
+}
+
+pub fn Pyramid.shown_spots(self) -> List<Spot> {
+  var spots = List<Spot>()
+  for id, is_shown in @shown {
+    if is_shown { spots.push(@forest.groups[id].spot) }
+  }
+
+  spots
 }
 
 pub fn Pyramid.nearest_level(self, zoom: Int) -> Int {

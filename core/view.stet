@@ -10,8 +10,10 @@ pub data Bounds { west: F64, south: F64, east: F64, north: F64 }
 // Pixels to the right and down.
 pub data Offset { x: F64, y: F64 }
 
-pub fn Viewport.is_valid(self) -> Bool {
-  @center.is_valid() and 0.0 <= @width < F64.infinity() and 0.0 <= @height < F64.infinity()
+pub fn Viewport.is_valid(self) -> Bool { @center.is_valid() and is_valid_size(@width, @height) }
+
+pub fn is_valid_size(width: F64, height: F64) -> Bool {
+  0.0 <= width < F64.infinity() and 0.0 <= height < F64.infinity()
 }
 
 // Whether a badge that's anchored at x, y lies wholly on the screen. It may touch an edge.

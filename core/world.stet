@@ -69,6 +69,30 @@ pub fn center_of(a: Spot, a_weight: Size, b: Spot, b_weight: Size) -> Spot {
   Spot { x: (a.x + east).floor_mod(size), y: a.y + south }
 }
 
+// Each edge is rounded to the grid, so two widths that are equal in degrees can differ by this
+// much.
+const width_rounding = 2
+
+// The middle of the smallest rectangle around some spots, which may cross the date line. Of equally
+// narrow ones, this takes the one whose west edge is first.
+pub fn middle_of(spots: [Spot]) -> Spot? {
+  claim (result is none) == spots.is_empty()
+
+  ys = spots.map(spot => spot.y)
+  top = try ys.min()
+  bottom = try ys.max()
+
+  // A rectangle that starts at one spot has to reach round to the one before it.
+  xs = spots.map(spot => spot.x).sorted()
+  widths = List.filled_by(xs.size, at => {
+    if at == 0 { xs[xs.size - 1] - xs[0] } else { xs[at - 1] + size - xs[at] }
+  })
+
+  least = widths.min() else never
+  west = widths.find_where(width => width - width_rounding <= least) else never
+  Spot { x: (xs[west] + widths[west] / 2).floor_mod(size), y: (top + bottom) / 2 }
+}
+
 // Z-order, in which spots that are close on the map are mostly close in the order. The coordinate
 // that differs in the higher bit decides.
 pub fn Spot.precedes(self, other: Spot) -> Bool {

@@ -40,6 +40,7 @@ test "a point may be at a pole, or any number of turns round the world" {
   expect one_pin(point).to_screen(point, viewport).y == 400.0
   expect one_pin(point).marker_to_screen(Marker { ..pin, position: point }, viewport).y == 400.0
   expect one_pin(point).fan_page(0, viewport, 0).page_count == 1
+  expect one_pin(point).frame(30.0, 30.0).everything_fits
 }
 
 test "a point that isn't on Earth is refused" {
@@ -72,6 +73,9 @@ test "a screen may have any finite size, even 0" {
 
   expect one_pin().markers_in(viewport).size == 1
   expect one_pin().marker_to_screen(pin, viewport).x == viewport.width / 2.0
+  expect one_pin().frame(viewport.width, viewport.height).everything_fits
+    == (min(viewport.width, viewport.height) > 0.0)
+
   if min(viewport.width, viewport.height) == 0.0 {
     expect one_pin().fan_page(0, viewport, 0) fails :no_room
   } else {
@@ -86,6 +90,7 @@ test "any other screen is refused" {
   expect one_pin().to_screen(origin, viewport) fails :invalid_viewport
   expect one_pin().marker_to_screen(pin, viewport) fails :invalid_viewport
   expect one_pin().fan_page(0, viewport, 0) fails :invalid_viewport
+  expect one_pin().frame(viewport.width, viewport.height) fails :invalid_viewport
 }
 
 test "a badge may have any size up to 1e300" {

@@ -104,6 +104,11 @@ pub fn Area.gap_to(self, other: Area) -> F64 {
   max(across, down)
 }
 
+// The least space between an area and the edges of a screen. It's negative if it's cut off.
+pub fn Area.margin_in(self, width: F64, height: F64) -> F64 {
+  min(min(@left, width - @left - @width), min(@top, height - @top - @height))
+}
+
 // The space between two areas on a world that repeats. It's negative if they overlap.
 pub fn Sheet.gap(self, a: Area, b: Area) -> F64 {
   across = @wrapped(a.left + a.width / 2.0 - b.left - b.width / 2.0).abs()

@@ -1,0 +1,145 @@
+import markers { Badge, Clusters, Frame, Levels, Point, Problem, Viewport }
+import ./scenes { Scene, Sheet }
+import ./stores { full_map, is_near, matches, measure, origin }
+
+fn map_of(places: [(F64, F64)], levels: Levels = stores.levels) -> Clusters {
+  markers.cluster(
+    places.map(((latitude, longitude)) => Point { latitude, longitude }),
+    levels,
+    measure,
+  )
+}
+
+fn on_equator(longitudes: [F64]) -> Clusters {
+  map_of(longitudes.map(longitude => (0.0, longitude)))
+}
+
+fn expect_fit(frame: Frame, latitude: F64, longitude: F64, zoom: F64) {
+  expect is_near(frame.viewport.center, latitude, longitude)
+  expect frame.viewport.zoom == zoom and frame.everything_fits
+}
+
+test "a frame goes round the shown points" {
+  expect_fit(full_map().frame(390.0, 700.0), 50.1986, 1.11105, 7.0)
+  expect_fit(matches().frame(390.0, 700.0), 48.8568, 2.3222, 13.0)
+}
+
+test "a frame has room for the badges, and not just their points" {
+  expect_fit(matches().frame(340.0, 700.0), 48.8568, 2.3222, 12.0)
+}
+
+test "a frame may cross the date line" {
+  expect_fit(map_of([(-18.1, 178.4), (-13.8, -171.8)]).frame(390.0, 700.0), -15.9615, -176.7, 5.0)
+}
+
+test "of equally narrow rectangles, the one whose west edge is first is framed" {
+  expect_fit(on_equator([90.0, -90.0]).frame(390.0, 700.0), 0.0, 0.0, 1.0)
+  expect_fit(on_equator([0.0, each(180.0, -180.0)]).frame(390.0, 700.0), 0.0, -90.0, 1.0)
+}
+
+test "rounding doesn't settle a tie, but a millimeter does" {
+  // A third of the way round the world isn't a whole number of the grid's units.
+  for tenths in -599..600 {
+    middle = F64(tenths) / 10.0
+    frame = on_equator([middle + 120.0, middle, middle - 120.0]).frame(390.0, 700.0)
+    expect_fit(frame, 0.0, middle, 1.0)
+  }
+
+  expect_fit(on_equator([-120.00000001, 0.0, 120.0]).frame(390.0, 700.0), 0.0, 120.0, 1.0)
+}
+
+test "if no level fits, the frame is at the lowest, and says so" {
+  clusters = map_of([(0.0, -90.0), (0.0, 90.0)], Levels { min_zoom: 2, max_zoom: 18 })
+  viewport = Viewport { center: origin, zoom: 2.0, width: 390.0, height: 700.0 }
+  expect clusters.frame(390.0, 700.0) == Frame { viewport, everything_fits: false }
+}
+
+test "a framed badge may touch the screen's edge" {
+  // The pins are 256 pixels apart at zoom 1, and stand on the middle of the screen.
+  clusters = on_equator([-90.0, 90.0])
+  expect_fit(clusters.frame(276.0, 60.0), 0.0, 0.0, 1.0)
+  expect_fit(clusters.frame(275.999, 60.0), 0.0, 0.0, 0.0)
+  expect not clusters.frame(276.0, 59.999).everything_fits
+}
+
+test "a level may fit although those below it don't" {
+  // The pins are 23 pixels apart at zoom 5, and further out they're a badge that's too wide.
+  clusters = markers.cluster([origin, Point { ..origin, longitude: 1.0 }], stores.levels, count => {
+    if count == 1 { measure(1) } else { Badge { width: 500.0, height: 30.0 } }
+  })
+
+  expect_fit(clusters.frame(50.0, 700.0), 0.0, 0.5, 5.0)
+}
+
+test "one point is framed at the highest level" {
+  expect_fit(full_map().narrow([3], measure).frame(390.0, 700.0), 51.5074, -0.1278, 18.0)
+}
+
+test "an empty map can't be framed, and a bad screen is refused first" {
+  nothing = each(map_of([]), matches().narrow([], measure))
+  expect nothing.frame(390.0, 700.0) fails :empty_map
+  expect nothing.frame(-1.0, 700.0) fails :invalid_viewport
+}
+
+expect "{Problem.empty_map}" == "the map is empty, so there's nothing to frame"
+
+// How far east of one x another is, going round the world if need be.
+fn east_of(sheet: Sheet, west: F64, x: F64) -> F64 {
+  east = sheet.wrapped(x - west)
+  if east < 0.0 { east + sheet.width } else { east }
+}
+
+test "a frame's center is the middle of the smallest rectangle" (scene: Scene, search: u32) {
+  sheet = Sheet.new(scene.levels(), 0.0)
+  points = scene.points()
+  pixels = scene.matches(search).map(index => sheet.pixel(points[index]))
+  ys = pixels.map(pixel => pixel.1)
+  (some(top), some(bottom)) = (ys.min(), ys.max()) else {
+    expect scene.narrowed(search).frame(390.0, 700.0) fails :empty_map
+    return
+  }
+
+  // Tries each point as the west edge.
+  (width, west) = pixels
+      .map(((west, _)) => (pixels.map(((x, _)) => east_of(sheet, west, x)).max() else 0.0, west))
+      .min_by(span => span.0)
+    else panic("there's a point")
+
+  (x, y) = sheet.pixel(scene.narrowed(search).frame(390.0, 700.0).viewport.center)
+  expect sheet.wrapped(x - west - width / 2.0).abs() <= sheet.rounding()
+  expect (y - (top + bottom) / 2.0).abs() <= sheet.rounding()
+}
+
+test "a frame is at the highest level that cuts off no badge" (
+  scene: Scene,
+  search: u32,
+  size: (u8, u8),
+) {
+  if scene.matches(search).is_empty() { return }
+  found = scene.narrowed(search)
+  levels = scene.levels()
+  (width, height) = (520.0 - 2.0 * F64(size.0), 520.0 - 2.0 * F64(size.1))
+  Frame { viewport, everything_fits } = found.frame(width, height)
+  framed = viewport.zoom.to_int_clamped()
+  expect viewport == Viewport { center: viewport.center, zoom: F64(framed), width, height }
+  expect if everything_fits {
+    levels.min_zoom <= framed <= levels.max_zoom
+  } else {
+    framed == levels.min_zoom
+  }
+
+  for zoom in framed..=levels.max_zoom {
+    rounding = Sheet.new(levels, F64(zoom)).rounding()
+    margins = found.markers_at(zoom).map(marker => {
+      at = found.marker_to_screen(marker, Viewport { ..viewport, zoom: F64(zoom) })
+      scenes.area_at(at.x, at.y, marker.badge).margin_in(width, height)
+    })
+
+    if everything_fits and zoom == framed {
+      expect margins.all(margin => margin >= -rounding)
+      expect found.markers_in(viewport).size == margins.size
+    } else {
+      expect margins.any(margin => margin < rounding)
+    }
+  }
+}
