@@ -67,6 +67,10 @@ pub data FanPage { legs: List<Leg>, page_count: Int }
 // A view of all of a map's points, and whether every badge is wholly on its screen.
 pub data Frame { viewport: Viewport, everything_fits: Bool }
 
+// A view of one point's pin, and the point's marker there. If that's a group, the pin is on this
+// page of its fan.
+pub data Destination { viewport: Viewport, marker: Marker, page: Int? }
+
 pub type Problem =
   | invalid_levels
   | invalid_point(Int)
@@ -81,6 +85,7 @@ pub type Problem =
   | unknown_point(Int)
   | hidden_point(Int)
   | empty_map
+  | no_room_for_pin
 
 Problem is Shown {
   fn text(self) -> Text {
@@ -100,6 +105,7 @@ Problem is Shown {
       :unknown_point(index) => "no point has the index {index}"
       :hidden_point(index) => "point {index} is hidden, since the map is narrowed to others"
       :empty_map => "the map is empty, so there's nothing to frame"
+      :no_room_for_pin => "there's no room on the screen for the point's pin"
     }
   }
 }
@@ -312,15 +318,20 @@ pub fn Clusters.fan_page(self, id: Int, viewport: Viewport, page: Int) -> FanPag
   }
 
   members = @points_of(id)
-  marker = @marker(id)
-  hub = @marker_to_screen(marker, viewport)
-  places = spiral.offsets_on_screen(@pin_badge(), marker.badge, hub, viewport)
+  places = @fan_places(@marker(id), viewport)
   if places.is_empty() { fail :no_room }
 
   page_count = members.size.ceil_div(places.size)
   if not 0 <= page < page_count { fail :unknown_page(page) }
   on_page = members[page * places.size..].first_items(places.size)
   FanPage { legs: legs_for(on_page, places), page_count }
+}
+
+fn Clusters.fan_places(self, marker: Marker, viewport: Viewport) -> List<Offset> fails Problem {
+  proved require not @pyramid.forest.groups.is_empty()
+
+  hub = @marker_to_screen(marker, viewport)
+  spiral.offsets_on_screen(@pin_badge(), marker.badge, hub, viewport)
 }
 
 // Every pin has the same badge, and the first group is a pin.

@@ -81,6 +81,76 @@ pub fn Clusters.marker_of(self, index: Int, zoom: Int) -> Marker fails Problem {
   @marker(@pyramid.holder_of(index, zoom))
 }
 
+// A viewport of the same size that has a point's own pin wholly on its screen, alone or in a fan.
+// It zooms in until the point is a single pin, or to max_zoom, and never zooms out. It's centered
+// on the point's marker, unless the pin was already there to see.
+pub fn Clusters.go_to(self, index: Int, viewport: Viewport) -> Destination fails Problem {
+  claim if not 0 <= index < @point_count() {
+    fails :unknown_point(index)
+  } else if not @shows(index) {
+    fails :hidden_point(index)
+  }
+
+  claim if succeeds {
+    identical(result.viewport.width, viewport.width)
+      and identical(result.viewport.height, viewport.height)
+      and result.viewport.zoom >= viewport.zoom
+  }
+
+  claim if succeeds {
+    @marker_of(index, level_below(result.viewport.zoom)) returns held
+      and identical(result.marker, held)
+  }
+
+  // The point's own pin is wholly on the screen, alone or on the page given. `fan_page` claims that
+  // of each pin on a page.
+  claim if succeeds {
+    match result.page {
+      none => result.marker.kind is :pin
+        and result.marker.id == index
+        and @is_drawn_whole(result.marker, result.viewport)
+      some(page) => result.marker.kind is not :pin
+        and @fan_page(result.marker.id, result.viewport, page) returns fan
+        and any leg in fan.legs { leg.point_index == index }
+    }
+  }
+
+  @check_shown(index)
+  check_viewport(viewport)
+
+  needed_zoom = F64(@zoom_to_reach(index))
+  zoom_stays = viewport.zoom >= needed_zoom
+  zoom = if zoom_stays { viewport.zoom } else { needed_zoom }
+  marker = @marker_of(index, zoom.floor().to_int() else never)
+  if zoom_stays and marker.kind is :pin and @is_drawn_whole(marker, viewport) {
+    return Destination { viewport, marker, page: none }
+  }
+
+  centered = Viewport { ..viewport, center: marker.position, zoom }
+  if marker.kind is :pin {
+    if not @is_drawn_whole(marker, centered) { fail :no_room_for_pin }
+    return Destination { viewport: centered, marker, page: none }
+  }
+
+  places = @fan_places(marker, centered)
+  if places.is_empty() { fail :no_room_for_pin }
+  rank = @points_of(marker.id).find(index) else never
+  Destination { viewport: centered, marker, page: rank / places.size }
+}
+
+// The lowest level at which a point is a single pin, or the highest if it never is.
+fn Clusters.zoom_to_reach(self, index: Int) -> Int {
+  proved require @shows(index)
+
+  claim @pyramid.levels.min_zoom <= result <= @pyramid.levels.max_zoom
+
+  for zoom in @pyramid.levels.min_zoom..@pyramid.levels.max_zoom {
+    if @pyramid.holder_of(index, zoom) == index { return zoom }
+  }
+
+  @pyramid.levels.max_zoom
+}
+
 fn Clusters.mark_shown(self, indexes: [Int]) -> List<Bool> fails Problem {
   claim succeeds == indexes.all(index => 0 <= index < @points.size)
   claim if succeeds {

@@ -64,9 +64,14 @@ fn time_search(layout: Layout, clusters: Clusters, size: Size) {
   frame = found.frame(400.0, 800.0)
   framed = Clock.monotonic()
 
+  // A giant badge leaves no room for its fan.
+  outcome = ("at zoom {found.go_to(size - 1, frame.viewport).viewport.zoom}") catch e { "but {e}" }
+  arrived = Clock.monotonic()
+
   Console.print("  {(narrowed - start).ms()} ms to narrow")
   Console.print("  {framed - looked_up} to frame, at zoom {frame.viewport.zoom}")
   Console.print("  {looked_up - narrowed} to find {view_count} markers, which count {counted}")
+  Console.print("  {arrived - framed} to go to the last point, {outcome}")
 }
 
 fn main() -> u8 {

@@ -70,6 +70,12 @@ test "fifty thousand pins on one spot" {
   last = clusters.fan_page(level[0].id, wall, 4)
   expect last.page_count == 5
   expect last.legs.map(leg => leg.point_index) == List.filled_by(10_000, at => 40_000 + at)
+
+  // The same holds of a search that finds all but the first.
+  found =
+    clusters.narrow(List.filled_by(size - 1, at => at + 1), count => Style.pill.measure(count))
+  expect found.frame(390.0, 700.0).viewport.zoom == 30.0
+  expect found.go_to(40_000, wall).page == 3 and found.go_to(40_001, wall).page == 4
 }
 
 test "no pin of the fullest page covers another, or the badge" {

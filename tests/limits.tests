@@ -21,6 +21,7 @@ test "a view's zoom goes from -30 to 30, with tiles of any size" {
   expect clusters.to_screen(origin, Viewport { ..phone, zoom }).x == 200.0
   expect clusters.marker_to_screen(pin, Viewport { ..phone, zoom }).x == 200.0
   expect clusters.fan_page(0, Viewport { ..phone, zoom }, 0).page_count == 1
+  expect clusters.go_to(0, Viewport { ..phone, zoom }).viewport.zoom == max(zoom, 0.0)
 }
 
 test "any other zoom is refused" {
@@ -30,6 +31,7 @@ test "any other zoom is refused" {
   expect one_pin().to_screen(origin, Viewport { ..phone, zoom }) fails :invalid_zoom
   expect one_pin().marker_to_screen(pin, Viewport { ..phone, zoom }) fails :invalid_zoom
   expect one_pin().fan_page(0, Viewport { ..phone, zoom }, 0) fails :invalid_zoom
+  expect one_pin().go_to(0, Viewport { ..phone, zoom }) fails :invalid_zoom
 }
 
 test "a point may be at a pole, or any number of turns round the world" {
@@ -41,6 +43,7 @@ test "a point may be at a pole, or any number of turns round the world" {
   expect one_pin(point).marker_to_screen(Marker { ..pin, position: point }, viewport).y == 400.0
   expect one_pin(point).fan_page(0, viewport, 0).page_count == 1
   expect one_pin(point).frame(30.0, 30.0).everything_fits
+  expect one_pin(point).go_to(0, phone).viewport == viewport
 }
 
 test "a point that isn't on Earth is refused" {
@@ -55,6 +58,7 @@ test "a point that isn't on Earth is refused" {
   expect one_pin(point) fails :invalid_point(0)
   expect one_pin().markers_in(Viewport { ..phone, center: point }) fails :invalid_viewport
   expect one_pin().fan_page(0, Viewport { ..phone, center: point }, 0) fails :invalid_viewport
+  expect one_pin().go_to(0, Viewport { ..phone, center: point }) fails :invalid_viewport
   expect one_pin().to_screen(point, phone) fails :invalid_position
   expect one_pin()
     .marker_to_screen(Marker { ..pin, position: point }, phone) fails :invalid_position
@@ -78,7 +82,9 @@ test "a screen may have any finite size, even 0" {
 
   if min(viewport.width, viewport.height) == 0.0 {
     expect one_pin().fan_page(0, viewport, 0) fails :no_room
+    expect one_pin().go_to(0, viewport) fails :no_room_for_pin
   } else {
+    expect one_pin().go_to(0, viewport).viewport == viewport
     expect one_pin().fan_page(0, viewport, 0).page_count == 1
   }
 }
@@ -91,6 +97,7 @@ test "any other screen is refused" {
   expect one_pin().marker_to_screen(pin, viewport) fails :invalid_viewport
   expect one_pin().fan_page(0, viewport, 0) fails :invalid_viewport
   expect one_pin().frame(viewport.width, viewport.height) fails :invalid_viewport
+  expect one_pin().go_to(0, viewport) fails :invalid_viewport
 }
 
 test "a badge may have any size up to 1e300" {

@@ -1,0 +1,159 @@
+import markers { Badge, Clusters, Destination, Point, Problem, Viewport }
+import ./scenes { Scene, Sheet }
+import ./stores { full_map, is_near, matches, measure, origin, phone, points }
+
+fn at_store(index: Int, zoom: F64) -> Viewport { Viewport { ..phone, center: points[index], zoom } }
+
+fn points_on_page(clusters: Clusters, destination: Destination) -> List<Int> {
+  page = destination.page else return []
+  clusters.fan_page(destination.marker.id, destination.viewport, page).legs
+    .map(leg => leg.point_index)
+}
+
+test "going to a store zooms in until it's a single pin, and only moves if it has to" {
+  (zoom, center, new_zoom) = each(
+    (3.0, 2, 12.0),
+    (11.9, 2, 12.0),
+    (12.0, 0, 12.0),
+    (13.5, 0, 13.5),
+    (14.4, 2, 14.4),
+    (25.0, 2, 25.0),
+  )
+
+  Destination { viewport, marker, page } = full_map().go_to(2, at_store(0, zoom))
+  expect viewport == at_store(center, new_zoom)
+  expect marker.id == 2 and marker.kind is :pin and page is none
+}
+
+test "a store that's never alone is in a fan at the highest level" {
+  destination = full_map().go_to(1, phone)
+  expect is_near(destination.viewport.center, 48.8606, 2.3376) and destination.viewport.zoom == 18.0
+  expect destination.marker.count == 2 and destination.page == 0
+  expect points_on_page(full_map(), destination) == [0, 1]
+}
+
+test "a group is centered even if it's on the screen, and keeps a higher zoom" {
+  near = Viewport { ..phone, center: Point { ..points[1], longitude: 2.3377 }, zoom: 18.5 }
+  destination = full_map().go_to(1, near)
+  expect destination.viewport == Viewport { ..near, center: destination.marker.position }
+}
+
+test "among the matches, that store is a single pin" {
+  Destination { viewport, marker, page } = matches().go_to(1, phone)
+  expect viewport == at_store(1, 12.0) and marker.id == 1 and page is none
+}
+
+test "a screen may have no room for a pin, alone or in a fan" {
+  tiny = Viewport { ..phone, width: 40.0, height: 40.0 }
+  expect full_map().go_to(each(1, 3), tiny) fails :no_room_for_pin
+}
+
+expect "{Problem.no_room_for_pin}" == "there's no room on the screen for the point's pin"
+
+test "a pin that touches the screen's edge stays where it is, even if the center has no room" {
+  // The pin's tip is 16 pixels right of the center, and about 15 below it.
+  clusters = markers.cluster([Point { ..origin, longitude: 22.5 }], stores.levels, measure)
+  snug = Viewport {
+    center: Point { ..origin, latitude: 20.0 },
+    zoom: 0.0,
+    width: 52.0,
+    height: 40.0,
+  }
+
+  expect clusters.go_to(0, snug).viewport == snug
+  expect clusters.go_to(0, Viewport { ..snug, width: 51.999 }) fails :no_room_for_pin
+}
+
+test "a pin counts as cut off if the copy of it that's drawn is" {
+  // The world is 512 pixels wide, so the flag is drawn at 549, and would fit at 37.
+  store = Point { ..origin, longitude: 175.0 }
+  flag = Badge { width: 100.0, height: 30.0, anchor_x: 0.0 }
+  wide = Viewport { ..phone, zoom: 1.0, width: 600.0 }
+  expect markers.cluster([store], stores.levels, _ => flag).go_to(0, wide).viewport.center == store
+}
+
+test "the page is the one that has the point, among those that are shown" {
+  pile = markers.cluster(List.filled(1000, origin), stores.levels, measure)
+  destination = pile.go_to(501, phone)
+  expect destination.viewport == Viewport { ..phone, zoom: 18.0 } and destination.page == 2
+  expect points_on_page(pile, destination) == List.filled_by(174, at => 348 + at)
+  expect [347, 348, 521, 522].map(index => pile.go_to(index, phone).page else -1) == [1, 2, 2, 3]
+
+  odd = pile.narrow(List.filled_by(500, at => 2 * at + 1), measure)
+  expect odd.go_to(501, phone).page == 1
+  expect points_on_page(odd, odd.go_to(501, phone)) == List.filled_by(173, at => 347 + 2 * at)
+}
+
+test "the index is checked before the viewport" {
+  viewport = each(phone, Viewport { ..phone, width: -1.0 }, Viewport { ..phone, zoom: 31.0 })
+  index = each(5, -1, Int.min_value(), Int.max_value())
+  expect matches().go_to(index, viewport) fails :unknown_point(index)
+  expect matches().go_to(0, viewport) fails :hidden_point(0)
+}
+
+// The view starts on another point, which may be anything from a pixel to a world away.
+test "going to a result puts its own pin wholly on the screen, and moves no more than it has to" (
+  scene: Scene,
+  search: u32,
+  picks: (u8, u8),
+  quarter_zooms: u8,
+  size: (u8, u8),
+) {
+  shown = scene.matches(search)
+  if shown.is_empty() { return }
+  found = scene.narrowed(search)
+  levels = scene.levels()
+  index = shown[Int(picks.0) % shown.size]
+  (width, height) = (270.0 - F64(size.0), 270.0 - F64(size.1))
+  start = Viewport {
+    center: scene.points()[Int(picks.1) % scene.size],
+    zoom: F64(quarter_zooms % 129) / 4.0 - 2.0,
+    width,
+    height,
+  }
+
+  // This finds the marker the slow way, by listing each one's points.
+  var lowest_alone = levels.max_zoom
+  for zoom in reverse levels.min_zoom..=levels.max_zoom {
+    if found.markers_at(zoom).any(each => found.points_of(each.id) == [index]) {
+      lowest_alone = zoom
+    }
+  }
+
+  zoom = max(start.zoom, F64(lowest_alone))
+  marker = found.markers_at(zoom.floor().to_int_clamped())
+      .first_where(each => found.points_of(each.id).has(index))
+    else panic("a marker has the point")
+
+  pin = scene.style.measure(1)
+  was_at = found.marker_to_screen(marker, start)
+  stays = zoom == start.zoom
+    and marker.count == 1
+    and scenes.area_at(was_at.x, was_at.y, pin).margin_in(width, height) >= 0.0
+
+  viewport = if stays { start } else { Viewport { ..start, center: marker.position, zoom } }
+  at = found.marker_to_screen(marker, viewport)
+  has_room = if marker.count == 1 {
+    scenes.area_at(at.x, at.y, pin).margin_in(width, height) >= 0.0
+  } else {
+    (found.fan_page(marker.id, viewport, 0).page_count catch :no_room { 0 }) > 0
+  }
+
+  if not has_room {
+    expect found.go_to(index, start) fails :no_room_for_pin
+    return
+  }
+
+  destination = found.go_to(index, start)
+  expect destination.viewport == viewport and destination.marker == marker
+  expect found.markers_in(viewport).has(marker)
+  expect (destination.page is none) == (marker.count == 1)
+  if destination.page is some(page) {
+    leg = found.fan_page(marker.id, viewport, page).legs
+        .first_where(leg => leg.point_index == index)
+      else panic("the page has the point")
+
+    area = scenes.area_at(at.x + leg.offset.x, at.y + leg.offset.y, pin)
+    expect area.margin_in(width, height) >= -Sheet.new(levels, zoom).rounding()
+  }
+}
