@@ -62,7 +62,50 @@ zoom 13.5: 1 at 301, 495: open store 2
 
 A marker has an `id`, a `position`, a `count`, its measured `badge` and a `kind`. Its id is the same at each level that has the same group, so you can reuse what you drew for it. Bad input fails with a `Problem` that says what's wrong.
 
-demo/main.stet is a store finder with 50,000 stores, which prints four of its screens as a picture. bench/main.stet times the package. On a small Linux machine, 50,000 points over 21 levels took about a second and 120 MB to cluster, and a phone's viewport then took about 10 microseconds.
+## Showing a search
+With two more stores in that list, 3 in London at 51.5074, -0.1278 and 4 in Paris at 48.8584, 2.2945:
+
+```stet
+// Do this when the search changes. Framing an empty map fails, so see to "no results" first.
+results = [4, 0, 1]
+matches = clusters.narrow(results, measure)
+frame = matches.frame(390.0, 700.0)
+Console.print("framed at zoom {frame.viewport.zoom}, everything fits: {frame.everything_fits}")
+
+// Do this whenever the map moves. A fractional zoom shows the level below it.
+for index in results {
+  marker = matches.marker_of(index, frame.viewport.zoom.floor().to_int_clamped())
+  Console.print("store {index} is in a marker of {marker.count}")
+}
+
+// Do this when a result is tapped, and move the map to the viewport that it gives.
+destination = matches.go_to(1, frame.viewport)
+Console.print("store 1 is at zoom {destination.viewport.zoom}")
+if destination.page is some(page) {
+  fan = matches.fan_page(destination.marker.id, destination.viewport, page)
+  Console.print(
+    "fan out {fan.legs.map(leg => leg.point_index)}, page {page + 1} of {fan.page_count}"
+  )
+}
+```
+```text
+framed at zoom 13, everything fits: true
+store 4 is in a marker of 1
+store 0 is in a marker of 2
+store 1 is in a marker of 2
+store 1 is at zoom 18
+fan out [0, 1], page 1 of 1
+```
+
+| Call | What it gives |
+|-|-|
+| `narrow(indexes, measure)` | A new `Clusters` of only those points, with the same levels, grouped as if there were no others. Order and repeats don't matter. Indexes always mean the list that `cluster` was given, here and in every answer, so narrowing again can bring points back. It fails with `:unknown_point` for the first index that's not a point's. |
+| `frame(width, height)` | A `viewport` that's centered on the smallest rectangle around the shown points, which may cross the date line. Its zoom is the highest level at which every badge is wholly on the screen. If there's none, it's the lowest level, and `everything_fits` is false. It fails with `:empty_map` if no point is shown. |
+| `marker_of(index, zoom)` | The marker that holds a point, as `markers_at(zoom)` lists it. It fails with `:unknown_point`, or with `:hidden_point` if the map was narrowed to others. |
+| `go_to(index, viewport)` | A `viewport` of the same size that shows the point's own pin, the point's `marker` there and, if that's a group, the `page` to pass to `fan_page`. It zooms in to the lowest level at which the point is a single pin, or to `max_zoom` if it never is, and never zooms out. It centers on the marker, unless the zoom stays and the point is a single pin that's wholly on the screen. It fails as `marker_of` does, then for a bad viewport, and then with `:no_room_for_pin`. |
+
+## Demo and speed
+demo/main.stet is a store finder with 50,000 stores, which prints six of its screens as a picture. The last two are a search. bench/main.stet times the package. On a small Linux machine, 50,000 points over 21 levels took about a second and 120 MB to cluster, and a phone's viewport then took about 10 microseconds. Narrowing takes about as long as clustering the matches, and a few milliseconds more. `marker_of` took about a microsecond, and `frame` and `go_to` under 10 milliseconds.
 
     stet build demo/main.stet -o tmp/demo && tmp/demo > tmp/demo.svg
     stet build bench/main.stet -o tmp/bench && tmp/bench 50000

@@ -1,7 +1,8 @@
 // A store finder with fifty thousand stores. It keeps tapping the badge that has a mall in it until
-// the mall's stores fan out, and prints some of the phone's screens as one SVG picture.
+// the mall's stores fan out, and then searches for bakeries and goes to one of them. It prints some
+// of the phone's screens as one SVG picture.
 
-import markers { Badge, Clusters, Levels, Marker, Offset, Point, Viewport }
+import markers { Badge, Clusters, Destination, Levels, Marker, Offset, Point, Viewport }
 import markup
 import math { tau }
 import random
@@ -9,6 +10,10 @@ import random
 const store_count = 50_000
 const mall_store_count = 23
 const mall = Point { latitude: 48.862, longitude: 2.347 }
+
+// Every seventh store is a bakery, and this one is in the mall.
+const bakery_spacing = 7
+const chosen_bakery = 14
 
 const screen_width = 320.0
 const screen_height = 520.0
@@ -27,21 +32,44 @@ fn main() {
   var viewport = Viewport { center: mall, zoom: 5.0, width: screen_width, height: screen_height }
   var screens = List<Html>()
   loop {
-    shown = clusters.markers_in(viewport)
-    tapped = shown.first_where(marker => clusters.points_of(marker.id).has(0))
-      else panic("the mall is in view")
-
+    tapped = clusters.marker_of(0, viewport.zoom.to_int() else panic("the zoom is a level's"))
     if tapped.kind is :splits_at(zoom) {
-      screens.push(draw_screen(clusters, viewport, shown, []))
+      screens.push(draw_screen(clusters, viewport, []))
       viewport = Viewport { ..viewport, center: tapped.position, zoom: F64(zoom) }
     } else {
-      screens.push(draw_screen(clusters, viewport, shown, draw_fan(clusters, viewport, tapped)))
+      screens.push(draw_screen(clusters, viewport, draw_fan(clusters, viewport, tapped, 0)))
       break
     }
   }
 
   last = screens.size - 1
-  Console.print(side_by_side([0, last / 3, last * 2 / 3, last].map(at => screens[at])).text())
+  tapping = [0, last / 3, last * 2 / 3, last].map(at => screens[at])
+  Console.print(side_by_side(tapping + search_for_bakeries(clusters)).text())
+}
+
+// Frames the matches with a ring round one result's badge, and then goes to that result.
+fn search_for_bakeries(stores: Clusters) -> List<Html> {
+  indexes = List.filled_by(store_count.ceil_div(bakery_spacing), at => at * bakery_spacing)
+  bakeries = stores.narrow(indexes, measure)
+
+  overview = bakeries.frame(screen_width, screen_height).viewport
+  holder =
+    bakeries.marker_of(chosen_bakery, overview.zoom.to_int() else panic("the zoom is a level's"))
+  ring = draw_ring(bakeries.marker_to_screen(holder, overview), holder.badge)
+  framed: Html = "{draw_screen(bakeries, overview, [])}{ring}"
+
+  Destination { viewport, marker, page } = bakeries.go_to(chosen_bakery, overview)
+  var tip = bakeries.marker_to_screen(marker, viewport), fan = List<Html>()
+  if page is some(number) {
+    fan = draw_fan(bakeries, viewport, marker, number)
+    leg = bakeries.fan_page(marker.id, viewport, number).legs
+        .first_where(leg => leg.point_index == chosen_bakery)
+      else panic("the page has the result")
+
+    tip = Offset { x: tip.x + leg.offset.x, y: tip.y + leg.offset.y }
+  }
+
+  [framed, "{draw_screen(bakeries, viewport, fan)}{draw_ring(tip, measure(1))}"]
 }
 
 // The mall's stores come first, all at one address. The rest are scattered around some towns.
@@ -64,7 +92,8 @@ fn scatter(around: Point, degrees: F64, edit rng: random.Rng) -> Point {
   }
 }
 
-fn draw_screen(clusters: Clusters, viewport: Viewport, shown: [Marker], fan: List<Html>) -> Html {
+fn draw_screen(clusters: Clusters, viewport: Viewport, fan: List<Html>) -> Html {
+  shown = clusters.markers_in(viewport)
   drawn = shown.map(marker => draw_marker(marker, clusters.marker_to_screen(marker, viewport)))
   """
     <rect width="{screen_width}" height="{screen_height}" fill="#e8eee4"/>
@@ -97,10 +126,16 @@ fn draw_pin(at: Offset) -> Html {
     """
 }
 
-// A fan opens at its first page.
-fn draw_fan(clusters: Clusters, viewport: Viewport, marker: Marker) -> List<Html> {
+fn draw_ring(at: Offset, badge: Badge) -> Html {
+  y = at.y + badge.height * (0.5 - badge.anchor_y)
+  """
+    <circle cx="{at.x}" cy="{y}" r="{badge.height / 2.0 + 4.0}" fill="none" stroke="#ffb300" stroke-width="3"/>
+    """
+}
+
+fn draw_fan(clusters: Clusters, viewport: Viewport, marker: Marker, number: Int) -> List<Html> {
   hub = clusters.marker_to_screen(marker, viewport)
-  page = clusters.fan_page(marker.id, viewport, 0)
+  page = clusters.fan_page(marker.id, viewport, number)
   var lines = List<Html>(), pins = List<Html>()
   for leg in page.legs {
     tip = Offset { x: hub.x + leg.offset.x, y: hub.y + leg.offset.y }
@@ -109,7 +144,7 @@ fn draw_fan(clusters: Clusters, viewport: Viewport, marker: Marker) -> List<Html
   }
 
   caption: Html = """
-    <text x="{screen_width / 2.0}" y="{screen_height - 12.0}" fill="#263238">page 1 of {page.page_count}</text>
+    <text x="{screen_width / 2.0}" y="{screen_height - 12.0}" fill="#263238">page {number + 1} of {page.page_count}</text>
     """
 
   lines + pins + [draw_marker(marker, hub), caption]
