@@ -26,10 +26,17 @@ fn main() {
     Badge { width: F64(20 * count), height: 28.0 }
   })
 
+  found = clusters.narrow([1], count => {
+    Console.print("measuring {count} again")
+    Badge { width: F64(20 * count), height: 28.0 }
+  })
+
+  Console.print("found {found.go_to(1, found.frame(390.0, 700.0).viewport).marker.id}")
   Console.print("{calls} calls for {clusters.markers_at(3).map(marker => marker.count)}")
 }
 END
 
 stet check --fix
 stet release
+out/main | grep -x "found 1" > /dev/null
 test "$(out/main | tail -n 1)" = "2 calls for [2]"
