@@ -208,6 +208,7 @@ pub fn Clusters.markers_at(self, zoom: Int) -> List<Marker> {
   }
 
   proof @pyramid.badges_are_apart(zoom)
+  proof @pyramid.lists_no_hidden_pin(zoom)
   @markers_for(@pyramid.level_at(zoom).ids())
 }
 
@@ -365,6 +366,7 @@ fn Clusters.markers_touching(self, area: Rect, zoom: F64) -> List<Marker> {
 
   whole_zoom = zoom.floor().to_int() else never
   prove whole_zoom == level_below(zoom)
+  proof @pyramid.lists_no_hidden_pin(whole_zoom)
   units_per_pixel = world.units_per_pixel(zoom, @pyramid.levels.tile_size)
   @markers_for(@pyramid.ids_showing(whole_zoom, area, units_per_pixel))
 }
@@ -499,6 +501,7 @@ pub proof fn Clusters.splits_just_where_it_says(self, zoom: Int, at: Size, other
 
   id = @pyramid.level_at(zoom).ids()[at]
   prove marker.id == id
+  @pyramid.lists_no_hidden_pin(other_zoom)
   @pyramid.splits_past_where_made(zoom, id, other_zoom)
   prove is_together == @pyramid.forest.is_within(id, @pyramid.level_at(other_zoom).ids())
 }

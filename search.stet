@@ -54,6 +54,7 @@ pub fn Clusters.frame(self, width: F64, height: F64) -> Frame fails Problem {
   // A level may fit although the next one out doesn't, as its badges are different.
   for zoom in reverse @pyramid.levels.min_zoom..@pyramid.levels.max_zoom + 1 {
     viewport = Viewport { center, zoom: F64(zoom), width, height }
+    proof shows_its_own_level(zoom)
     if @level_fits(zoom, viewport) { return Frame { viewport, everything_fits: true } }
   }
 
@@ -78,6 +79,7 @@ pub fn Clusters.marker_of(self, index: Int, zoom: Int) -> Marker fails Problem {
   }
 
   @check_shown(index)
+  proof @pyramid.lists_no_hidden_pin(zoom)
   @marker(@pyramid.holder_of(index, zoom))
 }
 
@@ -168,6 +170,13 @@ fn Clusters.mark_shown(self, indexes: [Int]) -> List<Bool> fails Problem {
 }
 
 fn Clusters.level_fits(self, zoom: Int, viewport: Viewport) -> Bool fails Problem {
+  claim if succeeds {
+    result == every id in @pyramid.level_at(zoom).ids() {
+      @is_drawn_whole(@marker(id), viewport) returns true
+    }
+  }
+
+  proof @pyramid.lists_no_hidden_pin(zoom)
   for id in @pyramid.level_at(zoom).ids() {
     if not @is_drawn_whole(@marker(id), viewport) { return false }
   }
@@ -187,4 +196,10 @@ fn Clusters.check_index(self, index: Int) fails Problem {
 fn Clusters.check_shown(self, index: Int) fails Problem {
   @check_index(index)
   if not @pyramid.shown[index] { fail :hidden_point(index) }
+}
+
+proof fn shows_its_own_level(zoom: Int) {
+  require 0 <= zoom <= zoom_limit
+
+  claim level_below(F64(zoom)) == zoom
 }

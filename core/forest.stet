@@ -64,6 +64,7 @@ internal fn Forest.add(edit self, merge: Merge, measure: fn(Int) -> Badge) -> Si
   claim @extends(old self)
   claim if succeeds and (old self).is_measured_by(measure) { @is_measured_by(measure) }
   claim if succeeds { result == old @groups.size and @groups.size == result + 1 }
+  claim if succeeds { @groups[result].merge == merge }
   claim if succeeds {
     @groups[result].points == @groups[merge.first].points + @groups[merge.second].points
   }
@@ -94,8 +95,20 @@ fn Forest.merged_group(self, merge: Merge, badge: Badge) -> Group {
 // For each group that has been merged since the forest had `earlier_size` groups, the one that it's
 // now in. That's one step, however many merges it took.
 pub fn Forest.merged_since(self, earlier_size: Size) -> Map<Size, Size> {
+  require earlier_size <= @groups.size
+
+  claim every id: Size { result.has(id) == @was_merged(id, earlier_size) }
+  claim every id, holder in result {
+    earlier_size <= holder and @includes(holder, id) and not result.has(holder)
+  }
+
   var holders = Map<Size, Size>()
   for id in reverse earlier_size..@groups.size {
+    invariant every half: Size { holders.has(half) == @was_merged(half, id) }
+    invariant every half, holder in holders {
+      id <= holder and @includes(holder, half) and not holders.has(holder)
+    }
+
     if @groups[id].merge is some(merge) {
       holder = holders.get(id) else id
       holders[merge.first] = holder

@@ -24,6 +24,10 @@ internal fn merge_colliding(
   claim if succeeds and (old forest).is_measured_by(measure) { forest.is_measured_by(measure) }
   claim if succeeds { is_clear(forest, result, scale) }
   claim if succeeds { forest.nests(result.ids(), ids) }
+  claim if succeeds {
+    drops_none(forest, result.slots, ids, old forest.groups.size)
+  }
+
   claim if succeeds { forest.all_grew_from(result.ids(), ids, scale.zoom) }
   claim if succeeds {
     every point: Int? {
@@ -37,6 +41,7 @@ internal fn merge_colliding(
     // The badges hold all of the points, and the queue misses no two that touch.
     invariant forest.extends(old forest)
     invariant has_grown_from(forest, placed.slots, ids, scale)
+    invariant drops_none(forest, placed.slots, ids, old forest.groups.size)
     invariant every point: Int? {
       tally_placed(forest, placed.slots, point) == (old forest).tally_all(ids, point)
     }
@@ -60,6 +65,7 @@ internal fn merge_colliding(
     entry = entry_for(forest, merged, scale)
     replace_pair(edit placed, edit pending, collision, entry)
     proof keeps_growing(earlier, forest, before, collision, entry, ids, scale)
+    proof still_drops_none(earlier, forest, before, collision, entry, ids, old forest.groups.size)
   }
 
   prove every point: Int? {
@@ -97,6 +103,7 @@ fn tree_of(forest: Forest, ids: [Size], scale: Scale) -> RectTree {
   proved require forest.has_all(ids)
 
   claim has_grown_from(forest, result.slots, ids, scale)
+  claim drops_none(forest, result.slots, ids, forest.groups.size)
   claim every point: Int? {
     tally_placed(forest, result.slots, point) == forest.tally_all(ids, point)
   }

@@ -34,12 +34,12 @@ pub type Pyramid {
 }
   claim @levels.is_valid() and @placed.size == @levels.max_zoom - @levels.min_zoom + 1
   claim @shown.size <= @forest.groups.size
-  claim @merged_into.size == @placed.size
   claim every id, group in @forest.groups { (group.merge is none) == (id < @shown.size) }
   claim every tree in @placed { @forest.is_partition(tree.ids(), @shown) }
   claim every depth in 1..@placed.size {
     is_next_out(@forest, @placed[depth], @placed[depth - 1], @levels.max_zoom - depth)
   }
+  claim lead_outward(@forest, @shown, @placed, @merged_into)
   claim were_made_at(@forest, @placed[0].ids(), @levels.max_zoom)
   claim every depth, tree in @placed {
     level.is_clear(@forest, tree, @levels.scale_at(@levels.max_zoom - depth))
@@ -72,6 +72,11 @@ pub fn Pyramid.new(
       is_next_out(forest, placed[depth], placed[depth - 1], levels.max_zoom - depth)
     }
 
+    invariant lead_outward(forest, shown, placed, merged_into)
+    invariant every id: Size {
+      if is_merged_from(shown, placed, placed.size, id) { ids.has(id) }
+    }
+
     invariant were_made_at(
       forest,
       if placed.is_empty() { ids } else { placed[0].ids() },
@@ -100,9 +105,11 @@ pub fn Pyramid.new(
       )
     }
 
+    holders = forest.merged_since(earlier_size)
+    proof still_lead_outward(earlier, forest, shown, placed, merged_into, ids, tree, holders)
     ids = tree.ids()
     placed.push(tree)
-    merged_into.push(forest.merged_since(earlier_size))
+    merged_into.push(holders)
   }
 
   Pyramid { levels, shown, forest, placed, merged_into }
@@ -113,6 +120,9 @@ fn pins_in_z_order(forest: Forest, shown: [Bool]) -> List<Size> {
   proved require every id, group in forest.groups { group.points == [id] }
 
   claim forest.is_partition(result, shown)
+  claim every id: Size {
+    if id < shown.size and shown[id] { result.has(id) }
+  }
 
   var ids = List<Size>()
   for id, is_shown in shown {
@@ -131,6 +141,8 @@ pub fn Pyramid.has(self, id: Int) -> Bool {
 }
 
 pub fn Pyramid.shown_spots(self) -> List<Spot> {
+  claim result.size == @shown.count_of(true)
+
   var spots = List<Spot>()
   for id, is_shown in @shown {
     if is_shown { spots.push(@forest.groups[id].spot) }
@@ -155,6 +167,9 @@ pub fn Pyramid.holder_of(self, point: Size, zoom: Int) -> Size {
 
   var id = point
   for depth in 0..@levels.max_zoom - @nearest_level(zoom) + 1 {
+    invariant is_merged_from(@shown, @placed, depth, id)
+    invariant id < @forest.groups.size and @forest.groups[id].points.has(point)
+
     id = @merged_into[depth].get(id) else id
   }
 

@@ -49,6 +49,16 @@ pub proof fn Forest.keeps_partition(self, earlier: Forest, ids: [Size], shown: [
   require @extends(earlier), earlier.is_partition(ids, shown)
 
   claim @is_partition(ids, shown)
+
+  prove every point: Int? { @tally_all(ids, point) == earlier.tally_all(ids, point) } by {
+    @keeps_tally(earlier, ids, point)
+  }
+}
+
+proof fn Forest.keeps_tally(self, earlier: Forest, ids: [Size], point: Int?) {
+  require @extends(earlier), earlier.has_all(ids)
+
+  claim @tally_all(ids, point) == earlier.tally_all(ids, point)
 }
 
 // Whether one group has all of another's points.
@@ -66,6 +76,13 @@ pub spec fn Forest.is_within(self, id: Size, ids: [Size]) -> Bool {
 // Each inner group is wholly inside one of the outer ones.
 pub spec fn Forest.nests(self, outer: [Size], inner: [Size]) -> Bool {
   every id in inner { @is_within(id, outer) }
+}
+
+// Whether a group is half of one that was made since the forest had `earlier_size` groups.
+pub spec fn Forest.was_merged(self, id: Size, earlier_size: Size) -> Bool {
+  any later in earlier_size..@groups.size {
+    @groups[later].merge is some(merge) and (merge.first == id or merge.second == id)
+  }
 }
 
 // No two of these groups' badges touch.
@@ -130,7 +147,7 @@ pub proof fn Forest.outgrows(
   }
 }
 
-proof fn Forest.tallies_one(self, ids: [Size], id: Size, point: Int) {
+pub proof fn Forest.tallies_one(self, ids: [Size], id: Size, point: Int) {
   require ids.has(id)
 
   claim @tally(id, point) <= @tally_all(ids, point)

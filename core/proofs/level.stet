@@ -87,6 +87,46 @@ proof fn keeps_growing(
   prove every id in ids { is_placed(later, after, id) }
 }
 
+// Each group that the level started with, or has made, is still in a slot or has been merged.
+pub spec fn drops_none(forest: Forest, slots: [Entry?], ids: [Size], earlier_size: Size) -> Bool {
+  every id: Size {
+    if ids.has(id) or earlier_size <= id < forest.groups.size {
+      forest.was_merged(id, earlier_size) or any slot in slots { slot?.id == id }
+    }
+  }
+}
+
+proof fn still_drops_none(
+  earlier: Forest,
+  later: Forest,
+  slots: [Entry?],
+  collision: Collision,
+  merged: Entry,
+  ids: [Size],
+  earlier_size: Size,
+) {
+  require later.extends(earlier), drops_none(earlier, slots, ids, earlier_size)
+  require collision.slot < slots.size, collision.other_slot < slots.size
+  require earlier_size <= merged.id == earlier.groups.size, later.groups.size == merged.id + 1
+  require later.groups[merged.id].merge is some(merge)
+    and slots[collision.slot]?.id == merge.first
+    and slots[collision.other_slot]?.id == merge.second
+
+  claim drops_none(later, after_merge(slots, collision, merged), ids, earlier_size)
+
+  after = after_merge(slots, collision, merged)
+  prove after[collision.slot] == merged
+  prove every id: Size {
+    if earlier.was_merged(id, earlier_size) { later.was_merged(id, earlier_size) }
+  }
+
+  prove every at, slot in slots {
+    if slot is some(entry) {
+      after[at] == slot or later.was_merged(entry.id, earlier_size)
+    }
+  }
+}
+
 proof fn starts_with_the_same_tally(forest: Forest, slots: [Entry?], ids: [Size], point: Int?) {
   require slots.size >= ids.size
   require every at, slot in slots { slot?.id == ids.get(at) }

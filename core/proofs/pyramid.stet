@@ -13,6 +13,73 @@ spec fn were_made_at(forest: Forest, ids: [Size], zoom: Int) -> Bool {
   }
 }
 
+// Whether looking a group up leads to a marker of the level that has all of its points.
+spec fn leads_into(forest: Forest, holders: Map<Size, Size>, id: Size, outer: RectTree) -> Bool {
+  holder = holders.get(id) else id
+  outer.ids().has(holder) and forest.includes(holder, id)
+}
+
+// Each shown pin leads into the first level, and each level's markers lead into the next one out.
+spec fn lead_outward(
+  forest: Forest,
+  shown: [Bool],
+  placed: [RectTree],
+  merged_into: [Map<Size, Size>],
+) -> Bool {
+  merged_into.size == placed.size and every depth in 0..placed.size {
+    every id: Size {
+      if is_merged_from(shown, placed, depth, id) {
+        leads_into(forest, merged_into[depth], id, placed[depth])
+      }
+    }
+  }
+}
+
+// Whether a group is one of those that the level at some depth starts with.
+spec fn is_merged_from(shown: [Bool], placed: [RectTree], depth: Int, id: Size) -> Bool {
+  if 0 < depth <= placed.size {
+    placed[depth - 1].ids().has(id)
+  } else {
+    id < shown.size and shown[id]
+  }
+}
+
+proof fn still_lead_outward(
+  earlier: Forest,
+  later: Forest,
+  shown: [Bool],
+  placed: [RectTree],
+  merged_into: [Map<Size, Size>],
+  ids: [Size],
+  tree: RectTree,
+  holders: Map<Size, Size>,
+) {
+  require later.extends(earlier), lead_outward(earlier, shown, placed, merged_into)
+  require earlier.has_all(ids)
+  require every id: Size {
+    if is_merged_from(shown, placed, placed.size, id) { ids.has(id) }
+  }
+
+  require level.drops_none(later, tree.slots, ids, earlier.groups.size)
+  require every id: Size { holders.has(id) == later.was_merged(id, earlier.groups.size) }
+  require every id, holder in holders {
+    earlier.groups.size <= holder and later.includes(holder, id) and not holders.has(holder)
+  }
+
+  claim lead_outward(later, shown, placed + [tree], merged_into + [holders])
+
+  prove every id in ids { leads_into(later, holders, id, tree) }
+  prove lead_outward(later, shown, placed, merged_into)
+}
+
+pub proof fn Pyramid.lists_no_hidden_pin(self, zoom: Int) {
+  claim every id in @level_at(zoom).ids() { @has(id) }
+
+  prove every id in @level_at(zoom).ids() { @has(id) } by {
+    @forest.tallies_one(@level_at(zoom).ids(), id, id)
+  }
+}
+
 pub proof fn Pyramid.badges_are_apart(self, zoom: Int) {
   claim @forest.are_apart(
     @level_at(zoom).ids(),
