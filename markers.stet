@@ -160,9 +160,11 @@ fn cluster_shown(
 
 fn project_all(points: [Point]) -> List<Spot> fails Problem {
   claim succeeds == points.all(point => point.is_valid())
+
+  // This stands alone, since only a short claim can prove a guard in code that takes `measure`.
+  claim if succeeds { result.size == points.size }
   claim if succeeds {
-    result.size == points.size
-      and every index, point in points { world.projects_to(point, result[index]) }
+    every index, point in points { world.projects_to(point, result[index]) }
   }
 
   var spots = List<Spot>()
