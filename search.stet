@@ -48,11 +48,24 @@ pub fn Clusters.frame(self, width: F64, height: F64) -> Frame fails Problem {
     }
   }
 
+  // No level above the frame's fits, and if it says that its own doesn't, then none does.
+  claim if succeeds {
+    every zoom in @pyramid.levels.min_zoom..=@pyramid.levels.max_zoom {
+      if zoom > level_below(result.viewport.zoom) or not result.everything_fits {
+        @level_fits(zoom, Viewport { ..result.viewport, zoom: F64(zoom) }) returns false
+      }
+    }
+  }
+
   if not view.is_valid_size(width, height) { fail :invalid_viewport }
   center = world.unproject(world.middle_of(@pyramid.shown_spots()) else fail :empty_map)
 
   // A level may fit although the next one out doesn't, as its badges are different.
   for zoom in reverse @pyramid.levels.min_zoom..@pyramid.levels.max_zoom + 1 {
+    invariant every higher in zoom..=@pyramid.levels.max_zoom {
+      @level_fits(higher, Viewport { center, zoom: F64(higher), width, height }) returns false
+    }
+
     viewport = Viewport { center, zoom: F64(zoom), width, height }
     proof shows_its_own_level(zoom)
     if @level_fits(zoom, viewport) { return Frame { viewport, everything_fits: true } }
