@@ -111,6 +111,7 @@ demo/main.stet is a store finder with 50,000 stores, which prints six of its scr
     stet build bench/main.stet -o tmp/bench && tmp/bench 50000
 
 ## What's proved
+These hold of narrowed maps too, where "each point" means each one that's shown.
 - At every level, each point is in exactly one marker. A marker's count is the number of its points, and a level's counts add up to the total.
 - Zooming in only splits groups: each marker's points are all in one marker of the next level out.
 - Each marker's `badge` is the one that `measure` gives for its count, and no two of those badges at a level overlap or touch, even across the date line. A single pin's position is exactly its point.
@@ -120,12 +121,17 @@ demo/main.stet is a store finder with 50,000 stores, which prints six of its scr
 - A fan has one leg for each of its marker's points, and no others.
 - If a fan has any page, each of its marker's points is on exactly one page, once. Every page but the last is full, and none is empty.
 - Each pin of a page, at the size that `measure` gives for 1, is wholly on the screen.
+- A narrowed map has the same levels, and shows just the points that you listed: each is in one marker at every level, under its original index, and no marker of a level has a hidden point.
+- `marker_of` gives the marker that the level lists with that point. It fails for an index that's no point's or a hidden one's, saying which, and for no other.
+- If a frame says that everything fits, every badge of its level is wholly on the screen where `marker_to_screen` draws it. With that center, every higher level cuts off a badge. If it says that not everything fits, every level does.
+- `go_to` gives a viewport of the same size and no lower a zoom, and the point's marker at that zoom. Either that's the point's own pin, wholly on the screen, or the page that it gives has the point.
 - No call panics or runs forever, whatever its input, unless your `measure` does or memory runs out.
 
 ## Where the proofs stop
 - They don't say which markers merge, or where a group sits. One marker for everything would meet them all, so those rules are only tested.
 - "Overlap" and "shows" are proved of rectangles on the package's own grid, which is 2^48 units across the world. The claims use the code's own conversions of degrees, pixels and zooms to and from that grid, and its own test of whether two rectangles touch. That test is proved never to miss an overlap. The rest is only tested.
 - They don't say which places a fan's pages use, so a fan that never found room would meet them. "Wholly on the screen" is by the code's own test of a pin's four edges, in floating point. Both are only tested.
+- They don't say where a frame is centered, or which zoom and center `go_to` picks. Nor do they say that `narrow`, `frame` and `go_to` accept all good input, so a `go_to` that never found room would meet them. For `frame` and `go_to`, "wholly on the screen" is by that same test of four edges. These are only tested.
 - The claims about `measure` are for one that only works out a badge from its count. If yours has effects or changes a variable, a marker gets the first answer for its count, which isn't proved.
 - The proofs about clustering are checked with the `measure` functions that this project passes. Your build doesn't check them again for yours, and keeps the run-time checks that they show can't fail.
 - They take Stet's standard library to work as it says.
@@ -139,5 +145,9 @@ These are tried on examples and on generated maps, with badges that grow, shrink
 - A group keeps its id at each level that has it, and each count is measured once.
 - A fan's pins cover neither each other nor the group's badge, whole or in pages. That's to within rounding: pins some 10^16 times smaller than the badge can get the same offset.
 - A fan's pages use each of the spiral's first 10,000 places that fits, in order, and the points fill them in rising order.
+- A narrowed map has the groups, positions, badges and split zooms of its matches clustered alone. No group's id is a point's index, and a hidden point's index is refused as an id.
+- A frame is centered on the smallest rectangle, with ties going to the first west edge, and is at the lowest level if none fits.
+- `go_to` picks the zoom and center that its row above says, and only finds no room if there's none there.
+- `marker_of` stays quick with 50,000 points on one spot.
 - Good input is accepted and bad input is refused, on both sides of each limit.
 - Another program can add the package with no warning of panics or endless loops, and can release with a `measure` that has effects (test/import.sh).
