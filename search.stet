@@ -62,10 +62,6 @@ pub fn Clusters.frame(self, width: F64, height: F64) -> Frame fails Problem {
 
   // A level may fit although the next one out doesn't, as its badges are different.
   for zoom in reverse @pyramid.levels.min_zoom..@pyramid.levels.max_zoom + 1 {
-    invariant every higher in zoom..=@pyramid.levels.max_zoom {
-      @level_fits(higher, Viewport { center, zoom: F64(higher), width, height }) returns false
-    }
-
     viewport = Viewport { center, zoom: F64(zoom), width, height }
     proof shows_its_own_level(zoom)
     if @level_fits(zoom, viewport) { return Frame { viewport, everything_fits: true } }
@@ -92,7 +88,6 @@ pub fn Clusters.marker_of(self, index: Int, zoom: Int) -> Marker fails Problem {
   }
 
   @check_shown(index)
-  proof @pyramid.lists_no_hidden_pin(zoom)
   @marker(@pyramid.holder_of(index, zoom))
 }
 

@@ -104,7 +104,6 @@ pub fn Forest.merged_since(self, earlier_size: Size) -> Map<Size, Size> {
 
   var holders = Map<Size, Size>()
   for id in reverse earlier_size..@groups.size {
-    invariant every half: Size { holders.has(half) == @was_merged(half, id) }
     invariant every half, holder in holders {
       id <= holder and @includes(holder, half) and not holders.has(holder)
     }

@@ -50,15 +50,7 @@ pub proof fn Forest.keeps_partition(self, earlier: Forest, ids: [Size], shown: [
 
   claim @is_partition(ids, shown)
 
-  prove every point: Int? { @tally_all(ids, point) == earlier.tally_all(ids, point) } by {
-    @keeps_tally(earlier, ids, point)
-  }
-}
-
-proof fn Forest.keeps_tally(self, earlier: Forest, ids: [Size], point: Int?) {
-  require @extends(earlier), earlier.has_all(ids)
-
-  claim @tally_all(ids, point) == earlier.tally_all(ids, point)
+  prove every point: Int? { @tally_all(ids, point) == earlier.tally_all(ids, point) }
 }
 
 // Whether one group has all of another's points.

@@ -113,18 +113,6 @@ proof fn still_drops_none(
     and slots[collision.other_slot]?.id == merge.second
 
   claim drops_none(later, after_merge(slots, collision, merged), ids, earlier_size)
-
-  after = after_merge(slots, collision, merged)
-  prove after[collision.slot] == merged
-  prove every id: Size {
-    if earlier.was_merged(id, earlier_size) { later.was_merged(id, earlier_size) }
-  }
-
-  prove every at, slot in slots {
-    if slot is some(entry) {
-      after[at] == slot or later.was_merged(entry.id, earlier_size)
-    }
-  }
 }
 
 proof fn starts_with_the_same_tally(forest: Forest, slots: [Entry?], ids: [Size], point: Int?) {

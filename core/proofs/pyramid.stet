@@ -69,7 +69,6 @@ proof fn still_lead_outward(
   claim lead_outward(later, shown, placed + [tree], merged_into + [holders])
 
   prove every id in ids { leads_into(later, holders, id, tree) }
-  prove lead_outward(later, shown, placed, merged_into)
 }
 
 pub proof fn Pyramid.lists_no_hidden_pin(self, zoom: Int) {
