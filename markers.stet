@@ -361,13 +361,20 @@ fn check_zoom(zoom: F64) fails Problem {
 
 fn is_valid_zoom(zoom: F64) -> Bool { -F64(zoom_limit) <= zoom <= F64(zoom_limit) }
 
+fn round_down(zoom: F64) -> Int {
+  proved require is_valid_zoom(zoom)
+
+  claim result == level_below(zoom)
+
+  zoom.floor().to_int() else never
+}
+
 fn Clusters.markers_touching(self, area: Rect, zoom: F64) -> List<Marker> {
   proved require is_valid_zoom(zoom)
 
   claim @is_what_shows(result, @markers_at(level_below(zoom)), area, zoom)
 
-  whole_zoom = zoom.floor().to_int() else never
-  prove whole_zoom == level_below(zoom)
+  whole_zoom = round_down(zoom)
   proof @pyramid.lists_no_hidden_pin(whole_zoom)
   units_per_pixel = world.units_per_pixel(zoom, @pyramid.levels.tile_size)
   @markers_for(@pyramid.ids_showing(whole_zoom, area, units_per_pixel))

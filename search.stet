@@ -131,7 +131,7 @@ pub fn Clusters.go_to(self, index: Int, viewport: Viewport) -> Destination fails
   needed_zoom = F64(@zoom_to_reach(index))
   zoom_stays = viewport.zoom >= needed_zoom
   zoom = if zoom_stays { viewport.zoom } else { needed_zoom }
-  marker = @marker_of(index, zoom.floor().to_int() else never)
+  marker = @marker_of(index, round_down(zoom))
   if zoom_stays and marker.kind is :pin and @is_drawn_whole(marker, viewport) {
     return Destination { viewport, marker, page: none }
   }
