@@ -31,8 +31,8 @@ On a narrowed map, these are about the points that it shows.
 - A group sits at the center of its points, on the map. A single pin sits exactly on its point.
   If a group reaches half way round the world, its longitude depends on the order of its merges.
 - A group's longitude is from -180 to 180, and a pin's is as it was given, whatever the view's are.
-- An id only has a meaning in the `Clusters` that gave it. `points_of`, `fan_out` and `fan_page` also
-  accept the id of a pin or a group that's only ever part of a larger marker, but not a hidden
+- An id only has a meaning in the `Clusters` that gave it. `points_of`, `fan_out` and `fan_page`
+  also accept the id of a pin or a group that's only ever part of a larger marker, but not a hidden
   point's index. No group's id is any point's index, hidden or not.
 - A group "never splits" if it's still together at max_zoom, even if its points aren't on one spot.
 - A zoom below min_zoom gets the lowest level, whose badges may then overlap on the screen.
@@ -42,8 +42,9 @@ On a narrowed map, these are about the points that it shows.
 - Bounds run east from `west` to `east`. If `east` is a full turn or more past `west`, they cover every longitude.
 - A screen may have any finite size, even 0.
 - A badge needs a width and a height above 0 and at most 1e300, and an anchor that's within it.
-- `cluster` and `narrow` each call `measure` at most once for each count, including counts that a group
-  only passes through. That may be about as many calls as there are points, so it has to be quick.
+- `cluster` and `narrow` each call `measure` at most once for each count, including counts that a
+  group only passes through. That may be about as many calls as there are points, so it has to be
+  quick.
 - A screen that's wider than the world still gets each marker once. Of two copies that show and are
   equally near its center, the marker is drawn in the western one.
 - A badge that only touches the screen's edge counts as showing, both to list it and to draw it.
@@ -62,10 +63,11 @@ On a narrowed map, these are about the points that it shows.
 - Of equally narrow rectangles, `frame` takes the one whose west edge comes first, going east from
   -180. An edge at 180 counts as -180. Widths that differ only by the grid's rounding, which is a
   third of a micrometer, count as equal.
-- A frame's center has a longitude from -180 to 180. `frame` checks the screen's size before it checks
-  for an empty map.
-- For `frame` and `go_to`, a badge is wholly on the screen if it is so where `marker_to_screen` draws
-  it, whatever other copies of the world show. It may touch an edge.
+- A frame's center has a longitude from -180 to 180. `frame` checks the screen's size before it
+  checks for an empty map.
+- For `frame` and `go_to`, a badge is wholly on the screen if it is so where `marker_to_screen`
+  draws it, whatever other copies of the world show. It may touch an edge.
 - For `go_to`, a zoom that's already the one that it would choose counts as staying.
-- `go_to` fails with the first of these that applies: an index that's no point's, a hidden point, a bad
-  viewport, and no room for the pin. It only looks for room with the marker at the screen's center.
+- `go_to` fails with the first of these that applies: an index that's no point's, a hidden point, a
+  bad viewport, and no room for the pin. It only looks for room with the marker at the screen's
+  center.

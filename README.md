@@ -105,7 +105,7 @@ fan out [0, 1], page 1 of 1
 | `go_to(index, viewport)` | A `viewport` of the same size that shows the point's own pin, the point's `marker` there and, if that's a group, the `page` to pass to `fan_page`. It zooms in to the lowest level at which the point is a single pin, or to `max_zoom` if it never is, and never zooms out. It centers on the marker, unless the zoom stays and the point is a single pin that's wholly on the screen. It fails as `marker_of` does, then for a bad viewport, and then with `:no_room_for_pin`. |
 
 ## Demo and speed
-demo/main.stet is a store finder with 50,000 stores, which prints six of its screens as a picture. The last two are a search. bench/main.stet times the package. On a small Linux machine, 50,000 points over 21 levels took about a second and 120 MB to cluster, and a phone's viewport then took about 10 microseconds. Narrowing takes about as long as clustering the matches, and a few milliseconds more. `marker_of` took about a microsecond, and `frame` and `go_to` under 10 milliseconds.
+demo/main.stet is a store finder with 50,000 stores, which prints six of its screens as a picture. The last two are a search. bench/main.stet times the package. On a small Linux machine, 50,000 points over 21 levels took about a second and 120 MB to cluster, and a phone's viewport then took about 10 microseconds. Narrowing takes about as long as clustering the matches, plus up to 15 milliseconds. `marker_of` took about a microsecond, and `frame` and `go_to` under 10 milliseconds.
 
     stet build demo/main.stet -o tmp/demo && tmp/demo > tmp/demo.svg
     stet build bench/main.stet -o tmp/bench && tmp/bench 50000
