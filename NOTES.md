@@ -1,7 +1,10 @@
 # Notes
 
 ## Open questions
-None.
+- What should a marker of two to eight points do when a ring of 50 pixels would break rule 7, 10 or
+  12? Thumbnails of 64 by 64 would cover each other or the badge, and a ring by the screen's edge
+  would be cut off. Those rules win, and for now just those fans keep the spiral. Large pins could
+  get a wider ring instead.
 
 ## Rules that must always hold
 On a narrowed map, these are about the points that it shows.
@@ -20,6 +23,8 @@ On a narrowed map, these are about the points that it shows.
     point.
 12. Going to a result puts its own pin wholly on the screen, alone or on the page given.
 13. A frame that says everything fits cuts off no badge.
+14. A ring has each of its marker's points once, evenly spaced.
+15. A fan of more than eight points is never a ring: it's the spiral, whole and on every page.
 
 ## Other rules
 - Points are latitudes and longitudes on the Web Mercator map, which wraps at the date line.
@@ -49,11 +54,17 @@ On a narrowed map, these are about the points that it shows.
   equally near its center, the marker is drawn in the western one.
 - A badge that only touches the screen's edge counts as showing, both to list it and to draw it.
 - `marker_to_screen` goes by the marker's position and badge, and not by its id.
-- A fan starts straight up, and goes clockwise.
+- A fan starts straight up, and goes clockwise, with the points in rising order.
+- A marker of two to eight shown points fans out in a ring, even if it splits further in. The middle
+  of each pin is 50 pixels from the middle of the badge. If a pin would then cover another or the
+  badge, the fan is a spiral. Pins that only share an edge, with each other or the badge, cover
+  nothing.
+- A ring is page 0 of one page if all of its pins are wholly on the screen. Otherwise the fan gets
+  the spiral's pages on that screen, from `fan_page` and `go_to`, and `fan_out` still gives the ring.
 - Any marker can be fanned, even one that's off the screen. A fan may cover other markers.
-- A page's places are those of the spiral's first 10,000 where a pin lies wholly on the screen, in
-  order. A pin may touch the edge. Every page uses the same places, and the points fill them in rising
-  order, so every page but the last is full, and none is empty.
+- Unless it's a ring, a page's places are those of the spiral's first 10,000 where a pin lies wholly
+  on the screen, in order. Any pin may touch the edge. Every page uses the same places, and the points
+  fill them in rising order, so every page but the last is full, and none is empty.
 - `fan_page` fails with the first of these that applies: an unknown id, a bad viewport, no room for a
   pin, and a page number that's negative or past the last.
 - A narrowed map has the groups, positions, badges and split zooms that clustering its matches alone
