@@ -15,6 +15,7 @@ must terminate
 import ./core/badges { InvalidBadge }
 import ./core/pyramid { Pyramid }
 import ./core/rect { Rect }
+import ./core/ring
 import ./core/spiral
 import ./core/view
 import ./core/world { Spot }
@@ -279,9 +280,9 @@ pub fn Clusters.points_of(self, id: Int) -> List<Int> fails Problem {
   @pyramid.forest.points_of(id)
 }
 
-// Arranges a marker's points in a spiral around it, which is how to show those of a group that
-// never splits. The pins don't overlap each other or the marker's badge, but may cover other
-// markers.
+// Arranges a marker's points around it, which is how to show those of a group that never splits.
+// The pins don't overlap each other or the marker's badge, but may cover other markers. Two to
+// eight points make a ring of 50 pixels, if their pins have room in it. Any other fan is a spiral.
 pub fn Clusters.fan_out(self, id: Int) -> List<Leg> fails Problem {
   // Every point can be reached, by one leg.
   claim fails == @members(id).is_empty()
@@ -290,7 +291,8 @@ pub fn Clusters.fan_out(self, id: Int) -> List<Leg> fails Problem {
   }
 
   members = @points_of(id)
-  offsets = spiral.offsets(members.size, @pin_badge(), @pyramid.forest.groups[id].badge)
+  (pin, hub) = (@pin_badge(), @pyramid.forest.groups[id].badge)
+  offsets = ring.offsets(members.size, pin, hub) else spiral.offsets(members.size, pin, hub)
   legs_for(members, offsets)
 }
 

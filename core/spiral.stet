@@ -2,7 +2,7 @@
 
 import math { tau }
 import ./rect { Badge }
-import ./view { Offset, Viewport }
+import ./view { Offset, Viewport, center_of }
 
 // How far the spiral moves outward in one turn, in diagonals of a pin. It's more than 1 because the
 // turns slant, which brings them up to 2% closer than this.
@@ -51,8 +51,3 @@ pub fn offsets_on_screen(
 }
 
 fn diagonal(badge: Badge) -> F64 { badge.width.hypot(badge.height) }
-
-// Where a badge's center is, from its anchor.
-fn center_of(badge: Badge) -> Offset {
-  Offset { x: badge.width * (0.5 - badge.anchor_x), y: badge.height * (0.5 - badge.anchor_y) }
-}

@@ -10,6 +10,11 @@ pub data Bounds { west: F64, south: F64, east: F64, north: F64 }
 // Pixels to the right and down.
 pub data Offset { x: F64, y: F64 }
 
+// Where a badge's center is, from its anchor.
+pub fn center_of(badge: Badge) -> Offset {
+  Offset { x: badge.width * (0.5 - badge.anchor_x), y: badge.height * (0.5 - badge.anchor_y) }
+}
+
 pub fn Viewport.is_valid(self) -> Bool { @center.is_valid() and is_valid_size(@width, @height) }
 
 pub fn is_valid_size(width: F64, height: F64) -> Bool {

@@ -41,6 +41,10 @@ test "no pin covers another, or the group's badge" (extra: u8, pin: Shape, hub: 
   expect_no_overlap(Int(extra) + 2, pin.badge(), hub.badge())
 }
 
+test "nor does a pin of a small fan" (pin: Shape, hub: Shape) {
+  for count in 2..=8 { expect_no_overlap(count, pin.badge(), hub.badge()) }
+}
+
 // A thin pin is as long as its diagonal, so it has no room to spare.
 test "thin pins don't overlap, whatever the size of the hub" {
   pin = each(Badge { width: 100.0, height: 5.0 }, Badge { width: 5.0, height: 100.0 })
@@ -65,7 +69,7 @@ test "a fan winds outward, and fifty pins fit on a phone" {
 
 test "a fan starts straight up, and goes clockwise" {
   pin = Badge { width: 24.0, height: 24.0 }
-  legs = fan(2, pin, pin)
+  legs = fan(each(3, 9), pin, pin)
   expect legs[0].offset.x == 0.0 and legs[0].offset.y < 0.0
   expect legs[1].offset.x > 0.0
 }

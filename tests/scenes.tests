@@ -1,7 +1,7 @@
 // Generated maps, and plain geometry in pixels to judge them by, which shares no code with the
 // package.
 
-import markers { Badge, Clusters, Levels, Point }
+import markers { Badge, Clusters, Levels, Offset, Point }
 import math { pi }
 import random
 
@@ -95,6 +95,29 @@ pub fn Sheet.area(self, point: Point, badge: Badge) -> Area {
 pub fn area_at(x: F64, y: F64, badge: Badge) -> Area {
   Badge { width, height, anchor_x, anchor_y } = badge
   Area { left: x - width * anchor_x, top: y - height * anchor_y, width, height }
+}
+
+// The offsets of a ring, if there are two to eight pins and none would cover another or the hub.
+pub fn ring(count: Int, pin: Badge, hub: Badge) -> List<Offset>? {
+  if count < 2 or count > 8 { return none }
+  badge = area_at(0.0, 0.0, hub)
+  var drawn: List<Area> = [badge], places = List<Offset>()
+  for at in 0..count {
+    bearing = (F64(at) * 360.0 / F64(count) - 90.0).to_radians()
+    left = badge.left + badge.width / 2.0 + 50.0 * bearing.cos() - pin.width / 2.0
+    top = badge.top + badge.height / 2.0 + 50.0 * bearing.sin() - pin.height / 2.0
+    area = Area { left, top, width: pin.width, height: pin.height }
+    if drawn.any(other => area.gap_to(other) < -1e-9) { return none }
+    drawn.push(area)
+    places.push(Offset { x: left + pin.width * pin.anchor_x, y: top + pin.height * pin.anchor_y })
+  }
+
+  places
+}
+
+// The package rounds a ring's offsets to billionths of a pixel.
+pub fn are_near(a: [Offset], b: [Offset]) -> Bool {
+  a.size == b.size and every at in 0..a.size { (a[at].x - b[at].x).hypot(a[at].y - b[at].y) < 1e-9 }
 }
 
 // The space between two areas on a screen. It's negative if they overlap.

@@ -1,0 +1,124 @@
+import markers { Badge, Clusters, Leg, Offset, Point }
+import math { tau }
+import /core/spiral
+import ./scenes
+import ./stores { levels, measure, origin }
+
+fn pile(count: Size) -> Clusters { markers.cluster(List.filled(count, origin), levels, measure) }
+
+fn pile_of(count: Size, pin: Badge, hub: Badge) -> Clusters {
+  markers.cluster(List.filled(count, origin), levels, n => if n == 1 { pin } else { hub })
+}
+
+fn fan(clusters: Clusters) -> List<Leg> { clusters.fan_out(clusters.markers_at(18)[0].id) }
+
+fn points_on(legs: [Leg]) -> List<Int> { legs.map(leg => leg.point_index) }
+fn offsets_of(legs: [Leg]) -> List<Offset> { legs.map(leg => leg.offset) }
+
+fn expect_at(legs: [Leg], places: [(F64, F64)]) {
+  expect legs.size == places.size
+  for at, (x, y) in places {
+    expect (legs[at].offset.x - x).abs() <= 0.01 and (legs[at].offset.y - y).abs() <= 0.01
+  }
+}
+
+const ring_of_three: List<(F64, F64)> = [(0.0, -35.0), (43.30, 40.0), (-43.30, 40.0)]
+
+test "two points fan out above and below, and three in a triangle" {
+  expect_at(fan(pile(2)), [(0.0, -35.0), (0.0, 65.0)])
+  expect_at(fan(pile(3)), ring_of_three)
+}
+
+test "eight points are the largest ring" {
+  expect_at(fan(pile(8)), [
+    (0.0, -35.0),
+    (35.36, -20.36),
+    (50.0, 15.0),
+    (35.36, 50.36),
+    (0.0, 65.0),
+    (-35.36, 50.36),
+    (-50.0, 15.0),
+    (-35.36, -20.36),
+  ])
+}
+
+test "nine points keep the spiral, and so does a single pin" {
+  nine = fan(pile(9))
+  expect_at(nine[..2], [(0.0, -24.29), (36.72, -11.07)])
+  expect_at(nine[8..], [(-51.76, -35.55)])
+  expect_at(fan(pile(1)), [(0.0, -36.06)])
+}
+
+test "a ring is round the middle of the badge, wherever its anchor is" {
+  pin = Badge { width: 20.0, height: 20.0 }
+  hub = Badge { width: 32.0, height: 28.0, anchor_y: 1.0 }
+  expect_at(fan(pile_of(2, pin, hub)), [(0.0, -64.0), (0.0, 36.0)])
+}
+
+test "a group that splits further in gets its ring too" {
+  three_stores: List<Point> = [stores.points[0], stores.points[2], stores.points[4]]
+  clusters = markers.cluster(three_stores, levels, measure)
+  [group] = clusters.markers_at(9) else panic("the stores are one group")
+  expect group.kind == :splits_at(10)
+  expect_at(clusters.fan_out(group.id), ring_of_three)
+}
+
+test "pins may touch each other or the badge in a ring, but any larger they keep the spiral" {
+  (count, pin_size, hub_size) = each(
+    // These touch the badge from above and below, or from the sides.
+    (2, (20.0, 72.0), (32.0, 28.0)),
+    (4, (68.0, 30.0), (32.0, 28.0)),
+    (3, (20.0, 30.0), (200.0, 20.0)),
+    // These touch each other.
+    (4, (50.0, 50.0), (10.0, 10.0)),
+    (6, (20.0, 50.0), (10.0, 10.0)),
+    (6, (60.0, 25.0), (10.0, 10.0)),
+  )
+
+  pin = Badge { width: pin_size.0, height: pin_size.1 }
+  hub = Badge { width: hub_size.0, height: hub_size.1 }
+  expect offsets_of(fan(pile_of(count, pin, hub))).all(at => (at.x.hypot(at.y) - 50.0).abs() < 1e-8)
+
+  larger = Badge { width: pin.width + 0.001, height: pin.height + 0.001 }
+  expect offsets_of(fan(pile_of(count, larger, hub))) == spiral.offsets(count, larger, hub)
+}
+
+// These are small enough that many have room for a ring.
+data Shape { width: u8, height: u8, anchor_x: u8, anchor_y: u8 }
+
+fn Shape.badge(self) -> Badge {
+  Badge {
+    width: F64(@width % 64) + 0.3,
+    height: F64(@height % 64) + 0.3,
+    anchor_x: F64(@anchor_x) / 255.0,
+    anchor_y: F64(@anchor_y) / 255.0,
+  }
+}
+
+test "two to eight pins are an even ring if it covers nothing, and the rest a spiral" (
+  pin_shape: Shape,
+  hub_shape: Shape,
+) {
+  pin = pin_shape.badge()
+  for count in 1..=12 {
+    hub = if count == 1 { pin } else { hub_shape.badge() }
+    legs = fan(pile_of(count, pin, hub))
+    expect points_on(legs) == List.filled_by(count, at => at)
+    if scenes.ring(count, pin, hub) is some(places) {
+      expect scenes.are_near(offsets_of(legs), places)
+    } else {
+      expect offsets_of(legs) == spiral.offsets(count, pin, hub)
+    }
+  }
+}
+
+test "each pin of a ring is one equal turn on from the last" {
+  count = each(2..=8)
+  pin = Badge { width: 24.0, height: 24.0 }
+  places = offsets_of(fan(pile_of(count, pin, pin)))
+  for at, here in places {
+    next = places[(at + 1) % count]
+    turn = (next.y.atan2(next.x) - here.y.atan2(here.x) + tau) % tau
+    expect (here.x.hypot(here.y) - 50.0).abs() < 1e-8 and (turn - tau / F64(count)).abs() < 1e-9
+  }
+}
