@@ -297,8 +297,9 @@ pub fn Clusters.fan_out(self, id: Int) -> List<Leg> fails Problem {
 }
 
 // One page of a fan, counting from 0, with each pin wholly on the screen. The offsets are from
-// where `marker_to_screen` draws the marker. Every page has the same places, which are those that
-// fit among the spiral's first 10,000, and the points fill them in rising order.
+// where `marker_to_screen` draws the marker. A ring that fits the screen is the only page.
+// Otherwise every page has the same places, which are those that fit among the spiral's first
+// 10,000, and the points fill them in rising order.
 pub fn Clusters.fan_page(self, id: Int, viewport: Viewport, page: Int) -> FanPage fails Problem {
   spec room = @places(id, viewport).size
 
@@ -336,7 +337,8 @@ fn Clusters.fan_places(self, marker: Marker, viewport: Viewport) -> List<Offset>
   proved require not @pyramid.forest.groups.is_empty()
 
   hub = @marker_to_screen(marker, viewport)
-  spiral.offsets_on_screen(@pin_badge(), marker.badge, hub, viewport)
+  ring.offsets_on_screen(marker.count, @pin_badge(), marker.badge, hub, viewport)
+    else spiral.offsets_on_screen(@pin_badge(), marker.badge, hub, viewport)
 }
 
 // Every pin has the same badge, and the first group is a pin.
@@ -445,7 +447,9 @@ spec fn Clusters.footprint(self, marker: Marker, zoom: F64) -> Rect {
 // The places that a fan's pages use. There are none for a bad id or viewport.
 spec fn Clusters.places(self, id: Int, viewport: Viewport) -> [Offset] {
   if @pyramid.has(id) and @marker_to_screen(@marker(id), viewport) returns hub {
-    spiral.offsets_on_screen(@pin_badge(), @marker(id).badge, hub, viewport)
+    (pin, badge) = (@pin_badge(), @marker(id).badge)
+    ring.offsets_on_screen(@members(id).size, pin, badge, hub, viewport)
+      else spiral.offsets_on_screen(pin, badge, hub, viewport)
   } else {
     []
   }

@@ -2,7 +2,7 @@
 
 import math { tau }
 import ./rect { Badge }
-import ./view { Offset, center_of }
+import ./view { Offset, Viewport, center_of }
 
 const fewest_pins = 2
 const most_pins = 8
@@ -12,7 +12,7 @@ const radius = 50.0
 
 // Where each pin's anchor goes, from the hub's anchor, starting straight up and going clockwise.
 // There's no ring for too few pins or too many, or if one would cover another or the hub.
-pub fn offsets(count: Size, pin: Badge, hub: Badge) -> List<Offset>? {
+pub fn offsets(count: Int, pin: Badge, hub: Badge) -> List<Offset>? {
   if not fewest_pins <= count <= most_pins { return none }
   centers = List.filled_by(count, at => center_at(tau * F64(at) / F64(count)))
   if covers_anything(centers, pin, hub) { return none }
@@ -23,6 +23,19 @@ pub fn offsets(count: Size, pin: Badge, hub: Badge) -> List<Offset>? {
     x: hub_center.x + center.x - pin_center.x,
     y: hub_center.y + center.y - pin_center.y,
   })
+}
+
+// The same ring, if every pin lies wholly on the screen when the hub is drawn at `hub_at`.
+pub fn offsets_on_screen(
+  count: Int,
+  pin: Badge,
+  hub: Badge,
+  hub_at: Offset,
+  viewport: Viewport,
+) -> List<Offset>? {
+  placed = try offsets(count, pin, hub)
+  fits = placed.all(offset => viewport.holds(pin, hub_at.x + offset.x, hub_at.y + offset.y))
+  if fits { placed } else { none }
 }
 
 // A pin's center, from the hub's.

@@ -111,21 +111,28 @@ test "a page takes the ids that fan_out does, and checks its id first" {
 expect "{Problem.no_room}" == "there's no room on the screen for any of the fan's pins"
 expect "{Problem.unknown_page(6)}" == "the fan has no page 6"
 
-// Those of the spiral's first 10,000 places where a pin is wholly on the screen.
-fn places_for(pin: Badge, badge: Badge, hub: Offset, viewport: Viewport) -> List<Offset> {
-  spiral.offsets(10_000, pin, badge).filter(offset => {
+// The places where a pin is wholly on the screen.
+fn that_fit(places: [Offset], pin: Badge, hub: Offset, viewport: Viewport) -> List<Offset> {
+  places.filter(offset => {
     Area { left, top, width, height } = scenes.area_at(hub.x + offset.x, hub.y + offset.y, pin)
     min(left, top) >= 0.0 and left + width <= viewport.width and top + height <= viewport.height
   })
 }
 
+// A ring's places if they all fit, and otherwise those that fit of the spiral's first 10,000.
+fn places_for(clusters: Clusters, marker: Marker, pin: Badge, viewport: Viewport) -> List<Offset> {
+  hub = clusters.marker_to_screen(marker, viewport)
+  if scenes.ring(marker.count, pin, marker.badge) is some(ring) {
+    whole = clusters.fan_out(marker.id).map(leg => leg.offset)
+    expect scenes.are_near(whole, ring)
+    if that_fit(whole, pin, hub, viewport).size == marker.count { return whole }
+  }
+
+  that_fit(spiral.offsets(10_000, pin, marker.badge), pin, hub, viewport)
+}
+
 // The marker may be anywhere on the screen, or a little way off it.
-test "the pages deal each point out once, over the places that fit" (
-  scene: Scene,
-  shift: (i8, i8),
-  width: u8,
-  height: u8,
-) {
+fn expect_pages_to_fit(scene: Scene, shift: (i8, i8), width: u8, height: u8) {
   clusters = scene.cluster()
   zoom = scene.levels().min_zoom
   marker = clusters.markers_at(zoom).max_by(each => each.count) else return
@@ -144,7 +151,7 @@ test "the pages deal each point out once, over the places that fit" (
 
   hub = clusters.marker_to_screen(marker, viewport)
   pin = scene.style.measure(1)
-  places = places_for(pin, marker.badge, hub, viewport)
+  places = places_for(clusters, marker, pin, viewport)
   if places.is_empty() {
     expect clusters.fan_page(marker.id, viewport, 0) fails :no_room
     return
@@ -168,4 +175,22 @@ test "the pages deal each point out once, over the places that fit" (
 
   expect dealt == clusters.points_of(marker.id)
   expect clusters.fan_page(marker.id, viewport, page_count) fails :unknown_page(page_count)
+}
+
+test "the pages deal each point out once, over the places that fit" (
+  scene: Scene,
+  shift: (i8, i8),
+  width: u8,
+  height: u8,
+) {
+  expect_pages_to_fit(scene, shift, width, height)
+}
+
+test "so do the pages of a few points, which may be a ring" (
+  scene: Scene,
+  shift: (i8, i8),
+  width: u8,
+  height: u8,
+) {
+  expect_pages_to_fit(Scene { ..scene, size: 2 + scene.size % 9 }, shift, width, height)
 }
