@@ -290,6 +290,12 @@ pub fn Clusters.fan_out(self, id: Int) -> List<Leg> fails Problem {
     is_permutation(result.map(leg => leg.point_index), @members(id))
   }
 
+  // A single pin, or more than eight, is always a spiral.
+  claim if succeeds and not 2 <= result.size <= 8 {
+    places = spiral.offsets(result.size, @pin_badge(), @marker(id).badge)
+    every at, leg in result { identical(leg.offset, places[at]) }
+  }
+
   members = @points_of(id)
   (pin, hub) = (@pin_badge(), @pyramid.forest.groups[id].badge)
   offsets = ring.offsets(members.size, pin, hub) else spiral.offsets(members.size, pin, hub)
@@ -544,6 +550,33 @@ pub proof fn Clusters.pages_have_each_point_once(self, id: Int, viewport: Viewpo
   claim @points_on_pages(id, viewport, page_count) == @points_of(id)
 
   @pages_fill_in_order(id, viewport, page_count)
+}
+
+// The pages of a single pin, or of more than eight, only ever use the spiral's places.
+pub proof fn Clusters.other_fans_keep_the_spiral(self, id: Int, viewport: Viewport, page: Int) {
+  require @fan_page(id, viewport, page) returns _, not 2 <= @members(id).size <= 8
+
+  spec hub = @marker_to_screen(@marker(id), viewport)
+  spec places = spiral.offsets_on_screen(@pin_badge(), @marker(id).badge, hub, viewport)
+
+  claim identical(@places(id, viewport), places)
+}
+
+// A ring whose pins are all on the screen is page 0 of one page, with the legs of `fan_out`.
+pub proof fn Clusters.a_ring_is_one_page(self, id: Int, viewport: Viewport) {
+  require @fan_out(id) returns _, @marker_to_screen(@marker(id), viewport) returns _
+  require ring.offsets(@members(id).size, @pin_badge(), @marker(id).badge) is not none
+
+  spec hub = @marker_to_screen(@marker(id), viewport)
+  spec fits = every leg in @fan_out(id) {
+    viewport.holds(@pin_badge(), hub.x + leg.offset.x, hub.y + leg.offset.y)
+  }
+
+  claim if fits {
+    @fan_page(id, viewport, 0) returns only
+      and only.page_count == 1
+      and identical(only.legs, @fan_out(id))
+  }
 }
 
 proof fn Clusters.pages_fill_in_order(self, id: Int, viewport: Viewport, pages: Size) {

@@ -13,6 +13,8 @@ const radius = 50.0
 // Where each pin's anchor goes, from the hub's anchor, starting straight up and going clockwise.
 // There's no ring for too few pins or too many, or if one would cover another or the hub.
 pub fn offsets(count: Int, pin: Badge, hub: Badge) -> List<Offset>? {
+  claim if result is some(placed) { 2 <= count <= 8 and placed.size == count }
+
   if not fewest_pins <= count <= most_pins { return none }
   centers = List.filled_by(count, at => center_at(tau * F64(at) / F64(count)))
   if covers_anything(centers, pin, hub) { return none }
