@@ -1,5 +1,5 @@
 # markers
-A Stet package that merges crowded map pins into counted badges at each zoom level. Badges may grow with their counts, and pins that never separate fan out in a spiral. It works in latitudes and longitudes on the usual Web Mercator map, and leaves the drawing to you.
+A Stet package that merges crowded map pins into counted badges at each zoom level. Badges may grow with their counts, and pins that never separate fan out in a ring or a spiral. It works in latitudes and longitudes on the usual Web Mercator map, and leaves the drawing to you.
 
 Add it to a program with `stet add PATH_TO_THIS_FOLDER local/markers`.
 
@@ -57,10 +57,17 @@ zoom 13.5: 1 at 301, 495: open store 2
 | `marker_to_screen(marker, viewport)` | Where to draw a marker, in pixels from the screen's top left corner. Of the copies of the world in which its badge shows, it picks the one that has its position nearest the screen's center. If none shows, it answers as `to_screen` does. |
 | `to_screen(position, viewport)` | The same for a plain position, in the copy nearest the center. |
 | `points_of(marker.id)` | The indexes of a marker's points. |
-| `fan_out(marker.id)` | A `point_index` and an `offset` for each of those points, in pixels from the marker's position, in a spiral. It may not fit the screen. |
-| `fan_page(marker.id, viewport, page)` | The `legs` of one page of that fan, counting from 0, and the `page_count`. Offsets are from where `marker_to_screen` draws the marker. Every page uses the same places: those of the spiral's first 10,000 where a pin lies wholly on the screen. It fails with `:no_room` if there are none, and otherwise with `:unknown_page` for a page that the fan doesn't have. |
+| `fan_out(marker.id)` | A `point_index` and an `offset` for each of those points, in pixels from the marker's position, in a ring or a spiral. It may not fit the screen. |
+| `fan_page(marker.id, viewport, page)` | The `legs` of one page of that fan, counting from 0, and the `page_count`. Offsets are from where `marker_to_screen` draws the marker. A ring that fits the screen is the only page. Otherwise every page uses the same places: those of the spiral's first 10,000 where a pin lies wholly on the screen. It fails with `:no_room` if there are none, and otherwise with `:unknown_page` for a page that the fan doesn't have. |
 
 A marker has an `id`, a `position`, a `count`, its measured `badge` and a `kind`. Its id is the same at each level that has the same group, so you can reuse what you drew for it. Bad input fails with a `Problem` that says what's wrong.
+
+## Which fans are rings
+A marker of two to eight points fans out in an even ring, with the middle of each pin 50 pixels from the middle of the badge. The first pin is straight up, and the rest go clockwise, with the points in rising order. On a narrowed map, only the matches count. Any other fan is a spiral, including a single pin's and the last page of a large fan.
+
+So that no pin is covered or cut off, a small fan keeps the spiral in two cases:
+- **Its pins would cover each other or the badge in a ring,** as thumbnails of 64 by 64 would. Then it's a spiral in every call. Touching is allowed.
+- **Part of the ring would be off the screen.** Then `fan_page` and `go_to` use the spiral's pages for that viewport. `fan_out` knows of no screen, and still gives the ring.
 
 ## Showing a search
 With two more stores in that list, 3 in London at 51.5074, -0.1278 and 4 in Paris at 48.8584, 2.2945:
@@ -119,6 +126,8 @@ These hold of narrowed maps too, where "each point" means each one that's shown.
 - A single pin that a viewport lists is drawn by `marker_to_screen` in the nearest copy of the world in which its badge shows. So is a group, given that its position converts back to its own spot on the grid, which is only tested.
 - A group's points share a marker at every zoom below its split zoom, and at none from there on. If it never splits, they share one at every zoom.
 - A fan has one leg for each of its marker's points, and no others.
+- The fan of a single pin, or of more than eight points, uses only the spiral's places, whole and on every page.
+- If a fan is a ring and all of its pins are on the screen, it's page 0 of one page, with the legs that `fan_out` gives.
 - If a fan has any page, each of its marker's points is on exactly one page, once. Every page but the last is full, and none is empty.
 - Each pin of a page, at the size that `measure` gives for 1, is wholly on the screen.
 - A narrowed map has the same levels, and shows just the points that you listed: each is in one marker at every level, under its original index, and no marker of a level has a hidden point.
@@ -130,7 +139,7 @@ These hold of narrowed maps too, where "each point" means each one that's shown.
 ## Where the proofs stop
 - They don't say which markers merge, or where a group sits. One marker for everything would meet them all, so those rules are only tested.
 - "Overlap" and "shows" are proved of rectangles on the package's own grid, which is 2^48 units across the world. The claims use the code's own conversions of degrees, pixels and zooms to and from that grid, and its own test of whether two rectangles touch. That test is proved never to miss an overlap. The rest is only tested.
-- They don't say which places a fan's pages use, so a fan that never found room would meet them. "Wholly on the screen" is by the code's own test of a pin's four edges, in floating point. Both are only tested.
+- They don't say where the places of a ring or the spiral are, or which fans of two to eight points are rings. Nor do they say which of the spiral's places a page uses, so a spiral that never found room would meet them. "Wholly on the screen" is by the code's own test of a pin's four edges, in floating point. These are only tested.
 - They don't say where a frame is centered, or which zoom and center `go_to` picks. Nor do they say that `narrow`, `frame` and `go_to` accept all good input, so a `go_to` that never found room would meet them. For `frame` and `go_to`, "wholly on the screen" is by that same test of four edges. These are only tested.
 - The claims about `measure` are for one that only works out a badge from its count. If yours has effects or changes a variable, a marker gets the first answer for its count, which isn't proved.
 - The proofs about clustering are checked with the `measure` functions that this project passes. Your build doesn't check them again for yours, and keeps the run-time checks that they show can't fail.
@@ -144,7 +153,8 @@ These are tried on examples and on generated maps, with badges that grow, shrink
 - A group sits at the center of its points. Points on one spot are always together, and the order of the points doesn't change the groups.
 - A group keeps its id at each level that has it, and each count is measured once.
 - A fan's pins cover neither each other nor the group's badge, whole or in pages. That's to within rounding: pins some 10^16 times smaller than the badge can get the same offset.
-- A fan's pages use each of the spiral's first 10,000 places that fits, in order, and the points fill them in rising order.
+- Two to eight points make a ring unless it would cover a pin or the badge. Its pins are evenly spaced and 50 pixels out, to a billionth of a pixel, and go clockwise from the top.
+- Apart from a ring that fits the screen, a fan's pages use each of the spiral's first 10,000 places that fits, in order, and the points fill them in rising order.
 - A narrowed map has the groups, positions, badges and split zooms of its matches clustered alone. No group's id is a point's index, and a hidden point's index is refused as an id.
 - A frame is centered on the smallest rectangle, with ties going to the first west edge, and is at the lowest level if none fits.
 - `go_to` picks the zoom and center that its row above says, and only finds no room if there's none there.
