@@ -58,7 +58,7 @@ On a narrowed map, these are about the points that it shows.
 - A marker of two to eight shown points fans out in a ring, even if it splits further in. The middle
   of each pin is 50 pixels from the middle of the badge. If a pin would then cover another or the
   badge, the fan is a spiral. Pins that only share an edge, with each other or the badge, cover
-  nothing.
+  nothing, unless rounding their offsets makes them cross it.
 - A ring is page 0 of one page if all of its pins are wholly on the screen. Otherwise the fan gets
   the spiral's pages on that screen, from `fan_page` and `go_to`, and `fan_out` still gives the ring.
 - Any marker can be fanned, even one that's off the screen. A fan may cover other markers.

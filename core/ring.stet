@@ -16,15 +16,18 @@ pub fn offsets(count: Int, pin: Badge, hub: Badge) -> List<Offset>? {
   claim if result is some(placed) { 2 <= count <= 8 and placed.size == count }
 
   if not fewest_pins <= count <= most_pins { return none }
-  centers = List.filled_by(count, at => center_at(tau * F64(at) / F64(count)))
-  if covers_anything(centers, pin, hub) { return none }
 
   hub_center = center_of(hub)
   pin_center = center_of(pin)
-  centers.map(center => Offset {
-    x: hub_center.x + center.x - pin_center.x,
-    y: hub_center.y + center.y - pin_center.y,
+  placed = List.filled_by(count, at => {
+    angle = tau * F64(at) / F64(count)
+    Offset {
+      x: hub_center.x + to_billionths(radius * angle.sin()) - pin_center.x,
+      y: hub_center.y - to_billionths(radius * angle.cos()) - pin_center.y,
+    }
   })
+
+  if covers_anything(placed, pin, hub) { none } else { placed }
 }
 
 // The same ring, if every pin lies wholly on the screen when the hub is drawn at `hub_at`.
@@ -40,26 +43,27 @@ pub fn offsets_on_screen(
   if fits { placed } else { none }
 }
 
-// A pin's center, from the hub's.
-fn center_at(angle: F64) -> Offset {
-  Offset { x: to_billionths(radius * angle.sin()), y: to_billionths(-radius * angle.cos()) }
-}
-
 // Sines are slightly off even where they should be 0 or a half. That would make a pin that only
 // touches its neighbor, or the screen's edge, seem to cross it.
 fn to_billionths(pixels: F64) -> F64 { (pixels * 1e9).round() / 1e9 }
 
-fn covers_anything(centers: [Offset], pin: Badge, hub: Badge) -> Bool {
-  for at, center in centers {
-    if overlap(pin, center, hub, Offset { x: 0.0, y: 0.0 }) { return true }
-    if centers[..at].any(other => overlap(pin, center, pin, other)) { return true }
+// This goes by the finished offsets, since rounding them can push a pin over an edge that it only
+// touched.
+fn covers_anything(placed: [Offset], pin: Badge, hub: Badge) -> Bool {
+  for at, offset in placed {
+    if overlap(pin, offset, hub, Offset { x: 0.0, y: 0.0 }) { return true }
+    if placed[..at].any(other => overlap(pin, offset, pin, other)) { return true }
   }
 
   false
 }
 
 // Badges that only share an edge don't overlap.
-fn overlap(a: Badge, a_center: Offset, b: Badge, b_center: Offset) -> Bool {
-  (a_center.x - b_center.x).abs() < (a.width + b.width) / 2.0
-    and (a_center.y - b_center.y).abs() < (a.height + b.height) / 2.0
+fn overlap(a: Badge, a_at: Offset, b: Badge, b_at: Offset) -> Bool {
+  (a_left, a_top) = (a_at.x - a.width * a.anchor_x, a_at.y - a.height * a.anchor_y)
+  (b_left, b_top) = (b_at.x - b.width * b.anchor_x, b_at.y - b.height * b.anchor_y)
+  a_left < b_left + b.width
+    and b_left < a_left + a.width
+    and a_top < b_top + b.height
+    and b_top < a_top + a.height
 }

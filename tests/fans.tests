@@ -45,6 +45,11 @@ test "nor does a pin of a small fan" (pin: Shape, hub: Shape) {
   for count in 2..=8 { expect_no_overlap(count, pin.badge(), hub.badge()) }
 }
 
+test "rounding doesn't push a pin that touches the badge over its edge" {
+  pin = Badge { width: 0.5, height: 44.5, anchor_x: 0.0, anchor_y: 0.0 }
+  expect_no_overlap(2, pin, Badge { ..pin, height: 55.5, anchor_y: 4.0 / 255.0 })
+}
+
 // A thin pin is as long as its diagonal, so it has no room to spare.
 test "thin pins don't overlap, whatever the size of the hub" {
   pin = each(Badge { width: 100.0, height: 5.0 }, Badge { width: 5.0, height: 100.0 })
