@@ -160,4 +160,4 @@ These are tried on examples and on generated maps, with badges that grow, shrink
 - `go_to` picks the zoom and center that its row above says, and only finds no room if there's none there.
 - `marker_of` stays quick with 50,000 points on one spot.
 - Good input is accepted and bad input is refused, on both sides of each limit.
-- Another program can add the package with no warning of panics or endless loops, and can release with a `measure` that has effects (test/import.sh).
+- Another program can add the package with no warning of panics or endless loops, and can release with a `measure` that has effects. That takes about two minutes, so the gate leaves it out: run `sh slow/import.sh` from this folder.
