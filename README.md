@@ -118,32 +118,47 @@ demo/main.stet is a store finder with 50,000 stores, which prints six of its scr
     stet build bench/main.stet -o tmp/bench && tmp/bench 50000
 
 ## What's proved
-These hold of narrowed maps too, where "each point" means each one that's shown.
+These hold of narrowed maps too, where "each point" means each one that's shown. The next section gives their limits.
+
+Levels:
 - At every level, each point is in exactly one marker. A marker's count is the number of its points, and a level's counts add up to the total.
 - Zooming in only splits groups: each marker's points are all in one marker of the next level out.
-- Each marker's `badge` is the one that `measure` gives for its count, and no two of those badges at a level overlap or touch, even across the date line. A single pin's position is exactly its point.
+- A group is together at every zoom below its split zoom, and never again from there on. One that never splits is together at every zoom.
+- Each marker's `badge` is the one that `measure` gives for its count.
+- At a level's own zoom, no two of its badges overlap or touch, even across the date line.
+- A single pin's position is exactly its point.
+
+Views:
 - `markers_in` and `markers_within` give each marker of the level whose badge shows at the view's zoom, once, and no others. They're the same markers that `markers_at` gives.
-- A single pin that a viewport lists is drawn by `marker_to_screen` in the nearest copy of the world in which its badge shows. So is a group, given that its position converts back to its own spot on the grid, which is only tested.
-- A group's points share a marker at every zoom below its split zoom, and at none from there on. If it never splits, they share one at every zoom.
+- `marker_to_screen` draws each marker that a viewport lists in the nearest copy of the world where its badge shows. For a group, one step is only tested: that converting its position to degrees and back doesn't move it.
+
+Fans:
 - A fan has one leg for each of its marker's points, and no others.
-- The fan of a single pin, or of more than eight points, uses only the spiral's places, whole and on every page.
-- If a fan is a ring and all of its pins are on the screen, it's page 0 of one page, with the legs that `fan_out` gives.
-- If a fan has any page, each of its marker's points is on exactly one page, once. Every page but the last is full, and none is empty.
+- If a fan has any page, each of its points is on exactly one page, once. Every page but the last is full, and none is empty.
 - Each pin of a page, at the size that `measure` gives for 1, is wholly on the screen.
-- A narrowed map has the same levels, and shows just the points that you listed: each is in one marker at every level, under its original index, and no marker of a level has a hidden point.
-- `marker_of` gives the marker that the level lists with that point. It fails for an index that's no point's or a hidden one's, saying which, and for no other.
-- If a frame says that everything fits, every badge of its level is wholly on the screen where `marker_to_screen` draws it. With that center, every higher level cuts off a badge. If it says that not everything fits, every level does.
-- `go_to` gives a viewport of the same size and no lower a zoom, and the point's marker at that zoom. Either that's the point's own pin, wholly on the screen, or the page that it gives has the point.
-- No call panics or runs forever, whatever its input, unless your `measure` does or memory runs out.
+- A single pin, or a group of more than eight, gets the spiral and never a ring, whole or in pages.
+- A ring that fits the screen is page 0 of one page, with the legs that `fan_out` gives.
+
+Searches:
+- A narrowed map has the same levels, and shows just the points that you listed, under their original indexes.
+- `marker_of` gives the level's marker that holds the point. It fails only for an unknown index or a hidden point, and says which.
+- If a frame says that everything fits, every badge of its level is wholly on the screen, and each higher level would cut one off. If it says otherwise, each level would cut one off. Both are about views from the frame's center.
+- `go_to` keeps the screen's size, never zooms out, and gives the point's marker at the new zoom. The point's own pin is wholly on the screen, alone or on the page given.
+
+No call panics or runs forever, whatever its input, unless your `measure` does or memory runs out.
 
 ## Where the proofs stop
-- They don't say which markers merge, or where a group sits. One marker for everything would meet them all, so those rules are only tested.
-- "Overlap" and "shows" are proved of rectangles on the package's own grid, which is 2^48 units across the world. The claims use the code's own conversions of degrees, pixels and zooms to and from that grid, and its own test of whether two rectangles touch. That test is proved never to miss an overlap. The rest is only tested.
-- They don't say where the places of a ring or the spiral are, or which fans of two to eight points are rings. Nor do they say which of the spiral's places a page uses, so a spiral that never found room would meet them. "Wholly on the screen" is by the code's own test of a pin's four edges, in floating point. These are only tested.
-- They don't say where a frame is centered, or which zoom and center `go_to` picks. Nor do they say that `narrow`, `frame` and `go_to` accept all good input, so a `go_to` that never found room would meet them. For `frame` and `go_to`, "wholly on the screen" is by that same test of four edges. These are only tested.
-- The claims about `measure` are for one that only works out a badge from its count. If yours has effects or changes a variable, a marker gets the first answer for its count, which isn't proved.
-- The proofs about clustering are checked with the `measure` functions that this project passes. Your build doesn't check them again for yours, and keeps the run-time checks that they show can't fail.
-- They take Stet's standard library to work as it says.
+These parts are only tested:
+- **That you get an answer.** The rules are about calls that succeed. A `cluster`, `narrow` or `frame` that refused good input would meet them. So would a `fan_page` or `go_to` that never found room, and a very large badge or a small screen really can leave none.
+- **Which markers merge, and where a group sits.** One marker for everything would meet the rules.
+- **The geometry.** The proofs use the package's own conversions between degrees, pixels and its grid, which is 2^48 units across the world. They also use its own tests for "overlaps", "shows" and "wholly on the screen", so a mistake in those could get past them. For `frame` and `go_to`, that includes judging a badge where `marker_to_screen` draws it. One part is proved: on the grid, the test for overlap never misses one.
+- **Where a fan's pins go.** That covers the shapes of the ring and the spiral, which small fans are rings, that a page uses the places of `fan_out`'s spiral, and that no pin covers another or the badge.
+- **Where the map moves to:** a frame's center, and the zoom and center that `go_to` picks.
+
+The proofs also rest on these:
+- Your `measure` only works out a badge from its count. If it has effects or changes a variable, a marker gets the first answer for its count, which isn't proved.
+- The proofs about clustering are checked with this project's own `measure` functions. Your build doesn't prove them again for yours, and keeps its run-time checks.
+- Stet's standard library works as it says.
 
 ## What's only tested
 These are tried on examples and on generated maps, with badges that grow, shrink and change shape. The rules about points, splitting and overlap are also tried on 50,000 points.
