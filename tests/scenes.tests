@@ -1,7 +1,7 @@
 // Generated maps, and plain geometry in pixels to judge them by, which shares no code with the
 // package.
 
-import markers { Badge, Clusters, Levels, Offset, Point }
+import markers { Badge, Clusters, Levels, Offset, Point, Viewport }
 import math { pi }
 import random
 
@@ -81,10 +81,22 @@ pub fn Sheet.new(levels: Levels, zoom: F64) -> Sheet {
   Sheet { width: F64(levels.tile_size) * 2.0.pow(zoom) }
 }
 
+// Where Web Mercator puts a place, which may be above or below the sheet.
+pub fn Sheet.mercator(self, place: Point) -> (F64, F64) {
+  angle = place.latitude.abs().to_radians()
+  north = ((1.0 + angle.sin()) / angle.cos()).ln().copysign(place.latitude)
+  ((place.longitude + 180.0) / 360.0 * @width, (1.0 - north / pi) / 2.0 * @width)
+}
+
+// Where a point goes, which is never off the sheet.
 pub fn Sheet.pixel(self, point: Point) -> (F64, F64) {
-  latitude = point.latitude.clamp(-89.0, 89.0).to_radians()
-  north = (pi / 4.0 + latitude / 2.0).tan().ln().clamp(-pi, pi)
-  ((point.longitude + 180.0) / 360.0 * @width, (1.0 - north / pi) / 2.0 * @width)
+  (x, y) = @mercator(point)
+  (x, y.clamp(0.0, @width))
+}
+
+pub fn Sheet.screen(self, viewport: Viewport) -> Area {
+  (x, y) = @mercator(viewport.center)
+  area_at(x, y, Badge { width: viewport.width, height: viewport.height })
 }
 
 pub fn Sheet.area(self, point: Point, badge: Badge) -> Area {

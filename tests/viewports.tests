@@ -37,7 +37,7 @@ test "a viewport has just the badges that show in it, once each" (
     (zoom, level) = zoom_for(index)
     viewport = Viewport { center, zoom, width: F64(width), height: F64(height) }
     sheet = Sheet.new(scene.levels(), zoom)
-    screen = sheet.area(center, Badge { width: viewport.width, height: viewport.height })
+    screen = sheet.screen(viewport)
     expect_just_what_shows(clusters.markers_in(viewport), clusters.markers_at(level), sheet, screen)
   }
 }
@@ -59,11 +59,51 @@ test "bounds have just the badges that show in them, once each" (
     north = (near.latitude + F64(shift.1) * degrees_per_pixel).clamp(-90.0, 90.0)
     south = max(north - F64(height) * degrees_per_pixel, -90.0)
 
-    (left, top) = sheet.pixel(Point { latitude: north, longitude: west })
-    (right, bottom) = sheet.pixel(Point { latitude: south, longitude: east })
+    (left, top) = sheet.mercator(Point { latitude: north, longitude: west })
+    (right, bottom) = sheet.mercator(Point { latitude: south, longitude: east })
     screen = Area { left, top, width: right - left, height: bottom - top }
     shown = clusters.markers_within(Bounds { west, south, east, north }, zoom)
     expect_just_what_shows(shown, clusters.markers_at(level), sheet, screen)
+  }
+}
+
+// Each step is about half as far from a pole, from the equator to the pole itself.
+fn toward_pole(steps: i8) -> F64 {
+  (90.0 - 90.0 / (F64(steps).abs() / 2.0).exp2()).copysign(F64(steps))
+}
+
+// The world is 32 to 1,024 pixels wide, so a screen or a badge can reach from the map to a pole.
+test "wherever a view is dragged, it lists and draws each marker where it is" (
+  scene: Scene,
+  steps: (i8, i8),
+  height: u8,
+  is_tall: Bool,
+) {
+  clusters = markers.cluster(scene.points(), scene.levels(), count => {
+    badge = scene.style.measure(count)
+    Badge { ..badge, height: badge.height * if is_tall { 20.0 } else { 1.0 } }
+  })
+
+  (a, b) = (toward_pole(steps.0), toward_pole(steps.1))
+  for half_zooms in -6..=2 {
+    zoom = F64(half_zooms) / 2.0
+    sheet = Sheet.new(scene.levels(), zoom)
+    level = clusters.markers_at(half_zooms.floor_div(2))
+
+    center = Point { latitude: a, longitude: b }
+    viewport = Viewport { center, zoom, width: 400.0, height: 8.0 * F64(height) }
+    screen = sheet.screen(viewport)
+    expect_just_what_shows(clusters.markers_in(viewport), level, sheet, screen)
+    for marker in level {
+      y = clusters.marker_to_screen(marker, viewport).y
+      expect (screen.top + y - sheet.pixel(marker.position).1).abs() <= sheet.rounding()
+    }
+
+    bounds = Bounds { west: -180.0, south: min(a, b), east: 180.0, north: max(a, b) }
+    top = sheet.mercator(Point { ..origin, latitude: bounds.north }).1
+    bottom = sheet.mercator(Point { ..origin, latitude: bounds.south }).1
+    band = Area { left: 0.0, top, width: sheet.width, height: bottom - top }
+    expect_just_what_shows(clusters.markers_within(bounds, zoom), level, sheet, band)
   }
 }
 
@@ -90,7 +130,7 @@ test "a position is drawn where the map has it, at whole zooms or between them" 
   for index, center in points {
     viewport = Viewport { ..phone, center, zoom: zoom_for(index).0 }
     sheet = Sheet.new(scene.levels(), viewport.zoom)
-    screen = sheet.area(center, Badge { width: viewport.width, height: viewport.height })
+    screen = sheet.screen(viewport)
     for position in points {
       at = clusters.to_screen(position, viewport)
       (x, y) = sheet.pixel(position)
