@@ -12,10 +12,12 @@ On a narrowed map, these are about the points that it shows.
 2. A badge's number is the number of points behind it, and a level's numbers add up to the total.
 3. Zooming in only ever splits groups. Two points that are apart never join again further in.
 4. No two badges at the same level overlap at their measured sizes, even across the date line.
-5. A viewport gets every marker whose badge shows in it, once, and no others.
+5. A viewport gets every marker whose badge shows in it, once, and no others, wherever the map is
+   dragged.
 6. Zooming to a group's split zoom does split it, and no lower zoom does.
 7. Every point can be reached: points that never separate fan out, and no pin covers another.
-8. A marker that a viewport lists is drawn where its badge shows.
+8. A marker that a viewport lists is drawn where it really is, in a copy of the world where its badge
+   shows.
 9. Each of a marker's points is on exactly one page of its fan, once.
 10. Each pin of a page is wholly on the screen, and covers neither another of its pins nor the
     marker's badge.
@@ -43,7 +45,10 @@ On a narrowed map, these are about the points that it shows.
 - A zoom below min_zoom gets the lowest level, whose badges may then overlap on the screen.
 - A zoom past max_zoom gets max_zoom's markers.
 - Levels are whole zooms from 0 to 30. A view's zoom may be anything from -30 to 30.
-- Longitudes wrap. A latitude past 90 is refused, and one past 85.05 goes on the map's edge.
+- Longitudes wrap, and a latitude past 90 is refused. A point past 85.05 goes on the map's edge, as
+  does a position that's given to `to_screen`, and `go_to` centers on the edge to show it.
+- A view's center, and the north and south of bounds, are where Web Mercator puts them, even past
+  85.05. Exactly 90 is about 5.55 heights of the map past its edge.
 - Bounds run east from `west` to `east`. If `east` is a full turn or more past `west`, they cover every longitude.
 - A screen may have any finite size, even 0.
 - A badge needs a width and a height above 0 and at most 1e300, and an anchor that's within it.

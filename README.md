@@ -62,6 +62,8 @@ zoom 13.5: 1 at 301, 495: open store 2
 
 A marker has an `id`, a `position`, a `count`, its measured `badge` and a `kind`. Its id is the same at each level that has the same group, so you can reuse what you drew for it. Bad input fails with a `Problem` that says what's wrong.
 
+The map ends at about 85.05 degrees north and south, and a point beyond that is drawn on its edge. A view's center or bounds may go on past the edge, as far as 90. So a view that's centered on such a point's own latitude may not show it, and `go_to` gives one that does.
+
 ## Which fans are rings
 A marker of two to eight points fans out in an even ring, with the middle of each pin 50 pixels from the middle of the badge. The first pin is straight up, and the rest go clockwise, with the points in rising order. On a narrowed map, only the matches count. Any other fan is a spiral, including a single pin's and the last page of a large fan.
 
@@ -162,7 +164,7 @@ The proofs also rest on these:
 
 ## What's only tested
 These are tried on examples and on generated maps, with badges that grow, shrink and change shape. The rules about points, splitting and overlap are also tried on 50,000 points.
-- The grid agrees with plain geometry in pixels, at whole zooms and between them: for overlap, for what a viewport or bounds show, and for where `to_screen` and `marker_to_screen` put things. A tie between two copies of the world goes to the western one.
+- The grid agrees with plain geometry in pixels, at whole zooms and between them: for overlap, for what a viewport or bounds show, and for where `to_screen` and `marker_to_screen` put things. That includes views past the map's top and bottom, as far as the poles. A tie between two copies of the world goes to the western one.
 - Badges don't overlap on the screen between whole zooms, at min_zoom or above.
 - Markers only merge if their badges collide, and the closest two merge first.
 - A group sits at the center of its points. Points on one spot are always together, and the order of the points doesn't change the groups.

@@ -136,7 +136,7 @@ pub fn Clusters.go_to(self, index: Int, viewport: Viewport) -> Destination fails
     return Destination { viewport, marker, page: none }
   }
 
-  centered = Viewport { ..viewport, center: marker.position, zoom }
+  centered = Viewport { ..viewport, center: world.on_map(marker.position), zoom }
   if marker.kind is :pin {
     if not @is_drawn_whole(marker, centered) { fail :no_room_for_pin }
     return Destination { viewport: centered, marker, page: none }

@@ -1,6 +1,6 @@
 // Badges, and the rectangles that they cover on the map.
 
-import ./world { Spot }
+import ./world { Place, Spot }
 
 // The size of what's drawn for a marker, in pixels. The anchor is the part of it that's placed on
 // the marker's position, as fractions of its width and height from its top left corner. A pin that
@@ -19,27 +19,38 @@ pub fn Badge.is_valid(self) -> Bool {
     and 0.0 <= @anchor_y <= 1.0
 }
 
-// An edge may hang over the map's own, by up to the size of the map.
+// A left or right edge may hang over the map's own, by up to the size of the map.
 pub type Edge = Int where -world.size <= it < 2 * world.size
 
+// No view is further than this above or below any spot.
+const vertical_limit = world.size + world.margin
+
+pub type VerticalEdge = Int where -2 * vertical_limit <= it < 2 * vertical_limit
+
 // A rectangle in the map's units, which includes its edges.
-pub data Rect { left: Edge, top: Edge, right: Edge, bottom: Edge }
+pub data Rect { left: Edge, top: VerticalEdge, right: Edge, bottom: VerticalEdge }
 
 // What a badge covers when it's anchored on a spot, rounded outward.
 pub fn footprint(spot: Spot, badge: Badge, units_per_pixel: F64) -> Rect {
   claim result.has(spot.x, spot.y)
 
+  footprint_at(spot.place(), badge, units_per_pixel)
+}
+
+// The same for a place that may be off the map, such as a screen's center.
+pub fn footprint_at(place: Place, badge: Badge, units_per_pixel: F64) -> Rect {
+  Badge { width, height, anchor_x, anchor_y } = badge
   Rect {
-    left: spot.x - reach(badge.width * badge.anchor_x, units_per_pixel),
-    top: spot.y - reach(badge.height * badge.anchor_y, units_per_pixel),
-    right: spot.x + reach(badge.width * (1.0 - badge.anchor_x), units_per_pixel),
-    bottom: spot.y + reach(badge.height * (1.0 - badge.anchor_y), units_per_pixel),
+    left: place.x - reach(width * anchor_x, units_per_pixel, world.size),
+    top: place.y - reach(height * anchor_y, units_per_pixel, vertical_limit),
+    right: place.x + reach(width * (1.0 - anchor_x), units_per_pixel, world.size),
+    bottom: place.y + reach(height * (1.0 - anchor_y), units_per_pixel, vertical_limit),
   }
 }
 
-// A badge that reaches across the whole map already touches all that a larger one would.
-fn reach(pixels: F64, units_per_pixel: F64) -> Int {
-  (pixels * units_per_pixel).ceil().to_int_clamped(0, world.size)
+// A badge or a screen that reaches as far as the limit already touches all that a larger one would.
+fn reach(pixels: F64, units_per_pixel: F64, limit: Size) -> Int {
+  (pixels * units_per_pixel).ceil().to_int_clamped(0, limit)
 }
 
 // Whether two rectangles overlap or share an edge, directly or across the date line.
@@ -125,22 +136,22 @@ pub proof fn covers_less_further_in(spot: Spot, badge: Badge, inner: F64, outer:
 
   claim covers(footprint(spot, badge, outer), footprint(spot, badge, inner))
 
-  reaches_less_further_in(badge.width * badge.anchor_x, inner, outer)
-  reaches_less_further_in(badge.height * badge.anchor_y, inner, outer)
-  reaches_less_further_in(badge.width * (1.0 - badge.anchor_x), inner, outer)
-  reaches_less_further_in(badge.height * (1.0 - badge.anchor_y), inner, outer)
+  reaches_less_further_in(badge.width * badge.anchor_x, inner, outer, world.size)
+  reaches_less_further_in(badge.height * badge.anchor_y, inner, outer, vertical_limit)
+  reaches_less_further_in(badge.width * (1.0 - badge.anchor_x), inner, outer, world.size)
+  reaches_less_further_in(badge.height * (1.0 - badge.anchor_y), inner, outer, vertical_limit)
 }
 
-proof fn reaches_less_further_in(pixels: F64, inner: F64, outer: F64) {
+proof fn reaches_less_further_in(pixels: F64, inner: F64, outer: F64, limit: Size) {
   require 0.0 <= inner <= outer
 
-  claim reach(pixels, inner) <= reach(pixels, outer)
+  claim reach(pixels, inner, limit) <= reach(pixels, outer, limit)
 
   if pixels * inner > 0.0 {
     prove pixels > 0.0
     prove inner > 0.0
     prove pixels * inner <= pixels * outer
   } else {
-    prove reach(pixels, inner) == 0
+    prove reach(pixels, inner, limit) == 0
   }
 }

@@ -33,8 +33,8 @@ pub fn viewport_area(viewport: Viewport, tile_size: Int) -> Rect {
   require viewport.is_valid()
 
   screen = Badge { width: viewport.width, height: viewport.height }
-  rect.footprint(
-    world.project(viewport.center),
+  rect.footprint_at(
+    world.locate(viewport.center),
     screen,
     world.units_per_pixel(viewport.zoom, tile_size),
   )
@@ -45,7 +45,7 @@ pub fn viewport_area(viewport: Viewport, tile_size: Int) -> Rect {
 pub fn to_screen(point: Point, viewport: Viewport, tile_size: Int) -> Offset {
   require point.is_valid(), viewport.is_valid()
 
-  center = world.project(viewport.center)
+  center = world.locate(viewport.center)
   spot = world.project(point)
   viewport.pixel_at(center.east_to(spot), spot.y - center.y, tile_size)
 }
@@ -55,7 +55,7 @@ pub fn to_screen(point: Point, viewport: Viewport, tile_size: Int) -> Offset {
 pub fn badge_to_screen(point: Point, badge: Badge, viewport: Viewport, tile_size: Int) -> Offset {
   require point.is_valid(), viewport.is_valid()
 
-  center = world.project(viewport.center)
+  center = world.locate(viewport.center)
   spot = world.project(point)
   screen = viewport_area(viewport, tile_size)
   covered = rect.footprint(spot, badge, world.units_per_pixel(viewport.zoom, tile_size))
@@ -88,7 +88,7 @@ pub spec fn is_nearest_showing(
   viewport: Viewport,
   tile_size: Int,
 ) -> Bool {
-  center = world.project(viewport.center)
+  center = world.locate(viewport.center)
   screen = viewport_area(viewport, tile_size)
   covered = rect.footprint(spot, badge, world.units_per_pixel(viewport.zoom, tile_size))
   [-world.size, 0, world.size].any(shift => {
@@ -123,7 +123,7 @@ pub fn bounds_area(bounds: Bounds) -> Rect {
 
   // Going round more than once covers no more of the map.
   width = (share * F64(world.size)).ceil().to_int_clamped(0, world.size)
-  corner = world.project(bounds.north_west())
-  bottom = world.project(bounds.south_west()).y
+  corner = world.locate(bounds.north_west())
+  bottom = world.locate(bounds.south_west()).y
   Rect { left: corner.x, top: corner.y, right: corner.x + width, bottom }
 }

@@ -15,6 +15,15 @@ pub type Coordinate = Int where 0 <= it < size
 // A place on the map. x runs east from the date line, and y runs south from the top edge.
 pub data Spot { x: Coordinate, y: Coordinate }
 
+// How far above or below the map a view can be. Web Mercator never reaches the poles, but 90
+// degrees is a little less than a right angle in an F64, and comes out 5.55 maps past the edge.
+pub const margin = 6 * size
+
+// Where a view is. Unlike a spot, it may be above or below the map.
+pub data Place { x: Coordinate, y: Int } where -margin <= y < size + margin
+
+pub fn Spot.place(self) -> Place { Place { x: @x, y: @y } }
+
 // Any longitude has one meaning, and a map that's been dragged round the world reports those past
 // 180. A latitude past 90 has none, and is usually a longitude in the wrong field.
 pub fn Point.is_valid(self) -> Bool { @latitude.abs() <= 90.0 and x_of(@longitude) is not none }
@@ -26,14 +35,33 @@ fn x_of(longitude: F64) -> Coordinate? {
   x.floor_mod(size)
 }
 
+// Where Web Mercator puts a view's center or corner, even past the map's edge.
+// allow(slow-guard): the only loop in its `require` is the one inside a float's `%`.
+pub fn locate(point: Point) -> Place {
+  require point.is_valid()
+
+  x = x_of(point.longitude) else never
+  south = 0.5 - point.latitude.to_radians().tan().asinh() / tau
+  Place { x, y: (south * F64(size)).round().to_int_clamped(-margin, size + margin - 1) }
+}
+
 // The map ends at about 85.05 degrees north and south. A point beyond that goes on its edge.
 // allow(slow-guard): the only loop in its `require` is the one inside a float's `%`.
 pub fn project(point: Point) -> Spot {
   require point.is_valid()
 
-  x = x_of(point.longitude) else never
-  south = 0.5 - point.latitude.to_radians().tan().asinh() / tau
-  Spot { x, y: (south * F64(size)).round().to_int_clamped(0, size - 1) }
+  Place { x, y } = locate(point)
+  Spot { x, y: y.clamp(0, size - 1) }
+}
+
+// The center for a view of a point, which is the point itself unless that goes on the map's edge.
+// allow(slow-guard): the only loop in its `require` is the one inside a float's `%`.
+pub fn on_map(point: Point) -> Point {
+  require point.is_valid()
+
+  spot = project(point)
+  if locate(point).y == spot.y { return point }
+  Point { ..point, latitude: unproject(spot).latitude }
 }
 
 pub spec fn projects_to(point: Point, spot: Spot) -> Bool {
@@ -47,10 +75,12 @@ pub fn unproject(spot: Spot) -> Point {
   }
 }
 
-// How far east the other spot is, by the shorter way round. It's negative if that's west.
-pub fn Spot.east_to(self, other: Spot) -> Int {
-  (other.x - @x + size / 2).floor_mod(size) - size / 2
+// How far east a spot is, by the shorter way round. It's negative if that's west.
+pub fn Place.east_to(self, spot: Spot) -> Int {
+  (spot.x - @x + size / 2).floor_mod(size) - size / 2
 }
+
+pub fn Spot.east_to(self, other: Spot) -> Int { @place().east_to(other) }
 
 // The square of the distance, which is exact, and orders spots as their distances do.
 pub fn Spot.squared_distance_to(self, other: Spot) -> i128 {

@@ -1,4 +1,5 @@
 import markers { Badge, Clusters, Destination, Point, Problem, Viewport }
+import /core/world { Spot }
 import ./scenes { Scene, Sheet }
 import ./stores { full_map, is_near, matches, measure, origin, phone, points }
 
@@ -91,6 +92,13 @@ test "the index is checked before the viewport" {
   expect matches().go_to(0, viewport) fails :hidden_point(0)
 }
 
+// A point that's past the map's first or last row of units goes on that row.
+fn on_map(point: Point) -> Point {
+  top = world.unproject(Spot { x: 0, y: 0 }).latitude
+  bottom = world.unproject(Spot { x: 0, y: world.size - 1 }).latitude
+  Point { ..point, latitude: point.latitude.clamp(bottom, top) }
+}
+
 // The view starts on another point, which may be anything from a pixel to a world away.
 test "going to a result puts its own pin wholly on the screen, and moves no more than it has to" (
   scene: Scene,
@@ -131,7 +139,7 @@ test "going to a result puts its own pin wholly on the screen, and moves no more
     and marker.count == 1
     and scenes.area_at(was_at.x, was_at.y, pin).margin_in(width, height) >= 0.0
 
-  viewport = if stays { start } else { Viewport { ..start, center: marker.position, zoom } }
+  viewport = if stays { start } else { Viewport { ..start, center: on_map(marker.position), zoom } }
   at = found.marker_to_screen(marker, viewport)
   has_room = if marker.count == 1 {
     scenes.area_at(at.x, at.y, pin).margin_in(width, height) >= 0.0

@@ -36,14 +36,25 @@ test "any other zoom is refused" {
 
 test "a point may be at a pole, or any number of turns round the world" {
   point = Point { latitude: each(-90.0, 90.0), longitude: each(-F64.max_value(), 1e18, 180.0) }
-  viewport = Viewport { ..phone, center: point }
+  viewport = one_pin(point).go_to(0, phone).viewport
+  expect viewport
+    == Viewport { ..phone, center: Point { ..point, latitude: viewport.center.latitude } }
+  expect (viewport.center.latitude - 85.0511287798.copysign(point.latitude)).abs() < 1e-9
   expect one_pin(point).markers_in(viewport).map(marker => marker.position) == [point]
   expect one_pin(point).markers_within(earth, 18.0).size == 1
   expect one_pin(point).to_screen(point, viewport).y == 400.0
   expect one_pin(point).marker_to_screen(Marker { ..pin, position: point }, viewport).y == 400.0
   expect one_pin(point).fan_page(0, viewport, 0).page_count == 1
   expect one_pin(point).frame(30.0, 30.0).everything_fits
-  expect one_pin(point).go_to(0, phone).viewport == viewport
+}
+
+test "a view may be centered on a pole, and gives finite answers" {
+  pole = Point { ..origin, latitude: each(-90.0, 90.0) }
+  viewport = Viewport { ..phone, center: pole, zoom: each(-30.0, 2.0, 30.0) }
+  at = one_pin(pole).to_screen(pole, viewport)
+  expect at.x == 200.0 and at.y.is_finite() and (at.y - 400.0).sign() == pole.latitude.sign()
+  expect one_pin(pole).marker_to_screen(Marker { ..pin, position: pole }, viewport) == at
+  expect one_pin(pole).markers_in(viewport).size == Int(viewport.zoom == -30.0)
 }
 
 test "a point that isn't on Earth is refused" {
