@@ -79,6 +79,11 @@ On a narrowed map, these are about the points that it shows.
 - Of equally narrow rectangles, `frame` takes the one whose west edge comes first, going east from
   -180. An edge at 180 counts as -180. Widths that differ only by the grid's rounding, which is a
   third of a micrometer, count as equal.
+- A frame only moves to the middle of a lone badge, a pin's or a group's, if no level fits from the
+  middle of the rectangle.
+- A view that's centered on the middle of a badge is off by up to half a unit of the grid, which is
+  0.0005 pixels at zoom 30 with tiles of 256. A badge with less room than that on each side may be
+  refused. So may one whose middle is past a pole, or over half the world east or west of its point.
 - A frame's center has a longitude from -180 to 180. `frame` checks the screen's size before it
   checks for an empty map.
 - For `frame` and `go_to`, a badge is wholly on the screen if it is so where `marker_to_screen`
@@ -86,4 +91,4 @@ On a narrowed map, these are about the points that it shows.
 - For `go_to`, a zoom that's already the one that it would choose counts as staying.
 - `go_to` fails with the first of these that applies: an index that's no point's, a hidden point, a
   bad viewport, and no room for the pin. It only looks for room with the marker at the screen's
-  center.
+  center, and then for a single pin, with the pin's middle there.

@@ -109,9 +109,9 @@ fan out [0, 1], page 1 of 1
 | Call | What it gives |
 |-|-|
 | `narrow(indexes, measure)` | A new `Clusters` of only those points, with the same levels, grouped as if there were no others. Order and repeats don't matter. Indexes always mean the list that `cluster` was given, here and in every answer, so narrowing again can bring points back. It fails with `:unknown_point` for the first index that's not a point's. |
-| `frame(width, height)` | A `viewport` that's centered on the smallest rectangle around the shown points, which may cross the date line. Its zoom is the highest level at which every badge is wholly on the screen. If there's none, it's the lowest level, and `everything_fits` is false. It fails with `:empty_map` if no point is shown. |
+| `frame(width, height)` | A `viewport` that's centered on the smallest rectangle around the shown points, which may cross the date line. Its zoom is the highest level at which every badge is wholly on the screen. If there's none, and the highest level has just one marker, it's that level, centered on the middle of that badge. If that doesn't fit either, it's the lowest level, and `everything_fits` is false. It fails with `:empty_map` if no point is shown. |
 | `marker_of(index, zoom)` | The marker that holds a point, as `markers_at(zoom)` lists it. It fails with `:unknown_point`, or with `:hidden_point` if the map was narrowed to others. |
-| `go_to(index, viewport)` | A `viewport` of the same size that shows the point's own pin, the point's `marker` there and, if that's a group, the `page` to pass to `fan_page`. It zooms in to the lowest level at which the point is a single pin, or to `max_zoom` if it never is, and never zooms out. It centers on the marker, unless the zoom stays and the point is a single pin that's wholly on the screen. It fails as `marker_of` does, then for a bad viewport, and then with `:no_room_for_pin`. |
+| `go_to(index, viewport)` | A `viewport` of the same size that shows the point's own pin, the point's `marker` there and, if that's a group, the `page` to pass to `fan_page`. It zooms in to the lowest level at which the point is a single pin, or to `max_zoom` if it never is, and never zooms out. It centers on the marker, unless the zoom stays and the point is a single pin that's wholly on the screen. If a single pin would be cut off with its point at the center, it centers on the pin's middle. It fails as `marker_of` does, then for a bad viewport, and then with `:no_room_for_pin`. |
 
 ## Demo and speed
 demo/main.stet is a store finder with 50,000 stores, which prints six of its screens as a picture. The last two are a search. bench/main.stet times the package. On a small Linux machine, 50,000 points over 21 levels took about a second and 120 MB to cluster, and a phone's viewport then took about 10 microseconds. Narrowing takes about as long as clustering the matches, plus up to 15 milliseconds. `marker_of` took about a microsecond, and `frame` and `go_to` under 10 milliseconds.
@@ -173,7 +173,7 @@ These are tried on examples and on generated maps, with badges that grow, shrink
 - Two to eight points make a ring unless it would cover a pin or the badge. Its pins are evenly spaced and 50 pixels out, to a billionth of a pixel, and go clockwise from the top.
 - Apart from a ring that fits the screen, a fan's pages use each of the spiral's first 10,000 places that fits, in order, and the points fill them in rising order.
 - A narrowed map has the groups, positions, badges and split zooms of its matches clustered alone. No group's id is a point's index, and a hidden point's index is refused as an id.
-- A frame is centered on the smallest rectangle, with ties going to the first west edge, and is at the lowest level if none fits.
+- A frame is centered on the smallest rectangle, with ties going to the first west edge. If no level fits, it's centered on a lone badge that does, or else is at the lowest level.
 - `go_to` picks the zoom and center that its row above says, and only finds no room if there's none there.
 - `marker_of` stays quick with 50,000 points on one spot.
 - Good input is accepted and bad input is refused, on both sides of each limit.

@@ -29,7 +29,8 @@ pub fn Clusters.narrow(self, indexes: [Int], measure: fn(Int) -> Badge) -> Clust
 }
 
 // A viewport of this size that's centered on the smallest rectangle around the shown points. Its
-// zoom is the highest level at which every badge is wholly on the screen, or else the lowest level.
+// zoom is the highest level at which every badge is wholly on the screen. If there's none, it's
+// centered on the highest level's only badge if that fits, or else is at the lowest level.
 pub fn Clusters.frame(self, width: F64, height: F64) -> Frame fails Problem {
   claim if not view.is_valid_size(width, height) {
     fails :invalid_viewport
@@ -67,6 +68,12 @@ pub fn Clusters.frame(self, width: F64, height: F64) -> Frame fails Problem {
     if @level_fits(zoom, viewport) { return Frame { viewport, everything_fits: true } }
   }
 
+  max_zoom = @pyramid.levels.max_zoom
+  if @pyramid.level_at(max_zoom).ids() is [id] {
+    viewport = @centered_on_badge(id, Viewport { center, zoom: F64(max_zoom), width, height })
+    if @level_fits(max_zoom, viewport) { return Frame { viewport, everything_fits: true } }
+  }
+
   lowest = Viewport { center, zoom: F64(@pyramid.levels.min_zoom), width, height }
   Frame { viewport: lowest, everything_fits: false }
 }
@@ -93,7 +100,8 @@ pub fn Clusters.marker_of(self, index: Int, zoom: Int) -> Marker fails Problem {
 
 // A viewport of the same size that has a point's own pin wholly on its screen, alone or in a fan.
 // It zooms in until the point is a single pin, or to max_zoom, and never zooms out. It's centered
-// on the point's marker, unless the pin was already there to see.
+// on the point's marker, unless the pin was already there to see. If that would cut a single pin
+// off, it's centered on the pin's middle.
 pub fn Clusters.go_to(self, index: Int, viewport: Viewport) -> Destination fails Problem {
   claim if not 0 <= index < @point_count() {
     fails :unknown_point(index)
@@ -138,8 +146,14 @@ pub fn Clusters.go_to(self, index: Int, viewport: Viewport) -> Destination fails
 
   centered = Viewport { ..viewport, center: world.on_map(marker.position), zoom }
   if marker.kind is :pin {
-    if not @is_drawn_whole(marker, centered) { fail :no_room_for_pin }
-    return Destination { viewport: centered, marker, page: none }
+    whole = if @is_drawn_whole(marker, centered) {
+      centered
+    } else {
+      @centered_on_badge(index, centered)
+    }
+
+    if not @is_drawn_whole(marker, whole) { fail :no_room_for_pin }
+    return Destination { viewport: whole, marker, page: none }
   }
 
   places = @fan_places(marker, centered)
@@ -159,6 +173,13 @@ fn Clusters.zoom_to_reach(self, index: Int) -> Int {
   }
 
   @pyramid.levels.max_zoom
+}
+
+fn Clusters.centered_on_badge(self, id: Size, viewport: Viewport) -> Viewport {
+  proved require id < @pyramid.forest.groups.size
+
+  group = @pyramid.forest.groups[id]
+  view.centered_on(group.spot, group.badge, viewport, @pyramid.levels.tile_size)
 }
 
 fn Clusters.mark_shown(self, indexes: [Int]) -> List<Bool> fails Problem {

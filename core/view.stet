@@ -70,6 +70,14 @@ pub fn badge_to_screen(point: Point, badge: Badge, viewport: Viewport, tile_size
   viewport.pixel_at(east, spot.y - center.y, tile_size)
 }
 
+// The same view, centered on the middle of a badge that's anchored on a spot.
+pub fn centered_on(spot: Spot, badge: Badge, viewport: Viewport, tile_size: Int) -> Viewport {
+  units_per_pixel = world.units_per_pixel(viewport.zoom, tile_size)
+  middle = center_of(badge)
+  place = spot.moved(middle.x * units_per_pixel, middle.y * units_per_pixel)
+  Viewport { ..viewport, center: place.point() }
+}
+
 // The place on the screen that's so many of the map's units from its center.
 fn Viewport.pixel_at(self, east: Int, south: Int, tile_size: Int) -> Offset {
   units_per_pixel = world.units_per_pixel(@zoom, tile_size)

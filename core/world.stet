@@ -68,10 +68,20 @@ pub spec fn projects_to(point: Point, spot: Spot) -> Bool {
   point.is_valid() and project(point) == spot
 }
 
-pub fn unproject(spot: Spot) -> Point {
+pub fn unproject(spot: Spot) -> Point { spot.place().point() }
+
+pub fn Place.point(self) -> Point {
   Point {
-    latitude: (pi - F64(spot.y) / F64(size) * tau).sinh().atan().to_degrees(),
-    longitude: F64(spot.x) / F64(size) * 360.0 - 180.0,
+    latitude: (pi - F64(@y) / F64(size) * tau).sinh().atan().to_degrees(),
+    longitude: F64(@x) / F64(size) * 360.0 - 180.0,
+  }
+}
+
+// The place that's so many units from a spot, or the nearest to it that a view can be.
+pub fn Spot.moved(self, east: F64, south: F64) -> Place {
+  Place {
+    x: (F64(@x) + east).round().to_int_clamped().floor_mod(size),
+    y: (F64(@y) + south).round().to_int_clamped(-margin, size + margin - 1),
   }
 }
 

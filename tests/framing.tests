@@ -128,6 +128,25 @@ test "a frame is at the highest level that cuts off no badge" (
     framed == levels.min_zoom
   }
 
+  // This screen has room for any badge, so its frame is centered on the smallest rectangle.
+  middle = found.frame(1e300, 1e300).viewport.center
+  is_moved = viewport.center != middle
+  if found.markers_at(levels.max_zoom) is [only] and (is_moved or not everything_fits) {
+    if is_moved {
+      expect everything_fits and framed == levels.max_zoom
+      scenes.expect_centered(found, only, viewport)
+    } else {
+      expect only.badge.width >= width or only.badge.height >= height
+    }
+
+    for zoom in levels.min_zoom..=levels.max_zoom {
+      at = found.marker_to_screen(only, Viewport { center: middle, zoom: F64(zoom), width, height })
+      expect scenes.area_at(at.x, at.y, only.badge).margin_in(width, height) < 0.0
+    }
+  } else {
+    expect not is_moved
+  }
+
   for zoom in framed..=levels.max_zoom {
     rounding = Sheet.new(levels, F64(zoom)).rounding()
     margins = found.markers_at(zoom).map(marker => {

@@ -1,4 +1,4 @@
-import markers { Badge, Clusters, Destination, Point, Problem, Viewport }
+import markers { Badge, Clusters, Destination, Offset, Point, Problem, Viewport }
 import /core/world { Spot }
 import ./scenes { Scene, Sheet }
 import ./stores { full_map, is_near, matches, measure, origin, phone, points }
@@ -46,12 +46,15 @@ test "among the matches, that store is a single pin" {
 
 test "a screen may have no room for a pin, alone or in a fan" {
   tiny = Viewport { ..phone, width: 40.0, height: 40.0 }
-  expect full_map().go_to(each(1, 3), tiny) fails :no_room_for_pin
+  expect full_map().go_to(1, tiny) fails :no_room_for_pin
+  expect full_map().go_to(3, tiny).page is none
+  too_small = each(Viewport { ..tiny, width: 19.99 }, Viewport { ..tiny, height: 29.99 })
+  expect full_map().go_to(3, too_small) fails :no_room_for_pin
 }
 
 expect "{Problem.no_room_for_pin}" == "there's no room on the screen for the point's pin"
 
-test "a pin that touches the screen's edge stays where it is, even if the center has no room" {
+test "a pin that touches the screen's edge stays where it is, and one that crosses it is centered" {
   // The pin's tip is 16 pixels right of the center, and about 15 below it.
   clusters = markers.cluster([Point { ..origin, longitude: 22.5 }], stores.levels, measure)
   snug = Viewport {
@@ -62,7 +65,9 @@ test "a pin that touches the screen's edge stays where it is, even if the center
   }
 
   expect clusters.go_to(0, snug).viewport == snug
-  expect clusters.go_to(0, Viewport { ..snug, width: 51.999 }) fails :no_room_for_pin
+  moved = clusters.go_to(0, Viewport { ..snug, width: 51.999 })
+  expect clusters.marker_to_screen(moved.marker, moved.viewport)
+    == Offset { x: 51.999 / 2.0, y: 35.0 }
 }
 
 test "a pin counts as cut off if the copy of it that's drawn is" {
@@ -145,6 +150,17 @@ test "going to a result puts its own pin wholly on the screen, and moves no more
     scenes.area_at(at.x, at.y, pin).margin_in(width, height) >= 0.0
   } else {
     (found.fan_page(marker.id, viewport, 0).page_count catch :no_room { 0 }) > 0
+  }
+
+  if not has_room and marker.count == 1 and pin.width <= width and pin.height <= height {
+    // A pin that's just as wide or as high as the screen may go either way.
+    answer: Destination? = found.go_to(index, start) catch :no_room_for_pin { none }
+    expect answer is not none or pin.width == width or pin.height == height
+    destination = answer else return
+    expect destination.viewport == Viewport { ..viewport, center: destination.viewport.center }
+    expect destination.marker == marker and destination.page is none
+    scenes.expect_centered(found, marker, destination.viewport)
+    return
   }
 
   if not has_room {

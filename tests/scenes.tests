@@ -1,7 +1,7 @@
 // Generated maps, and plain geometry in pixels to judge them by, which shares no code with the
 // package.
 
-import markers { Badge, Clusters, Levels, Offset, Point, Viewport }
+import markers { Badge, Clusters, Levels, Marker, Offset, Point, Viewport }
 import math { pi }
 import random
 
@@ -107,6 +107,14 @@ pub fn Sheet.area(self, point: Point, badge: Badge) -> Area {
 pub fn area_at(x: F64, y: F64, badge: Badge) -> Area {
   Badge { width, height, anchor_x, anchor_y } = badge
   Area { left: x - width * anchor_x, top: y - height * anchor_y, width, height }
+}
+
+// The middle of a marker's badge is at the center of the screen, to within the package's grid.
+pub fn expect_centered(clusters: Clusters, marker: Marker, viewport: Viewport) {
+  at = clusters.marker_to_screen(marker, viewport)
+  Area { left, top, width, height } = area_at(at.x, at.y, marker.badge)
+  expect (left + width / 2.0 - viewport.width / 2.0).abs() < 0.001
+  expect (top + height / 2.0 - viewport.height / 2.0).abs() < 0.001
 }
 
 // The offsets of a ring, if there are two to eight pins and none would cover another or the hub.

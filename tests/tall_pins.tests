@@ -74,3 +74,33 @@ test "any pin that's smaller than the screen can be gone to, and any lone badge 
     expect_whole(clusters, frame.viewport)
   }
 }
+
+test "a lone group is framed on the middle of its badge, but going to its point centers the marker" {
+  pair = markers.cluster([origin, origin], levels, count => {
+    if count == 1 { Badge { width: 20.0, height: 20.0 } } else { tall_pin }
+  })
+
+  expect tip_in(pair.frame(320.0, 200.0).viewport) == Offset { x: 160.0, y: 155.0 }
+  expect tip_in(pair.go_to(1, elsewhere(200.0)).viewport) == Offset { x: 160.0, y: 100.0 }
+}
+
+test "a frame isn't moved if a lower level fits, or if the highest has two markers" {
+  // These two are one group up to zoom 8, and their pins are too tall.
+  points: List<Point> = [Point { ..origin, longitude: -0.5 }, Point { ..origin, longitude: 0.5 }]
+  (height, zoom, everything_fits) = each((20.0, 8.0, true), (110.0, 0.0, false))
+  pair = markers.cluster(points, levels, count => {
+    if count == 1 { Badge { ..tall_pin, width: 200.0 } } else { Badge { ..tall_pin, height } }
+  })
+
+  viewport = Viewport { center: origin, zoom, width: 900.0, height: 200.0 }
+  expect pair.frame(900.0, 200.0) == Frame { viewport, everything_fits }
+}
+
+test "a pin that's wider than the world has no room if the copy that's drawn is cut off" {
+  // With its middle at the center, the flag is on 10, and the nearer copy on 266.
+  flag = Badge { width: 300.0, height: 30.0, anchor_x: 0.0 }
+  clusters = markers.cluster([origin], Levels { max_zoom: 0 }, _ => flag)
+  viewport = Viewport { center: origin, zoom: 0.0, width: 320.0, height: 200.0 }
+  expect clusters.go_to(0, viewport) fails :no_room_for_pin
+  expect clusters.frame(320.0, 200.0) == Frame { viewport, everything_fits: false }
+}
