@@ -89,6 +89,16 @@ test "pins may touch each other or the badge in a ring, but any larger they keep
   expect offsets_of(fan(pile_of(count, larger, hub))) == spiral.offsets(count, larger, hub)
 }
 
+test "pins that touch the badge are a ring, wherever they're anchored" {
+  (anchor_y, above, below) = each((0.8, -36.8, 63.2), (0.9, -32.4, 67.6))
+  pin = Badge { width: 44.0, height: 44.0, anchor_y }
+  hub = Badge { width: 56.0, height: 56.0 }
+  expect_at(fan(pile_of(2, pin, hub)), [(0.0, above), (0.0, below)])
+
+  taller = Badge { ..hub, height: 56.01 }
+  expect offsets_of(fan(pile_of(2, pin, taller))) == spiral.offsets(2, pin, taller)
+}
+
 // These are small enough that many have room for a ring.
 data Shape { width: u8, height: u8, anchor_x: u8, anchor_y: u8 }
 
