@@ -99,6 +99,80 @@ test "pins that touch the badge are a ring, wherever they're anchored" {
   expect offsets_of(fan(pile_of(2, pin, taller))) == spiral.offsets(2, pin, taller)
 }
 
+data Anchor { x: u8, y: u8 }
+
+fn Anchor.badge(self, width: F64, height: F64) -> Badge {
+  Badge { width, height, anchor_x: F64(@x % 101) / 100.0, anchor_y: F64(@y % 101) / 100.0 }
+}
+
+fn is_ring(legs: [Leg], pin: Badge, hub: Badge) -> Bool {
+  scenes.ring(legs.size, pin, hub) is some(places) and scenes.are_near(offsets_of(legs), places)
+}
+
+// The least factor by which a pin has to grow to touch a neighbor or the hub in a ring.
+fn growth_to_touch(count: Int, pin: Badge, hub: Badge) -> F64 {
+  middles = List.filled_by(count, at => {
+    angle = tau * F64(at) / F64(count)
+    (50.0 * angle.sin(), 50.0 * angle.cos())
+  })
+
+  var least = F64.infinity()
+  for at, (x, y) in middles {
+    across = (2.0 * x.abs() - hub.width) / pin.width
+    least = min(least, max(across, (2.0 * y.abs() - hub.height) / pin.height))
+    for (other_x, other_y) in middles[..at] {
+      least = min(least, max((x - other_x).abs() / pin.width, (y - other_y).abs() / pin.height))
+    }
+  }
+
+  least
+}
+
+test "whatever the anchors, a ring may touch a pin or the badge, but not cross it" (
+  pin_anchor: Anchor,
+  hub_anchor: Anchor,
+  sizes: (u8, u8, u8),
+) {
+  hub = hub_anchor.badge(F64(sizes.0 % 70) + 0.1, F64(sizes.1 % 70) + 0.1)
+  shape = pin_anchor.badge(1.0, 0.5 + F64(sizes.2) / 128.0)
+  for count in 2..=8 {
+    growth = growth_to_touch(count, shape, hub)
+    pin = Badge { ..shape, width: shape.width * growth, height: shape.height * growth }
+    expect is_ring(fan(pile_of(count, pin, hub)), pin, hub)
+
+    larger = Badge { ..pin, width: pin.width + 3e-9, height: pin.height + 3e-9 }
+    expect offsets_of(fan(pile_of(count, larger, hub))) == spiral.offsets(count, larger, hub)
+  }
+}
+
+test "whatever the anchors, a ring may touch the screen's edges, but not cross them" (
+  pin_anchor: Anchor,
+  hub_anchor: Anchor,
+  size: (u8, u8),
+) {
+  hub = hub_anchor.badge(20.0, 20.0)
+  pin = pin_anchor.badge(F64(size.0) / 10.0 + 0.1, F64(size.1) / 10.0 + 0.1)
+  for count in 2..=8 {
+    clusters = pile_of(count, pin, hub)
+    places = scenes.ring(count, pin, hub) else panic("these pins are small enough")
+    var width = 0.0, height = 0.0
+    for place in places {
+      area = scenes.area_at(place.x, place.y, pin)
+      width = max(width, 2.0 * max(-area.left, area.left + area.width))
+      height = max(height, 2.0 * max(-area.top, area.top + area.height))
+    }
+
+    snug = Viewport { ..zoomed_in, width, height }
+    expect fan_page(clusters, snug, 0) == FanPage { legs: fan(clusters), page_count: 1 }
+    for tight in [
+      Viewport { ..snug, width: width - 2e-9 },
+      Viewport { ..snug, height: height - 2e-9 },
+    ] {
+      expect (fan_page(clusters, tight, 0).legs catch :no_room { [] }) != fan(clusters)
+    }
+  }
+}
+
 // These are small enough that many have room for a ring.
 data Shape { width: u8, height: u8, anchor_x: u8, anchor_y: u8 }
 
