@@ -1,13 +1,11 @@
 # Notes
 
 ## Open questions
-- What should a marker of two to eight points do when a ring of 50 pixels would break rule 7, 10 or
-  12? Thumbnails of 64 by 64 would cover each other or the badge, and a ring by the screen's edge
-  would be cut off. Those rules win, and for now just those fans keep the spiral. Large pins could
-  get a wider ring instead.
+None.
 
 ## Rules that must always hold
-On a narrowed map, these are about the points that it shows.
+On a narrowed map, these are about the points that it shows. In a ring, crossing an edge by less than
+a billionth of a pixel may count as touching it.
 1. No pin is lost or shown twice: at every level, each point belongs to exactly one marker.
 2. A badge's number is the number of points behind it, and a level's numbers add up to the total.
 3. Zooming in only ever splits groups. Two points that are apart never join again further in.
@@ -62,8 +60,8 @@ On a narrowed map, these are about the points that it shows.
 - A fan starts straight up, and goes clockwise, with the points in rising order.
 - A marker of two to eight shown points fans out in a ring, even if it splits further in. The middle
   of each pin is 50 pixels from the middle of the badge. If a pin would then cover another or the
-  badge, the fan is a spiral. Pins that only share an edge, with each other or the badge, cover
-  nothing, unless rounding their offsets makes them cross it.
+  badge, the fan is a spiral, and never a wider ring. Whatever the anchors, a ring's pin may cross
+  the edge of another pin, the badge or the screen by half a billionth of a pixel, and no more.
 - A ring is page 0 of one page if all of its pins are wholly on the screen. Otherwise the fan gets
   the spiral's pages on that screen, from `fan_page` and `go_to`, and `fan_out` still gives the ring.
 - Any marker can be fanned, even one that's off the screen. A fan may cover other markers.

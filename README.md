@@ -68,8 +68,10 @@ The map ends at about 85.05 degrees north and south, and a point beyond that is 
 A marker of two to eight points fans out in an even ring, with the middle of each pin 50 pixels from the middle of the badge. The first pin is straight up, and the rest go clockwise, with the points in rising order. On a narrowed map, only the matches count. Any other fan is a spiral, including a single pin's and the last page of a large fan.
 
 So that no pin is covered or cut off, a small fan keeps the spiral in two cases:
-- **Its pins would cover each other or the badge in a ring,** as thumbnails of 64 by 64 would. Then it's a spiral in every call. Touching is allowed.
+- **Its pins would cover each other or the badge in a ring,** as thumbnails of 64 by 64 would. Then it's never a ring, in any call.
 - **Part of the ring would be off the screen.** Then `fan_page` and `go_to` use the spiral's pages for that viewport. `fan_out` knows of no screen, and still gives the ring.
+
+A ring's pins may touch each other, the badge and the screen's edges, wherever they're anchored. Crossing an edge by less than a billionth of a pixel may count as touching.
 
 ## Showing a search
 With two more stores in that list, 3 in London at 51.5074, -0.1278 and 4 in Paris at 48.8584, 2.2945:
@@ -137,7 +139,7 @@ Views:
 Fans:
 - A fan has one leg for each of its marker's points, and no others.
 - If a fan has any page, each of its points is on exactly one page, once. Every page but the last is full, and none is empty.
-- Each pin of a page, at the size that `measure` gives for 1, is wholly on the screen.
+- Each pin of a page, at the size that `measure` gives for 1, is wholly on the screen. In a ring, that's to within a billionth of a pixel.
 - A single pin, or a group of more than eight, gets the spiral and never a ring, whole or in pages.
 - A ring that fits the screen is page 0 of one page, with the legs that `fan_out` gives.
 
@@ -169,8 +171,8 @@ These are tried on examples and on generated maps, with badges that grow, shrink
 - Markers only merge if their badges collide, and the closest two merge first.
 - A group sits at the center of its points. Points on one spot are always together, and the order of the points doesn't change the groups.
 - A group keeps its id at each level that has it, and each count is measured once.
-- A fan's pins cover neither each other nor the group's badge, whole or in pages. That's to within rounding: pins some 10^16 times smaller than the badge can get the same offset.
-- Two to eight points make a ring unless it would cover a pin or the badge. Its pins are evenly spaced and 50 pixels out, to a billionth of a pixel, and go clockwise from the top.
+- A fan's pins cover neither each other nor the group's badge, whole or in pages. That's to within rounding: a ring's may cross by a billionth of a pixel, and pins some 10^16 times smaller than the badge can get the same offset.
+- Two to eight points make a ring unless it would cover a pin or the badge, whatever the anchors. Its pins are evenly spaced and 50 pixels out, to a billionth of a pixel, and go clockwise from the top.
 - Apart from a ring that fits the screen, a fan's pages use each of the spiral's first 10,000 places that fits, in order, and the points fill them in rising order.
 - A narrowed map has the groups, positions, badges and split zooms of its matches clustered alone. No group's id is a point's index, and a hidden point's index is refused as an id.
 - A frame is centered on the smallest rectangle, with ties going to the first west edge. If no level fits, it's centered on a lone badge that does, or else is at the lowest level.

@@ -321,11 +321,14 @@ pub fn Clusters.fan_page(self, id: Int, viewport: Viewport, page: Int) -> FanPag
     every at, leg in result.legs { identical(leg.offset, @places(id, viewport)[at]) }
   }
 
-  // No pin is cut off or out of sight.
+  // No pin is cut off or out of sight, except for less than a billionth of a pixel in a ring.
   claim if succeeds {
     drawn = @marker_to_screen(@marker(id), viewport)
+    (pin, badge) = (@pin_badge(), @marker(id).badge)
+    is_ring = ring.offsets_on_screen(@members(id).size, pin, badge, drawn, viewport) is not none
     every leg in result.legs {
-      viewport.holds(@pin_badge(), drawn.x + leg.offset.x, drawn.y + leg.offset.y)
+      (x, y) = (drawn.x + leg.offset.x, drawn.y + leg.offset.y)
+      if is_ring { view.overhang(pin, x, y, viewport) < 1e-9 } else { viewport.holds(pin, x, y) }
     }
   }
 

@@ -10,6 +10,10 @@ const most_pins = 8
 // From the center of the hub to the center of each pin, in pixels.
 const radius = 50.0
 
+// Rounding can push a pin over an edge that it only touches, by an amount that depends on the
+// anchors. So crossing one by this many pixels counts as touching.
+const slack = 5e-10
+
 // Where each pin's anchor goes, from the hub's anchor, starting straight up and going clockwise.
 // There's no ring for too few pins or too many, or if one would cover another or the hub.
 pub fn offsets(count: Int, pin: Badge, hub: Badge) -> List<Offset>? {
@@ -39,16 +43,16 @@ pub fn offsets_on_screen(
   viewport: Viewport,
 ) -> List<Offset>? {
   placed = try offsets(count, pin, hub)
-  fits = placed.all(offset => viewport.holds(pin, hub_at.x + offset.x, hub_at.y + offset.y))
+  fits = placed.all(offset => {
+    view.overhang(pin, hub_at.x + offset.x, hub_at.y + offset.y, viewport) <= slack
+  })
+
   if fits { placed } else { none }
 }
 
-// Sines are slightly off even where they should be 0 or a half. That would make a pin that only
-// touches its neighbor, or the screen's edge, seem to cross it.
+// Sines are slightly off even where they should be 0 or a half.
 fn to_billionths(pixels: F64) -> F64 { (pixels * 1e9).round() / 1e9 }
 
-// This goes by the finished offsets, since rounding them can push a pin over an edge that it only
-// touched.
 fn covers_anything(placed: [Offset], pin: Badge, hub: Badge) -> Bool {
   for at, offset in placed {
     if overlap(pin, offset, hub, Offset { x: 0.0, y: 0.0 }) { return true }
@@ -62,8 +66,8 @@ fn covers_anything(placed: [Offset], pin: Badge, hub: Badge) -> Bool {
 fn overlap(a: Badge, a_at: Offset, b: Badge, b_at: Offset) -> Bool {
   (a_left, a_top) = (a_at.x - a.width * a.anchor_x, a_at.y - a.height * a.anchor_y)
   (b_left, b_top) = (b_at.x - b.width * b.anchor_x, b_at.y - b.height * b.anchor_y)
-  a_left < b_left + b.width
-    and b_left < a_left + a.width
-    and a_top < b_top + b.height
-    and b_top < a_top + a.height
+  a_left + slack < b_left + b.width
+    and b_left + slack < a_left + a.width
+    and a_top + slack < b_top + b.height
+    and b_top + slack < a_top + a.height
 }

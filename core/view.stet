@@ -28,6 +28,15 @@ pub fn Viewport.holds(self, badge: Badge, x: F64, y: F64) -> Bool {
   0.0 <= left and left + badge.width <= @width and 0.0 <= top and top + badge.height <= @height
 }
 
+// How far a badge that's anchored at x, y sticks out of the screen. It's 0 if it touches an edge.
+pub fn overhang(badge: Badge, x: F64, y: F64, viewport: Viewport) -> F64 {
+  left = x - badge.width * badge.anchor_x
+  top = y - badge.height * badge.anchor_y
+  across = max(-left, left + badge.width - viewport.width)
+  down = max(-top, top + badge.height - viewport.height)
+  max(across, down)
+}
+
 // allow(slow-guard): the only loop in its `require` is the one inside a float's `%`.
 pub fn viewport_area(viewport: Viewport, tile_size: Int) -> Rect {
   require viewport.is_valid()
