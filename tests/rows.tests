@@ -1,8 +1,8 @@
 // Fans whose ring and spiral have no place on the screen.
 
-import markers { Badge, Clusters, Leg, Offset, Viewport }
+import markers { Badge, Clusters, Leg, Offset, Point, Viewport }
 import /core/spiral
-import ./scenes
+import ./scenes { Area }
 import ./stores { levels, origin, phone }
 
 const zoomed_in = Viewport { ..phone, zoom: 18.0 }
@@ -69,4 +69,119 @@ test "thumbnails stand beside their badge on a short map, if it's wide enough" {
   expect points_on(pages(trio, destination.viewport)[page]).has(2)
 
   expect trio.go_to(2, Viewport { ..short, width: 250.0 }) fails :no_room_for_pin
+}
+
+// The fan has each point once, and each page is on the screen and covers nothing. Rounding may take
+// a pin over an edge that it touches, by up to `slack`, unless that's the screen's.
+fn expect_reachable(clusters: Clusters, viewport: Viewport, pin: Badge, slack: F64) {
+  marker = clusters.markers_at(18)[0]
+  hub = clusters.marker_to_screen(marker, viewport)
+  all = pages(clusters, viewport)
+  expect all.flat_map(legs => points_on(legs)) == clusters.points_of(marker.id)
+  expect all.all(legs => offsets_of(legs) == offsets_of(all[0]).first_items(legs.size))
+
+  var drawn: List<Area> = [scenes.area_at(hub.x, hub.y, marker.badge)]
+  for leg in all[0] {
+    area = scenes.area_at(hub.x + leg.offset.x, hub.y + leg.offset.y, pin)
+    expect area.left >= 0.0 and area.left + area.width <= viewport.width
+    expect area.top >= 0.0 and area.top + area.height <= viewport.height
+    expect drawn.all(other => area.gap_to(other) >= -slack)
+    drawn.push(area)
+  }
+}
+
+data Shape { width: u8, height: u8, anchor_x: u8, anchor_y: u8 }
+
+fn Shape.badge(self, scale: F64) -> Badge {
+  Badge {
+    width: (F64(@width) + 1.0) * scale,
+    height: (F64(@height) + 1.0) * scale,
+    anchor_x: F64(@anchor_x % 11) / 10.0,
+    anchor_y: F64(@anchor_y % 11) / 10.0,
+  }
+}
+
+// A view that draws the origin so many pixels right of its center, and below it.
+fn dragged(right: F64, down: F64, width: F64, height: F64) -> Viewport {
+  degrees_per_pixel = 360.0 / 256.0 / 18.0.exp2()
+  center = Point { latitude: down * degrees_per_pixel, longitude: -right * degrees_per_pixel }
+  Viewport { center, zoom: 18.0, width, height }
+}
+
+test "a marker that shows has pages just when a pin fits on the screen, clear of its badge" (
+  pin_shape: Shape,
+  hub_shape: Shape,
+  shift: (i8, i8),
+  size: (u8, u8),
+) {
+  (pin, badge) = (pin_shape.badge(0.31), hub_shape.badge(1.5))
+  clusters = pile_of(40, pin, badge)
+  (width, height) = (F64(size.0) + 0.123, F64(size.1) + 0.123)
+  viewport = dragged(F64(shift.0), F64(shift.1), width, height)
+  [marker] = clusters.markers_in(viewport) else return
+  hub = clusters.marker_to_screen(marker, viewport)
+
+  // A pin that's clear of the badge can slide away from it into one of the screen's corners.
+  corners = [0.0, width - pin.width].flat_map(left => {
+    [0.0, height - pin.height].map(top => Area { left, top, width: pin.width, height: pin.height })
+  })
+
+  has_room = pin.width <= width
+    and pin.height <= height
+    and corners.any(corner => corner.gap_to(scenes.area_at(hub.x, hub.y, badge)) >= 0.0)
+
+  if has_room {
+    expect_reachable(clusters, viewport, pin, 0.0)
+  } else {
+    expect pages(clusters, viewport) fails :no_room
+  }
+}
+
+type Side = above | below | left | right
+
+// The badge hides all of the screen but a strip along one side.
+test "a pin may just fill the room on any side, whatever the anchors" (
+  pin_shape: Shape,
+  hub_shape: Shape,
+  side: Side,
+) {
+  pin = pin_shape.badge(0.1)
+  Badge { anchor_x, anchor_y, .. } = hub_shape.badge(1.0)
+  hub = Badge {
+    width: 1000.0 + F64(hub_shape.width) / 10.0,
+    height: 1000.0 + F64(hub_shape.height) / 10.0,
+    anchor_x,
+    anchor_y,
+  }
+
+  clusters = pile_of(40, pin, hub)
+
+  // How far the far side of such a pin is from the marker.
+  reach = match side {
+    :above => hub.height * anchor_y + pin.height
+    :below => hub.height * (1.0 - anchor_y) + pin.height
+    :left => hub.width * anchor_x + pin.width
+    :right => hub.width * (1.0 - anchor_x) + pin.width
+  }
+
+  // The marker is moved away from that side by whole pixels, and the screen's size makes up the
+  // rest.
+  away = reach.floor() - 100.0
+  length = 2.0 * (reach - away)
+  middle = scenes.area_at(0.0, 0.0, hub)
+  (right, down) = ((-middle.left - 500.0).round(), (-middle.top - 500.0).round())
+  for shortfall in [0.0, 1e-9] {
+    viewport = match side {
+      :above => dragged(right, away, 200.0, length - shortfall)
+      :below => dragged(right, -away, 200.0, length - shortfall)
+      :left => dragged(away, down, length - shortfall, 200.0)
+      :right => dragged(-away, down, length - shortfall, 200.0)
+    }
+
+    if shortfall == 0.0 {
+      expect_reachable(clusters, viewport, pin, 1e-11)
+    } else {
+      expect pages(clusters, viewport) fails :no_room
+    }
+  }
 }
