@@ -16,7 +16,8 @@ a billionth of a pixel may count as touching it.
 7. Every point can be reached: points that never separate fan out, and no pin covers another.
 8. A marker that a viewport lists is drawn where it really is, in a copy of the world where its badge
    shows.
-9. Each of a marker's points is on exactly one page of its fan, once.
+9. Each of a marker's points is on exactly one page of its fan, once. If a marker's badge shows, and
+   a pin can lie wholly on the screen without covering it, the fan has a page.
 10. Each pin of a page is wholly on the screen, and covers neither another of its pins nor the
     marker's badge.
 11. A narrowed map has each match once at every level, under its original index, and never a hidden
@@ -24,7 +25,8 @@ a billionth of a pixel may count as touching it.
 12. Going to a result puts its own pin wholly on the screen, alone or on the page given.
 13. A frame that says everything fits cuts off no badge.
 14. A ring has each of its marker's points once, evenly spaced.
-15. A fan of more than eight points is never a ring: it's the spiral, whole and on every page.
+15. A fan of more than eight points is never a ring: it's the spiral, whole and on every page, unless
+    the spiral has no place on the screen.
 
 ## Other rules
 - Points are latitudes and longitudes on the Web Mercator map, which wraps at the date line.
@@ -57,17 +59,23 @@ a billionth of a pixel may count as touching it.
   equally near its center, the marker is drawn in the western one.
 - A badge that only touches the screen's edge counts as showing, both to list it and to draw it.
 - `marker_to_screen` goes by the marker's position and badge, and not by its id.
-- A fan starts straight up, and goes clockwise, with the points in rising order.
+- A ring or a spiral starts straight up, and goes clockwise, with the points in rising order.
 - A marker of two to eight shown points fans out in a ring, even if it splits further in. The middle
   of each pin is 50 pixels from the middle of the badge. If a pin would then cover another or the
   badge, the fan is a spiral, and never a wider ring. Whatever the anchors, a ring's pin may cross
   the edge of another pin, the badge or the screen by half a billionth of a pixel, and no more.
 - A ring is page 0 of one page if all of its pins are wholly on the screen. Otherwise the fan gets
-  the spiral's pages on that screen, from `fan_page` and `go_to`, and `fan_out` still gives the ring.
+  the spiral's pages or rows on that screen, from `fan_page` and `go_to`, and `fan_out` still gives the ring.
 - Any marker can be fanned, even one that's off the screen. A fan may cover other markers.
 - Unless it's a ring, a page's places are those of the spiral's first 10,000 where a pin lies wholly
   on the screen, in order. Any pin may touch the edge. Every page uses the same places, and the points
   fill them in rising order, so every page but the last is full, and none is empty.
+- If the spiral has no such place, and the marker's badge shows, the places are rows: those above the
+  badge, those beside it and those below, each from left to right, up to 10,000. They're spread evenly
+  over the room, at least a twentieth of a pin apart. A marker that's off the screen gets no rows.
+- A pin in a row may just fill its room. Rounding may then take it over the badge's edge, by about
+  1e-12 pixels on a phone, but never over the screen's. So a pin that's exactly as wide or as high as
+  the screen gets no page if no F64 offset puts it there.
 - `fan_page` fails with the first of these that applies: an unknown id, a bad viewport, no room for a
   pin, and a page number that's negative or past the last.
 - A narrowed map has the groups, positions, badges and split zooms that clustering its matches alone

@@ -1,12 +1,13 @@
 # markers
-A Stet package that merges crowded map pins into counted badges at each zoom level. Badges may grow with their counts, and pins that never separate fan out in a ring or a spiral. It works in latitudes and longitudes on the usual Web Mercator map, and leaves the drawing to you.
+A Stet package that merges crowded map pins into counted badges at each zoom level. Badges may grow with their counts, and pins that never separate fan out in a ring, a spiral or rows. It works in latitudes and longitudes on the usual Web Mercator map, and leaves the drawing to you.
 
 Add it to a program with `stet add PATH_TO_THIS_FOLDER local/markers`.
 
 ```stet
 import local/markers { Badge, Levels, Point, Viewport }
 
-// Sizes are in pixels. Include any space that you want between badges.
+// Sizes are in pixels. Include any space that you want between badges, and keep them well under
+// the size of the screen.
 fn measure(count: Int) -> Badge {
   if count == 1 { return Badge { width: 20.0, height: 30.0, anchor_y: 1.0 } }  // A pin on its tip
   Badge { width: 24.0 + 8.0 * F64("{count}".size), height: 28.0 }
@@ -58,7 +59,7 @@ zoom 13.5: 1 at 301, 495: open store 2
 | `to_screen(position, viewport)` | The same for a plain position, in the copy nearest the center. |
 | `points_of(marker.id)` | The indexes of a marker's points. |
 | `fan_out(marker.id)` | A `point_index` and an `offset` for each of those points, in pixels from the marker's position, in a ring or a spiral. It may not fit the screen. |
-| `fan_page(marker.id, viewport, page)` | The `legs` of one page of that fan, counting from 0, and the `page_count`. Offsets are from where `marker_to_screen` draws the marker. A ring that fits the screen is the only page. Otherwise every page uses the same places: those of the spiral's first 10,000 where a pin lies wholly on the screen. It fails with `:no_room` if there are none, and otherwise with `:unknown_page` for a page that the fan doesn't have. |
+| `fan_page(marker.id, viewport, page)` | The `legs` of one page of that fan, counting from 0, and the `page_count`. Offsets are from where `marker_to_screen` draws the marker. A ring that fits the screen is the only page. Otherwise every page uses the same places: those of the spiral's first 10,000 where a pin lies wholly on the screen, or else rows (see below). It fails with `:no_room` if there are none, and otherwise with `:unknown_page` for a page that the fan doesn't have. |
 
 A marker has an `id`, a `position`, a `count`, its measured `badge` and a `kind`. Its id is the same at each level that has the same group, so you can reuse what you drew for it. Bad input fails with a `Problem` that says what's wrong.
 
@@ -69,9 +70,14 @@ A marker of two to eight points fans out in an even ring, with the middle of eac
 
 So that no pin is covered or cut off, a small fan keeps the spiral in two cases:
 - **Its pins would cover each other or the badge in a ring,** as thumbnails of 64 by 64 would. Then it's never a ring, in any call.
-- **Part of the ring would be off the screen.** Then `fan_page` and `go_to` use the spiral's pages for that viewport. `fan_out` knows of no screen, and still gives the ring.
+- **Part of the ring would be off the screen.** Then `fan_page` and `go_to` use the spiral's pages for that viewport, or rows. `fan_out` knows of no screen, and still gives the ring.
 
 A ring's pins may touch each other, the badge and the screen's edges, wherever they're anchored. Crossing an edge by less than a billionth of a pixel may count as touching.
+
+## Large badges
+The spiral starts outside the circle round a badge, so a large badge or a small screen can leave it no place. If the badge shows, `fan_page` and `go_to` then stand the pins in rows, in at most 10,000 places above, beside and below the badge. So a marker that shows has a page whenever a pin can lie wholly on the screen without covering its badge. Touching is allowed.
+
+**Cap your badges' size,** since one can still leave no room, and its points are then out of reach. With squares of 20 × √count pixels, that happens at 1,090 points on a phone of 390 by 700. Use something like `min(20.0 * F64(count).sqrt(), 120.0)`, which leaves room for a pin beside the badge on your smallest screen.
 
 ## Showing a search
 With two more stores in that list, 3 in London at 51.5074, -0.1278 and 4 in Paris at 48.8584, 2.2945:
@@ -140,7 +146,7 @@ Fans:
 - A fan has one leg for each of its marker's points, and no others.
 - If a fan has any page, each of its points is on exactly one page, once. Every page but the last is full, and none is empty.
 - Each pin of a page, at the size that `measure` gives for 1, is wholly on the screen. In a ring, that's to within a billionth of a pixel.
-- A single pin, or a group of more than eight, gets the spiral and never a ring, whole or in pages.
+- A single pin, or a group of more than eight, gets the spiral and never a ring, whole or in pages. Its pages only use rows if the spiral has no place on the screen.
 - A ring that fits the screen is page 0 of one page, with the legs that `fan_out` gives.
 
 Searches:
@@ -156,7 +162,7 @@ These parts are only tested:
 - **That you get an answer.** The rules are about calls that succeed. A `cluster`, `narrow` or `frame` that refused good input would meet them. So would a `fan_page` or `go_to` that never found room, and a very large badge or a small screen really can leave none.
 - **Which markers merge, and where a group sits.** One marker for everything would meet the rules.
 - **The geometry.** The proofs use the package's own conversions between degrees, pixels and its grid, which is 2^48 units across the world. They also use its own tests for "overlaps", "shows" and "wholly on the screen", so a mistake in those could get past them. For `frame` and `go_to`, that includes judging a badge where `marker_to_screen` draws it. One part is proved: on the grid, the test for overlap never misses one.
-- **Where a fan's pins go.** That covers the shapes of the ring and the spiral, which small fans are rings, that a page uses the places of `fan_out`'s spiral, and that no pin covers another or the badge.
+- **Where a fan's pins go.** That covers the shapes of the ring, the spiral and the rows, which small fans are rings, that a page uses the places of `fan_out`'s spiral, and that no pin covers another or the badge.
 - **Where the map moves to:** a frame's center, and the zoom and center that `go_to` picks.
 
 The proofs also rest on these:
@@ -171,9 +177,10 @@ These are tried on examples and on generated maps, with badges that grow, shrink
 - Markers only merge if their badges collide, and the closest two merge first.
 - A group sits at the center of its points. Points on one spot are always together, and the order of the points doesn't change the groups.
 - A group keeps its id at each level that has it, and each count is measured once.
-- A fan's pins cover neither each other nor the group's badge, whole or in pages. That's to within rounding: a ring's may cross by a billionth of a pixel, and pins some 10^16 times smaller than the badge can get the same offset.
+- A fan's pins cover neither each other nor the group's badge, whole or in pages. That's to within rounding: a ring's may cross by a billionth of a pixel, one that just fills a row's room by about a trillionth, and pins some 10^16 times smaller than the badge can get the same offset.
 - Two to eight points make a ring unless it would cover a pin or the badge, whatever the anchors. Its pins are evenly spaced and 50 pixels out, to a billionth of a pixel, and go clockwise from the top.
 - Apart from a ring that fits the screen, a fan's pages use each of the spiral's first 10,000 places that fits, in order, and the points fill them in rising order.
+- A marker that shows has a page just when a pin fits on the screen clear of its badge, even if it only just fits, and whatever the anchors.
 - A narrowed map has the groups, positions, badges and split zooms of its matches clustered alone. No group's id is a point's index, and a hidden point's index is refused as an id.
 - A frame is centered on the smallest rectangle, with ties going to the first west edge. If no level fits, it's centered on a lone badge that does, or else is at the lowest level.
 - `go_to` picks the zoom and center that its row above says, and only finds no room if there's none there.

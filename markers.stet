@@ -16,6 +16,7 @@ import ./core/badges { InvalidBadge }
 import ./core/pyramid { Pyramid }
 import ./core/rect { Rect }
 import ./core/ring
+import ./core/rows
 import ./core/spiral
 import ./core/view
 import ./core/world { Spot }
@@ -305,7 +306,8 @@ pub fn Clusters.fan_out(self, id: Int) -> List<Leg> fails Problem {
 // One page of a fan, counting from 0, with each pin wholly on the screen. The offsets are from
 // where `marker_to_screen` draws the marker. A ring that fits the screen is the only page.
 // Otherwise every page has the same places, which are those that fit among the spiral's first
-// 10,000, and the points fill them in rising order.
+// 10,000, and the points fill them in rising order. If none fits, and the marker's badge shows, the
+// places are rows in the room that it leaves.
 pub fn Clusters.fan_page(self, id: Int, viewport: Viewport, page: Int) -> FanPage fails Problem {
   spec room = @places(id, viewport).size
 
@@ -343,11 +345,21 @@ pub fn Clusters.fan_page(self, id: Int, viewport: Viewport, page: Int) -> FanPag
 }
 
 fn Clusters.fan_places(self, marker: Marker, viewport: Viewport) -> List<Offset> fails Problem {
-  proved require not @pyramid.forest.groups.is_empty()
+  proved require @pyramid.has(marker.id)
 
   hub = @marker_to_screen(marker, viewport)
-  ring.offsets_on_screen(marker.count, @pin_badge(), marker.badge, hub, viewport)
-    else spiral.offsets_on_screen(@pin_badge(), marker.badge, hub, viewport)
+  (pin, badge) = (@pin_badge(), marker.badge)
+  places = ring.offsets_on_screen(marker.count, pin, badge, hub, viewport)
+    else spiral.offsets_on_screen(pin, badge, hub, viewport)
+
+  tile_size = @pyramid.levels.tile_size
+  covered =
+    @pyramid.forest.groups[marker.id].footprint(world.units_per_pixel(viewport.zoom, tile_size))
+  if places.is_empty() and covered.touches(view.viewport_area(viewport, tile_size)) {
+    return rows.offsets_on_screen(pin, badge, hub, viewport)
+  }
+
+  places
 }
 
 // Every pin has the same badge, and the first group is a pin.
@@ -457,8 +469,15 @@ spec fn Clusters.footprint(self, marker: Marker, zoom: F64) -> Rect {
 spec fn Clusters.places(self, id: Int, viewport: Viewport) -> [Offset] {
   if @pyramid.has(id) and @marker_to_screen(@marker(id), viewport) returns hub {
     (pin, badge) = (@pin_badge(), @marker(id).badge)
-    ring.offsets_on_screen(@members(id).size, pin, badge, hub, viewport)
-      else spiral.offsets_on_screen(pin, badge, hub, viewport)
+    wound = spiral.offsets_on_screen(pin, badge, hub, viewport)
+    screen = view.viewport_area(viewport, @pyramid.levels.tile_size)
+    if ring.offsets_on_screen(@members(id).size, pin, badge, hub, viewport) is some(placed) {
+      placed
+    } else if wound.is_empty() and @footprint(@marker(id), viewport.zoom).touches(screen) {
+      rows.offsets_on_screen(pin, badge, hub, viewport)
+    } else {
+      wound
+    }
   } else {
     []
   }
@@ -555,14 +574,16 @@ pub proof fn Clusters.pages_have_each_point_once(self, id: Int, viewport: Viewpo
   @pages_fill_in_order(id, viewport, page_count)
 }
 
-// The pages of a single pin, or of more than eight, only ever use the spiral's places.
+// The pages of a single pin, or of more than eight, use the spiral's places, or rows if it has
+// none.
 pub proof fn Clusters.other_fans_keep_the_spiral(self, id: Int, viewport: Viewport, page: Int) {
   require @fan_page(id, viewport, page) returns _, not 2 <= @members(id).size <= 8
 
   spec hub = @marker_to_screen(@marker(id), viewport)
   spec places = spiral.offsets_on_screen(@pin_badge(), @marker(id).badge, hub, viewport)
+  spec in_rows = rows.offsets_on_screen(@pin_badge(), @marker(id).badge, hub, viewport)
 
-  claim identical(@places(id, viewport), places)
+  claim identical(@places(id, viewport), if places.is_empty() { in_rows } else { places })
 }
 
 // A ring whose pins are all on the screen is page 0 of one page, with the legs of `fan_out`.

@@ -23,9 +23,14 @@ pub fn is_valid_size(width: F64, height: F64) -> Bool {
 
 // Whether a badge that's anchored at x, y lies wholly on the screen. It may touch an edge.
 pub fn Viewport.holds(self, badge: Badge, x: F64, y: F64) -> Bool {
-  left = x - badge.width * badge.anchor_x
-  top = y - badge.height * badge.anchor_y
-  0.0 <= left and left + badge.width <= @width and 0.0 <= top and top + badge.height <= @height
+  is_between_edges(x, badge.width, badge.anchor_x, @width)
+    and is_between_edges(y, badge.height, badge.anchor_y, @height)
+}
+
+// The same in just one direction.
+pub fn is_between_edges(at: F64, size: F64, anchor: F64, screen_size: F64) -> Bool {
+  start = at - size * anchor
+  0.0 <= start and start + size <= screen_size
 }
 
 // How far a badge that's anchored at x, y sticks out of the screen. It's 0 if it touches an edge.

@@ -1,4 +1,5 @@
 import markers { Badge, Clusters, FanPage, Levels, Marker, Offset, Point, Problem, Viewport }
+import /core/rows
 import /core/spiral
 import ./scenes { Area, Scene, Sheet }
 
@@ -94,7 +95,12 @@ test "a pin may touch the screen's edge" {
   snug = Viewport { ..phone, width: 30.0, height: 140.0 }
   expect pile.page(snug, 0).page_count == 3
   expect pile.page(Viewport { ..snug, width: 29.999 }, 0) fails :no_room
-  expect pile.page(Viewport { ..snug, height: 139.999 }, 0) fails :no_room
+
+  // Any shorter, the spiral has no place, and the pins stand in a row above and a row below.
+  in_rows = pile.page(Viewport { ..snug, height: 139.999 }, 0)
+  expect in_rows.legs.map(leg => tenths(leg.offset)) == ["0.0, -45.0", "0.0, 45.0"]
+  expect pile.page(Viewport { ..snug, height: 120.0 }, 0).page_count == 2
+  expect pile.page(Viewport { ..snug, height: 119.999 }, 0) fails :no_room
 }
 
 test "a page takes the ids that fan_out does, and checks its id first" {
@@ -119,7 +125,8 @@ fn that_fit(places: [Offset], pin: Badge, hub: Offset, viewport: Viewport) -> Li
   })
 }
 
-// A ring's places if they all fit, and otherwise those that fit of the spiral's first 10,000.
+// A ring's places if they all fit, and otherwise those that fit of the spiral's first 10,000. If
+// there are none, a marker that shows gets rows.
 fn places_for(clusters: Clusters, marker: Marker, pin: Badge, viewport: Viewport) -> List<Offset> {
   hub = clusters.marker_to_screen(marker, viewport)
   if scenes.ring(marker.count, pin, marker.badge) is some(ring) {
@@ -128,7 +135,13 @@ fn places_for(clusters: Clusters, marker: Marker, pin: Badge, viewport: Viewport
     if that_fit(whole, pin, hub, viewport).size == marker.count { return whole }
   }
 
-  that_fit(spiral.offsets(10_000, pin, marker.badge), pin, hub, viewport)
+  wound = that_fit(spiral.offsets(10_000, pin, marker.badge), pin, hub, viewport)
+  if not wound.is_empty() or not clusters.markers_in(viewport).has(marker) { return wound }
+
+  in_rows = that_fit(rows.offsets_on_screen(pin, marker.badge, hub, viewport), pin, hub, viewport)
+  has_room = scenes.has_room(pin, scenes.area_at(hub.x, hub.y, marker.badge), viewport)
+  expect in_rows.is_empty() != has_room
+  in_rows
 }
 
 // The marker may be anywhere on the screen, or a little way off it.

@@ -1,6 +1,7 @@
 // Fans whose ring and spiral have no place on the screen.
 
 import markers { Badge, Clusters, Leg, Offset, Point, Viewport }
+import math { tau }
 import /core/spiral
 import ./scenes { Area }
 import ./stores { levels, origin, phone }
@@ -103,8 +104,12 @@ fn Shape.badge(self, scale: F64) -> Badge {
 
 // A view that draws the origin so many pixels right of its center, and below it.
 fn dragged(right: F64, down: F64, width: F64, height: F64) -> Viewport {
-  degrees_per_pixel = 360.0 / 256.0 / 18.0.exp2()
-  center = Point { latitude: down * degrees_per_pixel, longitude: -right * degrees_per_pixel }
+  radians_per_pixel = tau / 256.0 / 18.0.exp2()
+  center = Point {
+    latitude: (down * radians_per_pixel).sinh().atan().to_degrees(),
+    longitude: (-right * radians_per_pixel).to_degrees(),
+  }
+
   Viewport { center, zoom: 18.0, width, height }
 }
 
@@ -120,17 +125,7 @@ test "a marker that shows has pages just when a pin fits on the screen, clear of
   viewport = dragged(F64(shift.0), F64(shift.1), width, height)
   [marker] = clusters.markers_in(viewport) else return
   hub = clusters.marker_to_screen(marker, viewport)
-
-  // A pin that's clear of the badge can slide away from it into one of the screen's corners.
-  corners = [0.0, width - pin.width].flat_map(left => {
-    [0.0, height - pin.height].map(top => Area { left, top, width: pin.width, height: pin.height })
-  })
-
-  has_room = pin.width <= width
-    and pin.height <= height
-    and corners.any(corner => corner.gap_to(scenes.area_at(hub.x, hub.y, badge)) >= 0.0)
-
-  if has_room {
+  if scenes.has_room(pin, scenes.area_at(hub.x, hub.y, badge), viewport) {
     expect_reachable(clusters, viewport, pin, 0.0)
   } else {
     expect pages(clusters, viewport) fails :no_room
@@ -184,4 +179,32 @@ test "a pin may just fill the room on any side, whatever the anchors" (
       expect pages(clusters, viewport) fails :no_room
     }
   }
+}
+
+test "a pin may be just as wide and as high as the room beside the badge" (pin_shape: Shape) {
+  pin = pin_shape.badge(0.7)
+  clusters = pile_of(40, pin, Badge { width: 1000.0, height: 1000.0, anchor_x: 1.0 })
+  expect_reachable(clusters, dragged(0.0, 0.0, 2.0 * pin.width, pin.height), pin, 1e-11)
+}
+
+test "a marker whose badge is off the screen gets no rows, unless it touches the edge" {
+  // The spiral starts 5,000 pixels out.
+  clusters = pile_of(40, by_area(1), Badge { width: 100.0, height: 10_000.0 })
+  expect_reachable(clusters, dragged(245.0, 0.0, 390.0, 700.0), by_area(1), 0.0)
+  expect pages(clusters, dragged(245.001, 0.0, 390.0, 700.0)) fails :no_room
+}
+
+test "rows go down the screen, each from left to right, in at most 10,000 places" {
+  pin = Badge { width: 0.1, height: 20.0 }
+  clusters = pile_of(10_001, pin, Badge { width: 300.0, height: 1e6, anchor_y: 1.0 })
+  all = pages(clusters, zoomed_in)
+  expect all.map(legs => legs.size) == [10_000, 1]
+  expect all[0].map(leg => (leg.offset.y, leg.offset.x)).is_sorted()
+}
+
+test "rows are finite and apart, however large the badge or small the pins" {
+  side = each(5e-324, 1e-9, 20.0)
+  pin = Badge { width: side, height: side }
+  clusters = pile_of(40, pin, Badge { width: 1e300, height: 1e300, anchor_y: 1.0 })
+  expect_reachable(clusters, zoomed_in, pin, 0.0)
 }

@@ -140,6 +140,18 @@ pub fn are_near(a: [Offset], b: [Offset]) -> Bool {
   a.size == b.size and every at in 0..a.size { (a[at].x - b[at].x).hypot(a[at].y - b[at].y) < 1e-9 }
 }
 
+// A pin that's on the screen and clear of a badge can slide away from it into one of the corners.
+pub fn has_room(pin: Badge, badge: Area, viewport: Viewport) -> Bool {
+  Badge { width, height, .. } = pin
+  corners = [0.0, viewport.width - width].flat_map(left => {
+    [0.0, viewport.height - height].map(top => Area { left, top, width, height })
+  })
+
+  width <= viewport.width
+    and height <= viewport.height
+    and corners.any(corner => corner.gap_to(badge) >= 0.0)
+}
+
 // The space between two areas on a screen. It's negative if they overlap.
 pub fn Area.gap_to(self, other: Area) -> F64 {
   across = max(@left - other.left - other.width, other.left - @left - @width)
