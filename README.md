@@ -61,7 +61,7 @@ zoom 13.5: 1 at 301, 495: open store 2
 | `fan_out(marker.id)` | A `point_index` and an `offset` for each of those points, in pixels from the marker's position, in a ring or a spiral. It may not fit the screen. |
 | `fan_page(marker.id, viewport, page)` | The `legs` of one page of that fan, counting from 0, and the `page_count`. Offsets are from where `marker_to_screen` draws the marker. A ring that fits the screen is the only page. Otherwise every page uses the same places: those of the spiral's first 10,000 where a pin lies wholly on the screen, or else rows (see below). It fails with `:no_room` if there are none, and otherwise with `:unknown_page` for a page that the fan doesn't have. |
 
-A marker has an `id`, a `position`, a `count`, its measured `badge` and a `kind`. Its id is the same at each level that has the same group, so you can reuse what you drew for it. Bad input fails with a `Problem` that says what's wrong.
+A marker has an `id`, a `position`, a `count`, its measured `badge` and a `kind`. Its id is the same at each level that has the same group, so you can reuse what you drew for it. But **a group's id only holds for the map that gave it.** On another map, such as one that `narrow` gives, the same id may silently mean other points, so drop what you kept for groups when you change maps. A pin's id is always its point's index. Bad input fails with a `Problem` that says what's wrong.
 
 The map ends at about 85.05 degrees north and south, and a point beyond that is drawn on its edge. A view's center or bounds may go on past the edge, as far as 90. So a view that's centered on such a point's own latitude may not show it, and `go_to` gives one that does.
 

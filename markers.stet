@@ -47,7 +47,8 @@ pub type Levels = pyramid.Levels
 
 // A point or a group of points to draw.
 pub data Marker {
-  // This stays the same at every level that has the same group. A pin's is its point's index.
+  // This stays the same at every level that has the same group, but a group's only holds for the
+  // map that gave it. A pin's is its point's index.
   id: Int,
   // A pin's own point, or the center of a group's points.
   position: Point,
