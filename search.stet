@@ -144,7 +144,8 @@ pub fn Clusters.go_to(self, index: Int, viewport: Viewport) -> Destination fails
     return Destination { viewport, marker, page: none }
   }
 
-  centered = Viewport { ..viewport, center: world.on_map(marker.position), zoom }
+  center = world.on_map(marker.position, @pyramid.forest.groups[marker.id].spot)
+  centered = Viewport { ..viewport, center, zoom }
   if marker.kind is :pin {
     whole = if @is_drawn_whole(marker, centered) {
       centered

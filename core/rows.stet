@@ -51,6 +51,12 @@ pub fn offsets_on_screen(
 }
 
 fn add_rows(edit placed: List<Offset>, xs: [F64], ys: [F64]) {
+  claim placed.size <= max((old placed).size, place_limit)
+  claim every offset in placed {
+    (any earlier in old placed { identical(offset, earlier) })
+      or ((any x in xs { identical(offset.x, x) }) and (any y in ys { identical(offset.y, y) }))
+  }
+
   for y in ys {
     for x in xs {
       if placed.size >= place_limit { return }
@@ -64,6 +70,8 @@ data Axis { screen: F64, hub_at: F64, pin_size: F64, pin_anchor: F64 }
 
 // The offsets of pins that are spread evenly over as much of a stretch as is on the screen.
 fn Axis.spread(self, from: F64, to: F64) -> List<F64> {
+  claim every offset in result { @holds(offset) }
+
   start = max(from, 0.0)
   length = min(to, @screen) - start
   if length < @pin_size - @rounding() { return [] }
@@ -84,6 +92,8 @@ fn Axis.spread(self, from: F64, to: F64) -> List<F64> {
 // Rounding can push a pin that just fills its room over the screen's edge. This nudges it back, so
 // that its anchor doesn't decide whether there's a page.
 fn Axis.onto_screen(self, offset: F64) -> F64? {
+  claim if result is some(found) { @holds(found) }
+
   nearby = [
     offset,
     offset.nextafter(F64.infinity()),

@@ -35,6 +35,8 @@ pub fn is_between_edges(at: F64, size: F64, anchor: F64, screen_size: F64) -> Bo
 
 // How far a badge that's anchored at x, y sticks out of the screen. It's 0 if it touches an edge.
 pub fn overhang(badge: Badge, x: F64, y: F64, viewport: Viewport) -> F64 {
+  claim if viewport.is_valid() and viewport.holds(badge, x, y) { result <= 0.0 }
+
   left = x - badge.width * badge.anchor_x
   top = y - badge.height * badge.anchor_y
   across = max(-left, left + badge.width - viewport.width)

@@ -54,14 +54,9 @@ pub fn project(point: Point) -> Spot {
   Spot { x, y: y.clamp(0, size - 1) }
 }
 
-// The center for a view of a point, which is the point itself unless that goes on the map's edge.
-// allow(slow-guard): the only loop in its `require` is the one inside a float's `%`.
-pub fn on_map(point: Point) -> Point {
-  require point.is_valid()
-
-  spot = project(point)
-  if locate(point).y == spot.y { return point }
-  Point { ..point, latitude: unproject(spot).latitude }
+// The center for a view of a point that has this spot. A point on the edge may belong beyond it.
+pub fn on_map(point: Point, spot: Spot) -> Point {
+  if 0 < spot.y < size - 1 { point } else { Point { ..point, latitude: unproject(spot).latitude } }
 }
 
 pub spec fn projects_to(point: Point, spot: Spot) -> Bool {
