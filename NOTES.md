@@ -1,7 +1,12 @@
 # Notes
 
 ## Open questions
-None.
+- May a pin in a row cross the screen's edge by rounding, as one in a ring may? It matters for a pin
+  that's exactly as wide or as high as the screen. With the marker off center and an anchor such as
+  0.9, there may be no F64 offset that puts it wholly on the screen. For now rule 10 wins over rule 9,
+  and that fan has no page.
+- Is a thousandth of a pixel meant to hold at zoom 30 with tiles of 512? A view's center is on the
+  grid, so there a badge may need two thousandths to spare, and more with larger tiles.
 
 ## Rules that must always hold
 On a narrowed map, these are about the points that it shows. In a ring, crossing an edge by less than
@@ -72,10 +77,9 @@ a billionth of a pixel may count as touching it.
   fill them in rising order, so every page but the last is full, and none is empty.
 - If the spiral has no such place, and the marker's badge shows, the places are rows: those above the
   badge, those beside it and those below, each from left to right, up to 10,000. They're spread evenly
-  over the room, at least a twentieth of a pin apart. A marker that's off the screen gets no rows.
+  over the room. A marker that's off the screen gets no rows.
 - A pin in a row may just fill its room. Rounding may then take it over the badge's edge, by about
-  1e-12 pixels on a phone, but never over the screen's. So a pin that's exactly as wide or as high as
-  the screen gets no page if no F64 offset puts it there.
+  1e-12 pixels on a phone, but never over the screen's.
 - `fan_page` fails with the first of these that applies: an unknown id, a bad viewport, no room for a
   pin, and a page number that's negative or past the last.
 - A narrowed map has the groups, positions, badges and split zooms that clustering its matches alone
@@ -87,9 +91,9 @@ a billionth of a pixel may count as touching it.
   third of a micrometer, count as equal.
 - A frame only moves to the middle of a lone badge, a pin's or a group's, if no level fits from the
   middle of the rectangle.
-- A view that's centered on the middle of a badge is off by up to half a unit of the grid, which is
-  0.0005 pixels at zoom 30 with tiles of 256. A badge with less room than that on each side may be
-  refused. So may one whose middle is past a pole, or over half the world east or west of its point.
+- Centering on a badge's middle may still cut it off if it's within a thousandth of a pixel of the
+  screen's width or height. So it may if it's larger than the world, and its middle is at a pole, or
+  over half the world east or west of its point, where another copy of it is drawn.
 - A frame's center has a longitude from -180 to 180. `frame` checks the screen's size before it
   checks for an empty map.
 - For `frame` and `go_to`, a badge is wholly on the screen if it is so where `marker_to_screen`

@@ -77,7 +77,7 @@ A ring's pins may touch each other, the badge and the screen's edges, wherever t
 ## Large badges
 The spiral starts outside the circle round a badge, so a large badge or a small screen can leave it no place. If the badge shows, `fan_page` and `go_to` then stand the pins in rows, in at most 10,000 places above, beside and below the badge. So a marker that shows has a page whenever a pin can lie wholly on the screen without covering its badge. Touching is allowed.
 
-**Cap your badges' size,** since one can still leave no room, and its points are then out of reach. With squares of 20 × √count pixels, that happens at 1,090 points on a phone of 390 by 700. Use something like `min(20.0 * F64(count).sqrt(), 120.0)`, which leaves room for a pin beside the badge on your smallest screen.
+**Cap your badges' size,** since one can still leave no room, and its points are then out of reach. With squares of 20 × √count pixels, that happens at 1,090 points on a phone of 390 by 700. Choose a cap that leaves room for a pin beside the badge on your smallest screen, as in `min(20.0 * F64(count).sqrt(), 120.0)`.
 
 ## Showing a search
 With two more stores in that list, 3 in London at 51.5074, -0.1278 and 4 in Paris at 48.8584, 2.2945:
@@ -153,7 +153,7 @@ Searches:
 - A narrowed map has the same levels, and shows just the points that you listed, under their original indexes.
 - `marker_of` gives the level's marker that holds the point. It fails only for an unknown index or a hidden point, and says which.
 - If a frame says that everything fits, every badge of its level is wholly on the screen, and each higher level would cut one off. If it says otherwise, each level would cut one off. Both are about views from the frame's center.
-- `go_to` keeps the screen's size, never zooms out, and gives the point's marker at the new zoom. The point's own pin is wholly on the screen, alone or on the page given.
+- `go_to` keeps the screen's size, never zooms out, and gives the point's marker at the new zoom. The point's own pin is wholly on the screen, alone or on the page given, with the same billionth for a ring.
 
 No call panics or runs forever, whatever its input, unless your `measure` does or memory runs out.
 
@@ -180,10 +180,10 @@ These are tried on examples and on generated maps, with badges that grow, shrink
 - A fan's pins cover neither each other nor the group's badge, whole or in pages. That's to within rounding: a ring's may cross by a billionth of a pixel, one that just fills a row's room by about a trillionth, and pins some 10^16 times smaller than the badge can get the same offset.
 - Two to eight points make a ring unless it would cover a pin or the badge, whatever the anchors. Its pins are evenly spaced and 50 pixels out, to a billionth of a pixel, and go clockwise from the top.
 - Apart from a ring that fits the screen, a fan's pages use each of the spiral's first 10,000 places that fits, in order, and the points fill them in rising order.
-- A marker that shows has a page just when a pin fits on the screen clear of its badge, even if it only just fits, and whatever the anchors.
+- A marker that shows has a page just when a pin fits on the screen clear of its badge, even if it only just fits, and whatever the anchors. The exception is a pin that's exactly as wide or as high as the screen, which rounding can leave with no page when the marker is off center.
 - A narrowed map has the groups, positions, badges and split zooms of its matches clustered alone. No group's id is a point's index, and a hidden point's index is refused as an id.
 - A frame is centered on the smallest rectangle, with ties going to the first west edge. If no level fits, it's centered on a lone badge that does, or else is at the lowest level.
-- `go_to` picks the zoom and center that its row above says, and only finds no room if there's none there.
+- `go_to` picks the zoom and center that its row above says, and only finds no room if there's none there. It shows any single pin that's a thousandth of a pixel smaller than the screen, tried up to 230 by 510 pixels with tiles of 256.
 - `marker_of` stays quick with 50,000 points on one spot.
 - Good input is accepted and bad input is refused, on both sides of each limit.
 - Another program can add the package with no warning of panics or endless loops, and can release with a `measure` that has effects. That takes about two minutes, so the gate leaves it out: run `sh slow/import.sh` from this folder.
