@@ -1,13 +1,5 @@
 # Notes
 
-## Open questions
-- May a pin in a row cross the screen's edge by rounding, as one in a ring may? It matters for a pin
-  that's exactly as wide or as high as the screen. With the marker off center and an anchor such as
-  0.9, there may be no F64 offset that puts it wholly on the screen. For now rule 10 wins over rule 9,
-  and that fan has no page.
-- Is a thousandth of a pixel meant to hold at zoom 30 with tiles of 512? A view's center is on the
-  grid, so there a badge may need two thousandths to spare, and more with larger tiles.
-
 ## Rules that must always hold
 On a narrowed map, these are about the points that it shows. In a ring, crossing an edge by less than
 a billionth of a pixel may count as touching it.
@@ -22,7 +14,8 @@ a billionth of a pixel may count as touching it.
 8. A marker that a viewport lists is drawn where it really is, in a copy of the world where its badge
    shows.
 9. Each of a marker's points is on exactly one page of its fan, once. If a marker's badge shows, and
-   a pin can lie wholly on the screen without covering it, the fan has a page.
+   a pin can lie wholly on the screen without covering it, the fan has a page, within README.md's
+   limit on rounding in rows.
 10. Each pin of a page is wholly on the screen, and covers neither another of its pins nor the
     marker's badge.
 11. A narrowed map has each match once at every level, under its original index, and never a hidden

@@ -121,6 +121,10 @@ fan out [0, 1], page 1 of 1
 | `marker_of(index, zoom)` | The marker that holds a point, as `markers_at(zoom)` lists it. It fails with `:unknown_point`, or with `:hidden_point` if the map was narrowed to others. |
 | `go_to(index, viewport)` | A `viewport` of the same size that shows the point's own pin, the point's `marker` there and, if that's a group, the `page` to pass to `fan_page`. It zooms in to the lowest level at which the point is a single pin, or to `max_zoom` if it never is, and never zooms out. It centers on the marker, unless the zoom stays and the point is a single pin that's wholly on the screen. If a single pin would be cut off with its point at the center, it centers on the pin's middle. It fails as `marker_of` does, then for a bad viewport, and then with `:no_room_for_pin`. |
 
+## Limits
+- A pin in a row never crosses the screen's edge, even by rounding. That can leave a pin of exactly the screen's width or height with no page.
+- Centering a badge needs a thousandth of a pixel to spare on the screen, and it may need more at zoom 30 with large tiles.
+
 ## Demo and speed
 demo/main.stet is a store finder with 50,000 stores, which prints six of its screens as a picture. The last two are a search. bench/main.stet times the package. On a small Linux machine, 50,000 points over 21 levels took about a second and 120 MB to cluster, and a phone's viewport then took about 10 microseconds. Narrowing takes about as long as clustering the matches, plus up to 15 milliseconds. `marker_of` took about a microsecond, and `frame` and `go_to` under 10 milliseconds.
 
@@ -180,7 +184,7 @@ These are tried on examples and on generated maps, with badges that grow, shrink
 - A fan's pins cover neither each other nor the group's badge, whole or in pages. That's to within rounding: a ring's may cross by a billionth of a pixel, one that just fills a row's room by about a trillionth, and pins some 10^16 times smaller than the badge can get the same offset.
 - Two to eight points make a ring unless it would cover a pin or the badge, whatever the anchors. Its pins are evenly spaced and 50 pixels out, to a billionth of a pixel, and go clockwise from the top.
 - Apart from a ring that fits the screen, a fan's pages use each of the spiral's first 10,000 places that fits, in order, and the points fill them in rising order.
-- A marker that shows has a page just when a pin fits on the screen clear of its badge, even if it only just fits, and whatever the anchors. The exception is a pin that's exactly as wide or as high as the screen, which rounding can leave with no page when the marker is off center.
+- A marker that shows has a page just when a pin fits on the screen clear of its badge, even if it only just fits, and whatever the anchors. The exception is under Limits.
 - A narrowed map has the groups, positions, badges and split zooms of its matches clustered alone. No group's id is a point's index, and a hidden point's index is refused as an id.
 - A frame is centered on the smallest rectangle, with ties going to the first west edge. If no level fits, it's centered on a lone badge that does, or else is at the lowest level.
 - `go_to` picks the zoom and center that its row above says, and only finds no room if there's none there. It shows any single pin that's a thousandth of a pixel smaller than the screen, tried up to 230 by 510 pixels with tiles of 256.
