@@ -1,8 +1,6 @@
-fn square(_count: Int) -> Badge { Badge { width: 32.0, height: 32.0 } }
+import ./tests/stores { on_equator }
 
-fn on_equator(longitudes: [F64]) -> List<Point> {
-  longitudes.map(longitude => Point { latitude: 0.0, longitude })
-}
+fn square(_count: Int) -> Badge { Badge { width: 32.0, height: 32.0 } }
 
 fn Clusters.summary(self, zoom: Int) -> List<(List<Int>, Kind)> {
   @markers_at(zoom).map(marker => (@points_of(marker.id), marker.kind))

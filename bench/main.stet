@@ -36,8 +36,8 @@ fn time(layout: Layout, size: Size) {
   var shown = 0
   for index in 0..view_count {
     zoom = F64(index % (levels.max_zoom + 1))
-    phone = Viewport { center: points[index % size], zoom, width: 400.0, height: 800.0 }
-    shown += clusters.markers_in(phone).size
+    viewport = Viewport { center: points[index % size], zoom, width: 400.0, height: 800.0 }
+    shown += clusters.markers_in(viewport).size
   }
 
   per_view = (Clock.monotonic() - built) / view_count

@@ -1,17 +1,9 @@
-// Which copy of the world a marker is drawn in.
+// Which copy of the world a marker is drawn in. At zoom 1, the world is 512 pixels wide.
 
 import markers { Badge, Clusters, Levels, Offset, Point, Viewport }
 import ./scenes { Area, Scene, Sheet }
-
-const origin = Point { latitude: 0.0, longitude: 0.0 }
-const flag = Badge { width: 100.0, height: 30.0, anchor_x: 0.0 }
-
-// The world is 512 pixels wide at this zoom.
-const narrow = Viewport { center: origin, zoom: 1.0, width: 400.0, height: 800.0 }
-
-fn one_store(store: Point, badge: Badge) -> Clusters {
-  markers.cluster([store], Levels { max_zoom: 18 }, _ => badge)
-}
+import ./screens { origin, window_at }
+import ./stores { flag, one_store }
 
 fn drawn_at(store: Point, badge: Badge, viewport: Viewport) -> Offset {
   clusters = one_store(store, badge)
@@ -24,34 +16,36 @@ test "a flag that only shows in the further copy of the world is drawn there" {
 
   store = Point { ..origin, longitude }
   clusters = one_store(store, Badge { ..flag, anchor_x })
-  at = clusters.marker_to_screen(clusters.markers_in(narrow)[0], narrow)
+  at = clusters.marker_to_screen(clusters.markers_in(window_at(1.0))[0], window_at(1.0))
   expect at.x.to_fixed(1) == x
   expect at.y == 400.0
-  expect clusters.to_screen(store, narrow).x.to_fixed(1) == plain_x
+  expect clusters.to_screen(store, window_at(1.0)).x.to_fixed(1) == plain_x
 }
 
 test "of two copies that show, the one whose position is nearer the center is drawn" {
-  at = drawn_at(Point { ..origin, longitude: 175.0 }, flag, Viewport { ..narrow, width: 600.0 })
+  wide = Viewport { ..window_at(1.0), width: 600.0 }
+  at = drawn_at(Point { ..origin, longitude: 175.0 }, flag, wide)
   expect at.x.to_fixed(1) == "548.9" and at.y == 400.0
 }
 
 test "a tie goes to the western copy, unless only the eastern one shows" {
   store = Point { ..origin, longitude: each(180.0, -180.0) }
   points_west = Badge { ..flag, anchor_x: 1.0 }
-  expect drawn_at(store, each(flag, points_west), Viewport { ..narrow, width: 600.0 }).x == 44.0
-  expect drawn_at(store, points_west, narrow).x == 456.0
+  expect drawn_at(store, each(flag, points_west), Viewport { ..window_at(1.0), width: 600.0 }).x
+    == 44.0
+  expect drawn_at(store, points_west, window_at(1.0)).x == 456.0
 }
 
 test "a copy that only touches the screen's edge counts as showing" {
   store = Point { ..origin, longitude: 157.5 }
-  expect drawn_at(store, Badge { ..flag, width: 88.0 }, narrow).x == -88.0
-  expect drawn_at(store, flag, Viewport { ..narrow, width: 448.0 }).x == 448.0
+  expect drawn_at(store, Badge { ..flag, width: 88.0 }, window_at(1.0)).x == -88.0
+  expect drawn_at(store, flag, Viewport { ..window_at(1.0), width: 448.0 }).x == 448.0
 }
 
 test "a badge that shows in no copy goes where its position does" {
   (latitude, width) = each((0.0, 63.0), (60.0, 100.0), (-60.0, 100.0))
   store = Point { latitude, longitude: 175.0 }
-  viewport = Viewport { ..narrow, height: 100.0 }
+  viewport = Viewport { ..window_at(1.0), height: 100.0 }
   expect drawn_at(store, Badge { ..flag, width }, viewport).x.to_fixed(1) == "448.9"
 }
 

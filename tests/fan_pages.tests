@@ -2,25 +2,17 @@ import markers { Badge, Clusters, FanPage, Levels, Marker, Offset, Point, Proble
 import /core/rows
 import /core/spiral
 import ./scenes { Area, Scene, Sheet }
-
-const origin = Point { latitude: 0.0, longitude: 0.0 }
-const phone = Viewport { center: origin, zoom: 18.0, width: 390.0, height: 700.0 }
+import ./screens { origin, phone_at, window_at }
+import ./stores { flag, measure }
 
 fn thumbnail(_count: Int) -> Badge { Badge { width: 64.0, height: 64.0 } }
-fn flag(_count: Int) -> Badge { Badge { width: 100.0, height: 30.0, anchor_x: 0.0 } }
-
-// This is README.md's `measure`.
-fn pin_or_pill(count: Int) -> Badge {
-  if count == 1 { return Badge { width: 20.0, height: 30.0, anchor_y: 1.0 } }
-  Badge { width: 24.0 + 8.0 * F64("{count}".size), height: 28.0 }
-}
 
 // Points that are all on one spot of the equator, and their marker.
 type Pile { clusters: Clusters, marker: Marker }
 
-fn Pile.new(count: Size, longitude: F64, measure: fn(Int) -> Badge) -> Pile {
+fn Pile.new(count: Size, longitude: F64, badge_for: fn(Int) -> Badge) -> Pile {
   points = List.filled(count, Point { ..origin, longitude })
-  clusters = markers.cluster(points, Levels { max_zoom: 18 }, measure)
+  clusters = markers.cluster(points, Levels { max_zoom: 18 }, badge_for)
   marker = clusters.markers_at(18)[0]
   Pile { clusters, marker }
 }
@@ -40,35 +32,35 @@ fn from_to(first: Int, last: Int) -> List<Int> {
 fn tenths(offset: Offset) -> Text { "{offset.x.to_fixed(1)}, {offset.y.to_fixed(1)}" }
 
 test "a fan that fits is one page, with the legs of fan_out" {
-  pile = Pile(10, 0.0, pin_or_pill)
-  expect pile.page(phone, 0)
+  pile = Pile(10, 0.0, measure)
+  expect pile.page(phone_at(18.0), 0)
     == FanPage { legs: pile.clusters.fan_out(pile.marker.id), page_count: 1 }
 }
 
 test "a thousand pins are six pages on a phone" {
-  pile = Pile(1000, 0.0, pin_or_pill)
-  pages = List.filled_by(6, page => pile.page(phone, page))
+  pile = Pile(1000, 0.0, measure)
+  pages = List.filled_by(6, page => pile.page(phone_at(18.0), page))
   expect pages.all(page => page.page_count == 6 and tenths(page.legs[0].offset) == "0.0, -34.3")
   expect points_on(pages[0]) == from_to(0, 173)
   expect points_on(pages[5]) == from_to(870, 999)
   for page in [6, -1, Int.max_value(), Int.min_value()] {
-    expect pile.page(phone, page) fails :unknown_page(page)
+    expect pile.page(phone_at(18.0), page) fails :unknown_page(page)
   }
 }
 
 test "a hundred thumbnails are five full pages, and no sixth" {
   pile = Pile(100, 0.0, thumbnail)
   for page in 0..5 {
-    expect pile.page(phone, page).page_count == 5
-    expect points_on(pile.page(phone, page)) == from_to(20 * page, 20 * page + 19)
+    expect pile.page(phone_at(18.0), page).page_count == 5
+    expect points_on(pile.page(phone_at(18.0), page)) == from_to(20 * page, 20 * page + 19)
   }
 
-  expect pile.page(phone, 5) fails :unknown_page(5)
+  expect pile.page(phone_at(18.0), 5) fails :unknown_page(5)
 }
 
 test "a fan by the screen's edge skips places, and carries the spiral on past its count" {
   pile = Pile(3, 90.0, thumbnail)
-  viewport = Viewport { ..phone, zoom: 2.0, width: 600.0 }
+  viewport = Viewport { ..phone_at(2.0), width: 600.0 }
   page = pile.page(viewport, 0)
   expect pile.hub(viewport) == Offset { x: 556.0, y: 350.0 }
   expect page.page_count == 1 and points_on(page) == [0, 1, 2]
@@ -76,8 +68,8 @@ test "a fan by the screen's edge skips places, and carries the spiral on past it
 }
 
 test "a fan's hub is in the copy of the world where its marker is drawn" {
-  pile = Pile(3, 175.0, flag)
-  viewport = Viewport { center: origin, zoom: 1.0, width: 400.0, height: 800.0 }
+  pile = Pile(3, 175.0, _ => flag)
+  viewport = window_at(1.0)
   page = pile.page(viewport, 0)
   expect tenths(pile.hub(viewport)) == "-63.1, 400.0"
   expect page.page_count == 1 and points_on(page) == [0, 1, 2]
@@ -85,14 +77,14 @@ test "a fan's hub is in the copy of the world where its marker is drawn" {
 }
 
 test "a screen with no room for a pin fails, whatever the page" {
-  tiny = Viewport { ..phone, width: 100.0, height: 100.0 }
+  tiny = Viewport { ..phone_at(18.0), width: 100.0, height: 100.0 }
   expect Pile(3, 0.0, thumbnail).page(tiny, each(0, 1, -1)) fails :no_room
 }
 
 test "a pin may touch the screen's edge" {
   // The first place is one diagonal up, which is exactly 50 pixels.
   pile = Pile(3, 0.0, _ => Badge { width: 30.0, height: 40.0 })
-  snug = Viewport { ..phone, width: 30.0, height: 140.0 }
+  snug = Viewport { ..phone_at(18.0), width: 30.0, height: 140.0 }
   expect pile.page(snug, 0).page_count == 3
   expect pile.page(Viewport { ..snug, width: 29.999 }, 0) fails :no_room
 
@@ -106,10 +98,10 @@ test "a pin may touch the screen's edge" {
 test "a page takes the ids that fan_out does, and checks its id first" {
   clusters = Pile(3, 0.0, thumbnail).clusters
   for id in 0..5 {
-    expect clusters.fan_page(id, phone, 0).legs == clusters.fan_out(id)
+    expect clusters.fan_page(id, phone_at(18.0), 0).legs == clusters.fan_out(id)
   }
 
-  viewport = Viewport { ..phone, width: each(390.0, 0.0, -1.0) }
+  viewport = Viewport { ..phone_at(18.0), width: each(390.0, 0.0, -1.0) }
   expect clusters.fan_page(-1, viewport, 0) fails :unknown_marker(-1)
   expect clusters.fan_page(5, viewport, -1) fails :unknown_marker(5)
 }

@@ -1,17 +1,10 @@
 import markers { Badge, Clusters, Frame, Levels, Point, Problem, Viewport }
 import ./scenes { Scene, Sheet }
-import ./stores { full_map, is_near, matches, measure, origin }
+import ./screens { origin, phone_at }
+import ./stores { full_map, is_near, matches, measure, on_equator }
 
-fn map_of(places: [(F64, F64)], levels: Levels = stores.levels) -> Clusters {
-  markers.cluster(
-    places.map(((latitude, longitude)) => Point { latitude, longitude }),
-    levels,
-    measure,
-  )
-}
-
-fn on_equator(longitudes: [F64]) -> Clusters {
-  map_of(longitudes.map(longitude => (0.0, longitude)))
+fn map_of(points: [Point], levels: Levels = stores.levels) -> Clusters {
+  markers.cluster(points, levels, measure)
 }
 
 fn expect_fit(frame: Frame, latitude: F64, longitude: F64, zoom: F64) {
@@ -29,34 +22,36 @@ test "a frame has room for the badges, and not just their points" {
 }
 
 test "a frame may cross the date line" {
-  expect_fit(map_of([(-18.1, 178.4), (-13.8, -171.8)]).frame(390.0, 700.0), -15.9615, -176.7, 5.0)
+  fiji = Point { latitude: -18.1, longitude: 178.4 }
+  samoa = Point { latitude: -13.8, longitude: -171.8 }
+  expect_fit(map_of([fiji, samoa]).frame(390.0, 700.0), -15.9615, -176.7, 5.0)
 }
 
 test "of equally narrow rectangles, the one whose west edge is first is framed" {
-  expect_fit(on_equator([90.0, -90.0]).frame(390.0, 700.0), 0.0, 0.0, 1.0)
-  expect_fit(on_equator([0.0, each(180.0, -180.0)]).frame(390.0, 700.0), 0.0, -90.0, 1.0)
+  expect_fit(map_of(on_equator([90.0, -90.0])).frame(390.0, 700.0), 0.0, 0.0, 1.0)
+  expect_fit(map_of(on_equator([0.0, each(180.0, -180.0)])).frame(390.0, 700.0), 0.0, -90.0, 1.0)
 }
 
 test "rounding doesn't settle a tie, but a millimeter does" {
   // A third of the way round the world isn't a whole number of the grid's units.
   for tenths in -599..600 {
     middle = F64(tenths) / 10.0
-    frame = on_equator([middle + 120.0, middle, middle - 120.0]).frame(390.0, 700.0)
+    frame = map_of(on_equator([middle + 120.0, middle, middle - 120.0])).frame(390.0, 700.0)
     expect_fit(frame, 0.0, middle, 1.0)
   }
 
-  expect_fit(on_equator([-120.00000001, 0.0, 120.0]).frame(390.0, 700.0), 0.0, 120.0, 1.0)
+  expect_fit(map_of(on_equator([-120.00000001, 0.0, 120.0])).frame(390.0, 700.0), 0.0, 120.0, 1.0)
 }
 
 test "if no level fits, the frame is at the lowest, and says so" {
-  clusters = map_of([(0.0, -90.0), (0.0, 90.0)], Levels { min_zoom: 2, max_zoom: 18 })
-  viewport = Viewport { center: origin, zoom: 2.0, width: 390.0, height: 700.0 }
+  clusters = map_of(on_equator([-90.0, 90.0]), Levels { min_zoom: 2, max_zoom: 18 })
+  viewport = phone_at(2.0)
   expect clusters.frame(390.0, 700.0) == Frame { viewport, everything_fits: false }
 }
 
 test "a framed badge may touch the screen's edge" {
   // The pins are 256 pixels apart at zoom 1, and stand on the middle of the screen.
-  clusters = on_equator([-90.0, 90.0])
+  clusters = map_of(on_equator([-90.0, 90.0]))
   expect_fit(clusters.frame(276.0, 60.0), 0.0, 0.0, 1.0)
   expect_fit(clusters.frame(275.999, 60.0), 0.0, 0.0, 0.0)
   expect not clusters.frame(276.0, 59.999).everything_fits

@@ -3,6 +3,7 @@
 import markers { Badge, Levels, Point, Viewport }
 import random
 import ./scenes { Area, Sheet, Style }
+import ./screens { origin }
 
 const size = 50_000
 
@@ -54,7 +55,7 @@ test "fifty thousand pins in one city" {
 
 test "fifty thousand pins on one spot" {
   set_time_limit(120s)
-  points = List.filled(size, Point { latitude: 0.0, longitude: 0.0 })
+  points = List.filled(size, origin)
   clusters = markers.cluster(points, Levels { max_zoom: 30 }, count => Style.pill.measure(count))
   level = clusters.markers_at(30)
   expect level.map(marker => (marker.count, marker.kind)) == [(size, :never_splits)]
@@ -81,7 +82,7 @@ test "fifty thousand pins on one spot" {
 test "no pin of the fullest page covers another, or the badge" {
   set_time_limit(120s)
   pin = each(Style.pill.measure(1), Style.fixed.measure(1), Badge { width: 100.0, height: 1.0 })
-  points = List.filled(10_001, Point { latitude: 0.0, longitude: 0.0 })
+  points = List.filled(10_001, origin)
   levels = Levels { min_zoom: 18, max_zoom: 18 }
   clusters = markers.cluster(points, levels, n => if n == 1 { pin } else { Style.pill.measure(n) })
   marker = clusters.markers_at(18)[0]

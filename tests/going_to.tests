@@ -1,9 +1,8 @@
 import markers { Badge, Clusters, Destination, Offset, Point, Problem, Viewport }
 import /core/world { Spot }
 import ./scenes { Scene, Sheet }
-import ./stores { full_map, is_near, matches, measure, origin, phone, points }
-
-fn at_store(index: Int, zoom: F64) -> Viewport { Viewport { ..phone, center: points[index], zoom } }
+import ./screens { origin, phone_at }
+import ./stores { flag, full_map, is_near, matches, measure, one_store, points }
 
 fn points_on_page(clusters: Clusters, destination: Destination) -> List<Int> {
   page = destination.page else return []
@@ -21,31 +20,31 @@ test "going to a store zooms in until it's a single pin, and only moves if it ha
     (25.0, 2, 25.0),
   )
 
-  Destination { viewport, marker, page } = full_map().go_to(2, at_store(0, zoom))
-  expect viewport == at_store(center, new_zoom)
+  Destination { viewport, marker, page } = full_map().go_to(2, phone_at(zoom, points[0]))
+  expect viewport == phone_at(new_zoom, points[center])
   expect marker.id == 2 and marker.kind is :pin and page is none
 }
 
 test "a store that's never alone is in a fan at the highest level" {
-  destination = full_map().go_to(1, phone)
+  destination = full_map().go_to(1, phone_at(3.0))
   expect is_near(destination.viewport.center, 48.8606, 2.3376) and destination.viewport.zoom == 18.0
   expect destination.marker.count == 2 and destination.page == 0
   expect points_on_page(full_map(), destination) == [0, 1]
 }
 
 test "a group is centered even if it's on the screen, and keeps a higher zoom" {
-  near = Viewport { ..phone, center: Point { ..points[1], longitude: 2.3377 }, zoom: 18.5 }
+  near = phone_at(18.5, Point { ..points[1], longitude: 2.3377 })
   destination = full_map().go_to(1, near)
   expect destination.viewport == Viewport { ..near, center: destination.marker.position }
 }
 
 test "among the matches, that store is a single pin" {
-  Destination { viewport, marker, page } = matches().go_to(1, phone)
-  expect viewport == at_store(1, 12.0) and marker.id == 1 and page is none
+  Destination { viewport, marker, page } = matches().go_to(1, phone_at(3.0))
+  expect viewport == phone_at(12.0, points[1]) and marker.id == 1 and page is none
 }
 
 test "a screen may have no room for a pin, alone or in a fan" {
-  tiny = Viewport { ..phone, width: 40.0, height: 40.0 }
+  tiny = Viewport { ..phone_at(3.0), width: 40.0, height: 40.0 }
   expect full_map().go_to(1, tiny) fails :no_room_for_pin
   expect full_map().go_to(3, tiny).page is none
   too_small = each(Viewport { ..tiny, width: 19.99 }, Viewport { ..tiny, height: 29.99 })
@@ -56,7 +55,7 @@ expect "{Problem.no_room_for_pin}" == "there's no room on the screen for the poi
 
 test "a pin that touches the screen's edge stays where it is, and one that crosses it is centered" {
   // The pin's tip is 16 pixels right of the center, and about 15 below it.
-  clusters = markers.cluster([Point { ..origin, longitude: 22.5 }], stores.levels, measure)
+  clusters = one_store(Point { ..origin, longitude: 22.5 }, measure(1))
   snug = Viewport {
     center: Point { ..origin, latitude: 20.0 },
     zoom: 0.0,
@@ -73,25 +72,26 @@ test "a pin that touches the screen's edge stays where it is, and one that cross
 test "a pin counts as cut off if the copy of it that's drawn is" {
   // The world is 512 pixels wide, so the flag is drawn at 549, and would fit at 37.
   store = Point { ..origin, longitude: 175.0 }
-  flag = Badge { width: 100.0, height: 30.0, anchor_x: 0.0 }
-  wide = Viewport { ..phone, zoom: 1.0, width: 600.0 }
-  expect markers.cluster([store], stores.levels, _ => flag).go_to(0, wide).viewport.center == store
+  wide = Viewport { ..phone_at(1.0), width: 600.0 }
+  expect one_store(store, flag).go_to(0, wide).viewport.center == store
 }
 
 test "the page is the one that has the point, among those that are shown" {
   pile = markers.cluster(List.filled(1000, origin), stores.levels, measure)
-  destination = pile.go_to(501, phone)
-  expect destination.viewport == Viewport { ..phone, zoom: 18.0 } and destination.page == 2
+  destination = pile.go_to(501, phone_at(3.0))
+  expect destination.viewport == phone_at(18.0) and destination.page == 2
   expect points_on_page(pile, destination) == List.filled_by(174, at => 348 + at)
-  expect [347, 348, 521, 522].map(index => pile.go_to(index, phone).page else -1) == [1, 2, 2, 3]
+  expect [347, 348, 521, 522].map(index => pile.go_to(index, phone_at(3.0)).page else -1)
+    == [1, 2, 2, 3]
 
   odd = pile.narrow(List.filled_by(500, at => 2 * at + 1), measure)
-  expect odd.go_to(501, phone).page == 1
-  expect points_on_page(odd, odd.go_to(501, phone)) == List.filled_by(173, at => 347 + 2 * at)
+  expect odd.go_to(501, phone_at(3.0)).page == 1
+  expect points_on_page(odd, odd.go_to(501, phone_at(3.0)))
+    == List.filled_by(173, at => 347 + 2 * at)
 }
 
 test "the index is checked before the viewport" {
-  viewport = each(phone, Viewport { ..phone, width: -1.0 }, Viewport { ..phone, zoom: 31.0 })
+  viewport = each(phone_at(3.0), Viewport { ..phone_at(3.0), width: -1.0 }, phone_at(31.0))
   index = each(5, -1, Int.min_value(), Int.max_value())
   expect matches().go_to(index, viewport) fails :unknown_point(index)
   expect matches().go_to(0, viewport) fails :hidden_point(0)

@@ -1,44 +1,41 @@
 // Each limit in NOTES.md, from both sides, in every call that has it.
 
 import markers { Badge, Bounds, Clusters, Levels, Marker, Point, Viewport }
+import ./screens { origin, window_at }
+import ./stores { one_store }
 
-const origin = Point { latitude: 0.0, longitude: 0.0 }
-const phone = Viewport { center: origin, zoom: 2.0, width: 400.0, height: 800.0 }
 const earth = Bounds { west: -180.0, south: -90.0, east: 180.0, north: 90.0 }
 const square = Badge { width: 30.0, height: 30.0 }
 const pin = Marker { id: 0, position: origin, count: 1, badge: square, kind: :pin }
 
-fn one_pin(point: Point = origin, badge: Badge = square) -> Clusters {
-  markers.cluster([point], Levels { max_zoom: 18 }, _ => badge)
-}
+fn one_pin(point: Point = origin, badge: Badge = square) -> Clusters { one_store(point, badge) }
 
 test "a view's zoom goes from -30 to 30, with tiles of any size" {
   tile_size = each(1, 256, Int.max_value())
   clusters = markers.cluster([origin], Levels { max_zoom: 30, tile_size }, _ => square)
   zoom = each(-30.0, -29.5, -5e-324, -0.0, 5e-324, 29.5, 30.0)
-  expect clusters.markers_in(Viewport { ..phone, zoom }).size == 1
+  expect clusters.markers_in(window_at(zoom)).size == 1
   expect clusters.markers_within(earth, zoom).size == 1
-  expect clusters.to_screen(origin, Viewport { ..phone, zoom }).x == 200.0
-  expect clusters.marker_to_screen(pin, Viewport { ..phone, zoom }).x == 200.0
-  expect clusters.fan_page(0, Viewport { ..phone, zoom }, 0).page_count == 1
-  expect clusters.go_to(0, Viewport { ..phone, zoom }).viewport.zoom == max(zoom, 0.0)
+  expect clusters.to_screen(origin, window_at(zoom)).x == 200.0
+  expect clusters.marker_to_screen(pin, window_at(zoom)).x == 200.0
+  expect clusters.fan_page(0, window_at(zoom), 0).page_count == 1
+  expect clusters.go_to(0, window_at(zoom)).viewport.zoom == max(zoom, 0.0)
 }
 
 test "any other zoom is refused" {
   zoom = each(-30.001, 30.001, F64.infinity(), 0.0 / 0.0)
-  expect one_pin().markers_in(Viewport { ..phone, zoom }) fails :invalid_zoom
+  expect one_pin().markers_in(window_at(zoom)) fails :invalid_zoom
   expect one_pin().markers_within(earth, zoom) fails :invalid_zoom
-  expect one_pin().to_screen(origin, Viewport { ..phone, zoom }) fails :invalid_zoom
-  expect one_pin().marker_to_screen(pin, Viewport { ..phone, zoom }) fails :invalid_zoom
-  expect one_pin().fan_page(0, Viewport { ..phone, zoom }, 0) fails :invalid_zoom
-  expect one_pin().go_to(0, Viewport { ..phone, zoom }) fails :invalid_zoom
+  expect one_pin().to_screen(origin, window_at(zoom)) fails :invalid_zoom
+  expect one_pin().marker_to_screen(pin, window_at(zoom)) fails :invalid_zoom
+  expect one_pin().fan_page(0, window_at(zoom), 0) fails :invalid_zoom
+  expect one_pin().go_to(0, window_at(zoom)) fails :invalid_zoom
 }
 
 test "a point may be at a pole, or any number of turns round the world" {
   point = Point { latitude: each(-90.0, 90.0), longitude: each(-F64.max_value(), 1e18, 180.0) }
-  viewport = one_pin(point).go_to(0, phone).viewport
-  expect viewport
-    == Viewport { ..phone, center: Point { ..point, latitude: viewport.center.latitude } }
+  viewport = one_pin(point).go_to(0, window_at(2.0)).viewport
+  expect viewport == window_at(2.0, Point { ..point, latitude: viewport.center.latitude })
   expect (viewport.center.latitude - 85.0511287798.copysign(point.latitude)).abs() < 1e-9
   expect one_pin(point).markers_in(viewport).map(marker => marker.position) == [point]
   expect one_pin(point).markers_within(earth, 18.0).size == 1
@@ -50,7 +47,7 @@ test "a point may be at a pole, or any number of turns round the world" {
 
 test "a view may be centered on a pole, and gives finite answers" {
   pole = Point { ..origin, latitude: each(-90.0, 90.0) }
-  viewport = Viewport { ..phone, center: pole, zoom: each(-30.0, 2.0, 30.0) }
+  viewport = window_at(each(-30.0, 2.0, 30.0), pole)
   at = one_pin(pole).to_screen(pole, viewport)
   expect at.x == 200.0 and at.y.is_finite() and (at.y - 400.0).sign() == pole.latitude.sign()
   expect one_pin(pole).marker_to_screen(Marker { ..pin, position: pole }, viewport) == at
@@ -67,12 +64,12 @@ test "a point that isn't on Earth is refused" {
   )
 
   expect one_pin(point) fails :invalid_point(0)
-  expect one_pin().markers_in(Viewport { ..phone, center: point }) fails :invalid_viewport
-  expect one_pin().fan_page(0, Viewport { ..phone, center: point }, 0) fails :invalid_viewport
-  expect one_pin().go_to(0, Viewport { ..phone, center: point }) fails :invalid_viewport
-  expect one_pin().to_screen(point, phone) fails :invalid_position
+  expect one_pin().markers_in(window_at(2.0, point)) fails :invalid_viewport
+  expect one_pin().fan_page(0, window_at(2.0, point), 0) fails :invalid_viewport
+  expect one_pin().go_to(0, window_at(2.0, point)) fails :invalid_viewport
+  expect one_pin().to_screen(point, window_at(2.0)) fails :invalid_position
   expect one_pin()
-    .marker_to_screen(Marker { ..pin, position: point }, phone) fails :invalid_position
+    .marker_to_screen(Marker { ..pin, position: point }, window_at(2.0)) fails :invalid_position
 
   south_west = Bounds { ..earth, south: point.latitude, west: point.longitude }
   north_east = Bounds { ..earth, north: point.latitude, east: point.longitude }
@@ -81,7 +78,7 @@ test "a point that isn't on Earth is refused" {
 
 test "a screen may have any finite size, even 0" {
   viewport = Viewport {
-    ..phone,
+    ..window_at(2.0),
     width: each(0.0, F64.max_value()),
     height: each(0.0, F64.max_value()),
   }
@@ -102,7 +99,8 @@ test "a screen may have any finite size, even 0" {
 
 test "any other screen is refused" {
   size = each(-0.001, F64.infinity(), 0.0 / 0.0)
-  viewport = each(Viewport { ..phone, width: size }, Viewport { ..phone, height: size })
+  viewport =
+    each(Viewport { ..window_at(2.0), width: size }, Viewport { ..window_at(2.0), height: size })
   expect one_pin().markers_in(viewport) fails :invalid_viewport
   expect one_pin().to_screen(origin, viewport) fails :invalid_viewport
   expect one_pin().marker_to_screen(pin, viewport) fails :invalid_viewport
@@ -113,7 +111,7 @@ test "any other screen is refused" {
 
 test "a badge may have any size up to 1e300" {
   badge = Badge { width: each(5e-324, 1e300), height: each(5e-324, 1e300) }
-  expect one_pin(origin, badge).markers_in(phone).map(marker => marker.badge) == [badge]
+  expect one_pin(origin, badge).markers_in(window_at(2.0)).map(marker => marker.badge) == [badge]
   expect one_pin(origin, Badge { ..badge, width: 1.001e300 }) fails :invalid_badge(1)
   expect one_pin(origin, Badge { ..badge, height: 1.001e300 }) fails :invalid_badge(1)
 }

@@ -1,6 +1,7 @@
 import markers { Badge, Bounds, Clusters, Marker, Problem, Viewport }
 import ./scenes { Scene }
-import ./stores { full_map, is_near, matches, measure, phone }
+import ./screens { phone_at }
+import ./stores { full_map, is_near, matches, measure }
 
 fn ids_at(clusters: Clusters, zoom: Int) -> List<Int> {
   clusters.markers_at(zoom).map(marker => marker.id).sorted()
@@ -20,7 +21,7 @@ test "a hidden point's index is no marker's id" {
   id = each(0, 3)
   expect matches().points_of(id) fails :unknown_marker(id)
   expect matches().fan_out(id) fails :unknown_marker(id)
-  expect matches().fan_page(id, phone, 0) fails :unknown_marker(id)
+  expect matches().fan_page(id, phone_at(3.0), 0) fails :unknown_marker(id)
 }
 
 test "narrowing a narrowed map can bring points back" {
@@ -34,7 +35,8 @@ test "narrowing a narrowed map can bring points back" {
 
 test "narrowing to nothing gives an empty map, which can be narrowed again" {
   nothing = matches().narrow([], measure)
-  expect nothing.markers_at(each(0..=18)).is_empty() and nothing.markers_in(phone).is_empty()
+  expect nothing.markers_at(each(0..=18)).is_empty()
+    and nothing.markers_in(phone_at(3.0)).is_empty()
   expect ids_at(nothing.narrow([3], measure), 0) == [3]
 }
 
@@ -93,7 +95,7 @@ test "a narrowed map is the map of its matches alone, under their original index
   for index, center in points {
     if not indexes.has(index) { expect found.points_of(index) fails :unknown_marker(index) }
     zoom = F64(index % 61) / 2.0
-    viewport = Viewport { ..phone, center, zoom }
+    viewport = phone_at(zoom, center)
     expect without_ids(found.markers_in(viewport)) == without_ids(alone.markers_in(viewport))
 
     bounds = Bounds { west: center.longitude, south: center.latitude, east: 180.0, north: 90.0 }

@@ -2,9 +2,8 @@ import markers { Badge, Clusters, FanPage, Leg, Offset, Point, Viewport }
 import math { tau }
 import /core/spiral
 import ./scenes
-import ./stores { levels, measure, origin, phone }
-
-const zoomed_in = Viewport { ..phone, zoom: 18.0 }
+import ./screens { origin, phone_at }
+import ./stores { levels, measure }
 
 fn pile(count: Size) -> Clusters { markers.cluster(List.filled(count, origin), levels, measure) }
 
@@ -162,7 +161,7 @@ test "whatever the anchors, a ring may touch the screen's edges, but not cross t
       height = max(height, 2.0 * max(-area.top, area.top + area.height))
     }
 
-    snug = Viewport { ..zoomed_in, width, height }
+    snug = Viewport { ..phone_at(18.0), width, height }
     expect fan_page(clusters, snug, 0) == FanPage { legs: fan(clusters), page_count: 1 }
     for tight in [
       Viewport { ..snug, width: width - 2e-9 },
@@ -214,39 +213,39 @@ test "each pin of a ring is one equal turn on from the last" {
 }
 
 test "a ring is page 0 of one page" {
-  FanPage { legs, page_count } = fan_page(pile(4), zoomed_in, 0)
+  FanPage { legs, page_count } = fan_page(pile(4), phone_at(18.0), 0)
   expect page_count == 1 and points_on(legs) == [0, 1, 2, 3] and legs == fan(pile(4))
   expect_at(legs, [(0.0, -35.0), (50.0, 15.0), (0.0, 65.0), (-50.0, 15.0)])
-  expect fan_page(pile(4), zoomed_in, 1) fails :unknown_page(1)
+  expect fan_page(pile(4), phone_at(18.0), 1) fails :unknown_page(1)
 }
 
 test "a large fan's last few pins keep the spiral" {
-  legs = fan_page(pile(175), zoomed_in, 1).legs
+  legs = fan_page(pile(175), phone_at(18.0), 1).legs
   expect points_on(legs) == [173, 174]
   expect_at(legs, [(0.0, -30.81), (36.67, -19.99)])
 }
 
 test "only the matches count, and going to one gives the ring's page" {
   found = pile(1000).narrow([900, 7, 501], measure)
-  destination = found.go_to(501, phone)
-  expect destination.viewport == zoomed_in and destination.page == 0
+  destination = found.go_to(501, phone_at(3.0))
+  expect destination.viewport == phone_at(18.0) and destination.page == 0
 
   legs = found.fan_page(destination.marker.id, destination.viewport, 0).legs
   expect points_on(legs) == [7, 501, 900]
   expect_at(legs, ring_of_three)
-  expect pile(1000).go_to(501, phone).page == 2
+  expect pile(1000).go_to(501, phone_at(3.0)).page == 2
 }
 
 test "a ring may touch the screen's edges" {
   (count, width) = each((2, 20.0), (4, 120.0), (8, 120.0))
-  snug = Viewport { ..zoomed_in, width, height: 130.0 }
+  snug = Viewport { ..phone_at(18.0), width, height: 130.0 }
   expect fan_page(pile(count), snug, 0) == FanPage { legs: fan(pile(count)), page_count: 1 }
   expect pile(count).go_to(count - 1, snug).page == 0
 }
 
 test "a ring that the screen would cut off gets the spiral's pages, and each point is reached" {
   (width, height) = each((119.999, 130.0), (120.0, 129.999))
-  tight = Viewport { ..zoomed_in, width, height }
+  tight = Viewport { ..phone_at(18.0), width, height }
   clusters = pile(8)
   places = spiral.offsets(10_000, measure(1), measure(8)).filter(offset => {
     area = scenes.area_at(width / 2.0 + offset.x, height / 2.0 + offset.y, measure(1))
@@ -265,7 +264,7 @@ test "a ring that the screen would cut off gets the spiral's pages, and each poi
 test "a ring by a phone's edge gets the spiral's pages" {
   // The marker is drawn 20 pixels from the left edge.
   east = Point { ..origin, longitude: 175.0 * 360.0 / 256.0 / 18.0.exp2() }
-  legs = fan_page(pile(4), Viewport { ..zoomed_in, center: east }, 0).legs
+  legs = fan_page(pile(4), phone_at(18.0, east), 0).legs
   expect points_on(legs) == [0, 1, 2, 3]
   expect offsets_of(legs) == spiral.offsets(4, measure(1), measure(4))
 }

@@ -4,9 +4,8 @@ import markers { Badge, Clusters, Leg, Offset, Point, Viewport }
 import math { tau }
 import /core/spiral
 import ./scenes { Area }
-import ./stores { levels, origin, phone }
-
-const zoomed_in = Viewport { ..phone, zoom: 18.0 }
+import ./screens { origin, phone_at }
+import ./stores { levels }
 
 fn by_area(count: Int) -> Badge {
   side = 20.0 * F64(count).sqrt()
@@ -33,22 +32,22 @@ fn points_on(legs: [Leg]) -> List<Int> { legs.map(leg => leg.point_index) }
 fn offsets_of(legs: [Leg]) -> List<Offset> { legs.map(leg => leg.offset) }
 
 test "700 photos are at most ten pages, above and below their badge" {
-  all = pages(photos(700), zoomed_in)
+  all = pages(photos(700), phone_at(18.0))
   expect all.size <= 10 and all.flat_map(legs => points_on(legs)) == List.filled_by(700, at => at)
 
-  destination = photos(700).go_to(699, zoomed_in)
-  expect destination.viewport == zoomed_in and destination.page == all.size - 1
+  destination = photos(700).go_to(699, phone_at(18.0))
+  expect destination.viewport == phone_at(18.0) and destination.page == all.size - 1
 }
 
 test "pins may just fill the room above and below a badge" {
-  all = pages(photos(1089), zoomed_in)
+  all = pages(photos(1089), phone_at(18.0))
   expect all.flat_map(legs => points_on(legs)) == List.filled_by(1089, at => at)
   expect all[0].all(leg => leg.offset.y.abs() == 340.0)
 }
 
 test "a badge that's any larger leaves no room" {
-  expect pages(photos(1090), zoomed_in) fails :no_room
-  expect photos(1090).go_to(0, zoomed_in) fails :no_room_for_pin
+  expect pages(photos(1090), phone_at(18.0)) fails :no_room
+  expect photos(1090).go_to(0, phone_at(18.0)) fails :no_room_for_pin
 }
 
 test "a fan whose spiral has places keeps them" {
@@ -56,14 +55,14 @@ test "a fan whose spiral has places keeps them" {
     scenes.area_at(195.0 + offset.x, 350.0 + offset.y, by_area(1)).margin_in(390.0, 700.0) >= 0.0
   })
 
-  all = pages(photos(300), zoomed_in)
+  all = pages(photos(300), phone_at(18.0))
   expect all.size == 4 and offsets_of(all[0]) == places
 }
 
 test "thumbnails stand beside their badge on a short map, if it's wide enough" {
   thumbnail = Badge { width: 100.0, height: 100.0 }
   trio = pile_of(3, thumbnail, thumbnail)
-  short = Viewport { ..phone, width: 320.0, height: 200.0 }
+  short = Viewport { ..phone_at(3.0), width: 320.0, height: 200.0 }
   destination = trio.go_to(2, short)
   expect destination.viewport == Viewport { ..short, zoom: 18.0 }
   page = destination.page else panic("the marker is a group")
@@ -197,7 +196,7 @@ test "a marker whose badge is off the screen gets no rows, unless it touches the
 test "rows go down the screen, each from left to right, in at most 10,000 places" {
   pin = Badge { width: 0.1, height: 20.0 }
   clusters = pile_of(10_001, pin, Badge { width: 300.0, height: 1e6, anchor_y: 1.0 })
-  all = pages(clusters, zoomed_in)
+  all = pages(clusters, phone_at(18.0))
   expect all.map(legs => legs.size) == [10_000, 1]
   expect all[0].map(leg => (leg.offset.y, leg.offset.x)).is_sorted()
 }
@@ -206,5 +205,5 @@ test "rows are finite and apart, however large the badge or small the pins" {
   side = each(5e-324, 1e-9, 20.0)
   pin = Badge { width: side, height: side }
   clusters = pile_of(40, pin, Badge { width: 1e300, height: 1e300, anchor_y: 1.0 })
-  expect_reachable(clusters, zoomed_in, pin, 0.0)
+  expect_reachable(clusters, phone_at(18.0), pin, 0.0)
 }

@@ -1,10 +1,8 @@
-// The stores, badges and phone that the tests of a search share.
+// README.md's stores, levels and badges, and the other small maps that the tests share.
 
-import markers { Badge, Clusters, Levels, Point, Viewport }
+import markers { Badge, Clusters, Levels, Point }
 
 pub const levels = Levels { max_zoom: 18 }
-pub const origin = Point { latitude: 0.0, longitude: 0.0 }
-pub const phone = Viewport { center: origin, zoom: 3.0, width: 390.0, height: 700.0 }
 
 // Two at one address in Paris, another in Paris, one in London, and one more in Paris.
 pub const points: List<Point> = [
@@ -21,8 +19,19 @@ pub fn measure(count: Int) -> Badge {
   Badge { width: 24.0 + 8.0 * F64("{count}".size), height: 28.0 }
 }
 
+// This is anchored at the middle of its left edge.
+pub const flag = Badge { width: 100.0, height: 30.0, anchor_x: 0.0 }
+
 pub fn full_map() -> Clusters { markers.cluster(points, levels, measure) }
 pub fn matches() -> Clusters { full_map().narrow([4, 2, 1, 2], measure) }
+
+pub fn one_store(store: Point, badge: Badge) -> Clusters {
+  markers.cluster([store], levels, _ => badge)
+}
+
+pub fn on_equator(longitudes: [F64]) -> List<Point> {
+  longitudes.map(longitude => Point { latitude: 0.0, longitude })
+}
 
 pub fn is_near(point: Point, latitude: F64, longitude: F64) -> Bool {
   (point.latitude - latitude).abs() <= 0.0001 and (point.longitude - longitude).abs() <= 0.0001

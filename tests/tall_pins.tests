@@ -2,35 +2,36 @@
 
 import markers { Badge, Clusters, Frame, Levels, Offset, Point, Viewport }
 import ./scenes
-import ./stores { levels, origin }
+import ./screens { origin }
+import ./stores { levels, one_store }
 
 const tall_pin = Badge { width: 100.0, height: 110.0, anchor_y: 1.0 }
 
-fn one_store() -> Clusters { markers.cluster([origin], levels, _ => tall_pin) }
+fn tall_store() -> Clusters { one_store(origin, tall_pin) }
 
 fn elsewhere(height: F64) -> Viewport {
   Viewport { center: Point { latitude: 40.0, longitude: 40.0 }, zoom: 10.0, width: 320.0, height }
 }
 
-fn tip_in(viewport: Viewport) -> Offset { one_store().to_screen(origin, viewport) }
+fn tip_in(viewport: Viewport) -> Offset { tall_store().to_screen(origin, viewport) }
 
 test "going to a tall pin centers its middle, but only if its tip won't do" {
   (height, y) = each((200.0, 155.0), (220.0, 110.0))
-  viewport = one_store().go_to(0, elsewhere(height)).viewport
+  viewport = tall_store().go_to(0, elsewhere(height)).viewport
   expect viewport.zoom == 10.0 and tip_in(viewport) == Offset { x: 160.0, y }
 }
 
 test "so does framing it" {
   (height, y) = each((200.0, 155.0), (220.0, 110.0))
-  Frame { viewport, everything_fits } = one_store().frame(320.0, height)
+  Frame { viewport, everything_fits } = tall_store().frame(320.0, height)
   expect everything_fits and viewport.zoom == 18.0
   expect tip_in(viewport) == Offset { x: 160.0, y }
 }
 
 test "a pin that's taller than the screen has no room, and is framed at the lowest level" {
-  expect one_store().go_to(0, elsewhere(100.0)) fails :no_room_for_pin
+  expect tall_store().go_to(0, elsewhere(100.0)) fails :no_room_for_pin
   viewport = Viewport { center: origin, zoom: 0.0, width: 320.0, height: 100.0 }
-  expect one_store().frame(320.0, 100.0) == Frame { viewport, everything_fits: false }
+  expect tall_store().frame(320.0, 100.0) == Frame { viewport, everything_fits: false }
 }
 
 // A badge, and a screen that's larger by anything from just over a thousandth of a pixel.
@@ -98,8 +99,8 @@ test "a frame isn't moved if a lower level fits, or if the highest has two marke
 
 test "a pin that's wider than the world has no room if the copy that's drawn is cut off" {
   // With its middle at the center, the flag is on 10, and the nearer copy on 266.
-  flag = Badge { width: 300.0, height: 30.0, anchor_x: 0.0 }
-  clusters = markers.cluster([origin], Levels { max_zoom: 0 }, _ => flag)
+  long_flag = Badge { width: 300.0, height: 30.0, anchor_x: 0.0 }
+  clusters = markers.cluster([origin], Levels { max_zoom: 0 }, _ => long_flag)
   viewport = Viewport { center: origin, zoom: 0.0, width: 320.0, height: 200.0 }
   expect clusters.go_to(0, viewport) fails :no_room_for_pin
   expect clusters.frame(320.0, 200.0) == Frame { viewport, everything_fits: false }

@@ -1,16 +1,14 @@
 import markers { Badge, Bounds, Clusters, Levels, Marker, Offset, Point, Viewport }
 import ./scenes { Area, Scene, Sheet, Style }
+import ./screens { origin, window_at }
+import ./stores { levels, on_equator }
 
 fn ids_of(found: [Marker]) -> List<Int> { found.map(marker => marker.id).sorted() }
 
-// Each badge is 30 pixels square.
-fn on_equator(longitudes: [F64]) -> Clusters {
-  points = longitudes.map(longitude => Point { latitude: 0.0, longitude })
-  markers.cluster(points, Levels { max_zoom: 18 }, count => Style.fixed.measure(count))
+// Each badge is 30 pixels square, and on the equator.
+fn squares_at(longitudes: [F64]) -> Clusters {
+  markers.cluster(on_equator(longitudes), levels, count => Style.fixed.measure(count))
 }
-
-const origin = Point { latitude: 0.0, longitude: 0.0 }
-const phone = Viewport { center: origin, zoom: 2.0, width: 400.0, height: 800.0 }
 
 // Steps through the quarter zooms from -2 to 30, and gives the whole zoom below each one too.
 fn zoom_for(index: Int) -> (F64, Int) {
@@ -108,7 +106,7 @@ test "wherever a view is dragged, it lists and draws each marker where it is" (
 }
 
 test "bounds at a fractional zoom get the level below it" {
-  clusters = on_equator([0.0, 1.0])  // These split at zoom 6.
+  clusters = squares_at([0.0, 1.0])  // These split at zoom 6.
   bounds = Bounds { west: -5.0, south: -5.0, east: 5.0, north: 5.0 }
   for zoom in [5.0, 5.5, 5.999999999999999] {
     expect clusters.markers_within(bounds, zoom).map(marker => marker.count) == [2]
@@ -120,15 +118,15 @@ test "bounds at a fractional zoom get the level below it" {
 test "a badge leaves the bounds as the map zooms in" {
   // Half a badge is one degree at zoom 4.4.
   bounds = Bounds { west: 1.0, south: -5.0, east: 5.0, north: 5.0 }
-  expect ids_of(on_equator([0.0]).markers_within(bounds, 4.35)) == [0]
-  expect on_equator([0.0]).markers_within(bounds, 4.45).is_empty()
+  expect ids_of(squares_at([0.0]).markers_within(bounds, 4.35)) == [0]
+  expect squares_at([0.0]).markers_within(bounds, 4.45).is_empty()
 }
 
 test "a position is drawn where the map has it, at whole zooms or between them" (scene: Scene) {
   clusters = scene.cluster()
   points = scene.points()
   for index, center in points {
-    viewport = Viewport { ..phone, center, zoom: zoom_for(index).0 }
+    viewport = window_at(zoom_for(index).0, center)
     sheet = Sheet.new(scene.levels(), viewport.zoom)
     screen = sheet.screen(viewport)
     for position in points {
@@ -144,8 +142,7 @@ test "a position is drawn where the map has it, at whole zooms or between them" 
 }
 
 test "half a zoom spreads the map by the square root of 2" {
-  at = on_equator([])
-    .to_screen(Point { ..origin, longitude: 90.0 }, Viewport { ..phone, zoom: 2.5 })
+  at = squares_at([]).to_screen(Point { ..origin, longitude: 90.0 }, window_at(2.5))
   expect (at.x - (200.0 + 256.0 * 2.0.sqrt())).abs() < 1e-9 and at.y == 400.0
 }
 
@@ -153,7 +150,7 @@ test "badges don't overlap on the screen, at whole zooms or between them" (scene
   clusters = scene.cluster()
   for index, center in scene.points() {
     zoom = min(F64(scene.levels().min_zoom) + F64(index) / 3.0, 30.0)
-    viewport = Viewport { ..phone, center, zoom }
+    viewport = window_at(zoom, center)
     sheet = Sheet.new(scene.levels(), zoom)
     areas = clusters.markers_in(viewport).map(marker => {
       at = clusters.marker_to_screen(marker, viewport)
@@ -167,21 +164,21 @@ test "badges don't overlap on the screen, at whole zooms or between them" (scene
 }
 
 test "a badge shows before its center does" {
-  clusters = on_equator([90.0])
-  expect clusters.to_screen(Point { ..origin, longitude: 90.0 }, phone)
+  clusters = squares_at([90.0])
+  expect clusters.to_screen(Point { ..origin, longitude: 90.0 }, window_at(2.0))
     == Offset { x: 456.0, y: 400.0 }
-  expect ids_of(clusters.markers_in(Viewport { ..phone, width: 481.0 })).is_empty()
-  expect ids_of(clusters.markers_in(Viewport { ..phone, width: 483.0 })) == [0]
+  expect ids_of(clusters.markers_in(Viewport { ..window_at(2.0), width: 481.0 })).is_empty()
+  expect ids_of(clusters.markers_in(Viewport { ..window_at(2.0), width: 483.0 })) == [0]
 }
 
 test "north is up, and the date line is no gap" {
-  viewport = Viewport { ..phone, center: Point { ..origin, longitude: 157.5 } }
-  at = on_equator([]).to_screen(Point { latitude: 66.51326, longitude: -157.5 }, viewport)
+  viewport = window_at(2.0, Point { ..origin, longitude: 157.5 })
+  at = squares_at([]).to_screen(Point { latitude: 66.51326, longitude: -157.5 }, viewport)
   expect at.x == 328.0 and (at.y - 144.0).abs() < 0.001
 }
 
 test "bounds may cross the date line, or go right round" {
-  clusters = on_equator([-175.0, 0.0, 175.0])
+  clusters = squares_at([-175.0, 0.0, 175.0])
   (west, east, expected) = each(
     (-10.0, 10.0, "[1]"),
     (170.0, -170.0, "[0, 2]"),
@@ -201,23 +198,19 @@ test "bounds may cross the date line, or go right round" {
 }
 
 test "views that make no sense are refused" {
-  clusters = on_equator([0.0])
+  clusters = squares_at([0.0])
   nowhere = Point { latitude: 91.0, longitude: 0.0 }
-  expect clusters.markers_in(Viewport { ..phone, width: -1.0 }) fails :invalid_viewport
-  expect clusters.markers_in(Viewport { ..phone, center: nowhere }) fails :invalid_viewport
-  expect clusters.markers_in(Viewport {
-    ..phone,
-    zoom: each(30.5, -30.5, 0.0 / 0.0),
-  }) fails :invalid_zoom
-
-  expect clusters.to_screen(nowhere, phone) fails :invalid_position
+  expect clusters.markers_in(Viewport { ..window_at(2.0), width: -1.0 }) fails :invalid_viewport
+  expect clusters.markers_in(window_at(2.0, nowhere)) fails :invalid_viewport
+  expect clusters.markers_in(window_at(each(30.5, -30.5, 0.0 / 0.0))) fails :invalid_zoom
+  expect clusters.to_screen(nowhere, window_at(2.0)) fails :invalid_position
 
   upside_down = Bounds { west: 0.0, south: 1.0, east: 1.0, north: 0.0 }
   expect clusters.markers_within(upside_down, 3.0) fails :invalid_bounds
 }
 
 test "no view causes a panic" (viewport: Viewport, bounds: Bounds, position: Point) {
-  clusters = on_equator([-175.0, 0.0, 175.0])
+  clusters = squares_at([-175.0, 0.0, 175.0])
   _ = clusters.markers_in(viewport) catch _ {}
   _ = clusters.markers_within(bounds, viewport.zoom) catch _ {}
   _ = clusters.to_screen(position, viewport) catch _ {}
