@@ -1,89 +1,67 @@
 import markers { Badge, Clusters, FanPage, Levels, Marker, Offset, Point, Problem, Viewport }
 import /core/rows
 import /core/spiral
+import ./piles { Pile, from_to, offsets_of, points_on }
 import ./scenes { Area, Scene, Sheet }
 import ./screens { origin, phone_at, window_at }
 import ./stores { flag, measure }
 
 fn thumbnail(_count: Int) -> Badge { Badge { width: 64.0, height: 64.0 } }
 
-// Points that are all on one spot of the equator, and their marker.
-type Pile { clusters: Clusters, marker: Marker }
-
-fn Pile.new(count: Size, longitude: F64, badge_for: fn(Int) -> Badge) -> Pile {
-  points = List.filled(count, Point { ..origin, longitude })
-  clusters = markers.cluster(points, Levels { max_zoom: 18 }, badge_for)
-  marker = clusters.markers_at(18)[0]
-  Pile { clusters, marker }
-}
-
-fn Pile.hub(self, viewport: Viewport) -> Offset { @clusters.marker_to_screen(@marker, viewport) }
-
-fn Pile.page(self, viewport: Viewport, page: Int) -> FanPage {
-  @clusters.fan_page(@marker.id, viewport, page)
-}
-
-fn points_on(page: FanPage) -> List<Int> { page.legs.map(leg => leg.point_index) }
-
-fn from_to(first: Int, last: Int) -> List<Int> {
-  List.filled_by(last - first + 1, at => first + at)
-}
-
 fn tenths(offset: Offset) -> Text { "{offset.x.to_fixed(1)}, {offset.y.to_fixed(1)}" }
 
 test "a fan that fits is one page, with the legs of fan_out" {
-  pile = Pile(10, 0.0, measure)
-  expect pile.page(phone_at(18.0), 0)
-    == FanPage { legs: pile.clusters.fan_out(pile.marker.id), page_count: 1 }
+  pile = Pile(10, measure)
+  expect pile.page(phone_at(18.0), 0) == FanPage { legs: pile.fan(), page_count: 1 }
 }
 
 test "a thousand pins are six pages on a phone" {
-  pile = Pile(1000, 0.0, measure)
+  pile = Pile(1000, measure)
   pages = List.filled_by(6, page => pile.page(phone_at(18.0), page))
   expect pages.all(page => page.page_count == 6 and tenths(page.legs[0].offset) == "0.0, -34.3")
-  expect points_on(pages[0]) == from_to(0, 173)
-  expect points_on(pages[5]) == from_to(870, 999)
+  expect points_on(pages[0].legs) == from_to(0, 173)
+  expect points_on(pages[5].legs) == from_to(870, 999)
   for page in [6, -1, Int.max_value(), Int.min_value()] {
     expect pile.page(phone_at(18.0), page) fails :unknown_page(page)
   }
 }
 
 test "a hundred thumbnails are five full pages, and no sixth" {
-  pile = Pile(100, 0.0, thumbnail)
+  pile = Pile(100, thumbnail)
   for page in 0..5 {
     expect pile.page(phone_at(18.0), page).page_count == 5
-    expect points_on(pile.page(phone_at(18.0), page)) == from_to(20 * page, 20 * page + 19)
+    expect points_on(pile.page(phone_at(18.0), page).legs) == from_to(20 * page, 20 * page + 19)
   }
 
   expect pile.page(phone_at(18.0), 5) fails :unknown_page(5)
 }
 
 test "a fan by the screen's edge skips places, and carries the spiral on past its count" {
-  pile = Pile(3, 90.0, thumbnail)
+  pile = Pile(3, thumbnail, Point { ..origin, longitude: 90.0 })
   viewport = Viewport { ..phone_at(2.0), width: 600.0 }
   page = pile.page(viewport, 0)
-  expect pile.hub(viewport) == Offset { x: 556.0, y: 350.0 }
-  expect page.page_count == 1 and points_on(page) == [0, 1, 2]
+  expect pile.drawn_at(viewport) == Offset { x: 556.0, y: 350.0 }
+  expect page.page_count == 1 and points_on(page.legs) == [0, 1, 2]
   expect page.legs.map(leg => tenths(leg.offset)) == ["0.0, -90.5", "-37.0, 137.1", "-120.1, 92.9"]
 }
 
 test "a fan's hub is in the copy of the world where its marker is drawn" {
-  pile = Pile(3, 175.0, _ => flag)
+  pile = Pile(3, _ => flag, Point { ..origin, longitude: 175.0 })
   viewport = window_at(1.0)
   page = pile.page(viewport, 0)
-  expect tenths(pile.hub(viewport)) == "-63.1, 400.0"
-  expect page.page_count == 1 and points_on(page) == [0, 1, 2]
+  expect tenths(pile.drawn_at(viewport)) == "-63.1, 400.0"
+  expect page.page_count == 1 and points_on(page.legs) == [0, 1, 2]
   expect page.legs.map(leg => tenths(leg.offset)) == ["106.2, -61.3", "129.4, 48.0", "64.5, 137.1"]
 }
 
 test "a screen with no room for a pin fails, whatever the page" {
   tiny = Viewport { ..phone_at(18.0), width: 100.0, height: 100.0 }
-  expect Pile(3, 0.0, thumbnail).page(tiny, each(0, 1, -1)) fails :no_room
+  expect Pile(3, thumbnail).page(tiny, each(0, 1, -1)) fails :no_room
 }
 
 test "a pin may touch the screen's edge" {
   // The first place is one diagonal up, which is exactly 50 pixels.
-  pile = Pile(3, 0.0, _ => Badge { width: 30.0, height: 40.0 })
+  pile = Pile(3, _ => Badge { width: 30.0, height: 40.0 })
   snug = Viewport { ..phone_at(18.0), width: 30.0, height: 140.0 }
   expect pile.page(snug, 0).page_count == 3
   expect pile.page(Viewport { ..snug, width: 29.999 }, 0) fails :no_room
@@ -96,7 +74,7 @@ test "a pin may touch the screen's edge" {
 }
 
 test "a page takes the ids that fan_out does, and checks its id first" {
-  clusters = Pile(3, 0.0, thumbnail).clusters
+  clusters = Pile(3, thumbnail).clusters
   for id in 0..5 {
     expect clusters.fan_page(id, phone_at(18.0), 0).legs == clusters.fan_out(id)
   }
@@ -122,7 +100,7 @@ fn that_fit(places: [Offset], pin: Badge, hub: Offset, viewport: Viewport) -> Li
 fn places_for(clusters: Clusters, marker: Marker, pin: Badge, viewport: Viewport) -> List<Offset> {
   hub = clusters.marker_to_screen(marker, viewport)
   if scenes.ring(marker.count, pin, marker.badge) is some(ring) {
-    whole = clusters.fan_out(marker.id).map(leg => leg.offset)
+    whole = offsets_of(clusters.fan_out(marker.id))
     expect scenes.are_near(whole, ring)
     if that_fit(whole, pin, hub, viewport).size == marker.count { return whole }
   }
@@ -167,8 +145,8 @@ fn expect_pages_to_fit(scene: Scene, shift: (i8, i8), width: u8, height: u8) {
   for number in 0..page_count {
     page = clusters.fan_page(marker.id, viewport, number)
     expect page.page_count == page_count and not page.legs.is_empty()
-    expect page.legs.map(leg => leg.offset) == places.first_items(marker.count - dealt.size)
-    dealt.extend(points_on(page))
+    expect offsets_of(page.legs) == places.first_items(marker.count - dealt.size)
+    dealt.extend(points_on(page.legs))
 
     var drawn: List<Area> = [scenes.area_at(hub.x, hub.y, marker.badge)]
     for leg in page.legs {

@@ -1,11 +1,10 @@
 import markers { Badge, Leg, Levels, Point }
+import ./piles { Pile, points_on }
 import ./scenes { Area, Scene }
 
-// Fans out a group of points that are all on one spot.
-fn fan(count: Size, pin: Badge, hub: Badge) -> List<Leg> {
-  points = List.filled(count, Point { latitude: 48.86, longitude: 2.29 })
-  clusters = markers.cluster(points, Levels { max_zoom: 0 }, n => if n == 1 { pin } else { hub })
-  clusters.fan_out(clusters.markers_at(0)[0].id)
+// The other tests of fans are at the origin, with every level.
+fn fan_in_paris(count: Size, pin: Badge, hub: Badge) -> List<Leg> {
+  Pile.of(count, pin, hub, Point { latitude: 48.86, longitude: 2.29 }, Levels { max_zoom: 0 }).fan()
 }
 
 fn overlap(a: Area, b: Area, slack: F64) -> Bool {
@@ -18,7 +17,7 @@ fn overlap(a: Area, b: Area, slack: F64) -> Bool {
 fn expect_no_overlap(count: Size, pin: Badge, hub: Badge) {
   slack = if scenes.ring(count, pin, hub) is none { 0.0 } else { 1e-9 }
   var drawn: List<Area> = [scenes.area_at(0.0, 0.0, hub)]
-  for leg in fan(count, pin, hub) {
+  for leg in fan_in_paris(count, pin, hub) {
     area = scenes.area_at(leg.offset.x, leg.offset.y, pin)
     expect not drawn.any(other => overlap(area, other, slack))
     drawn.push(area)
@@ -61,7 +60,7 @@ test "thin pins don't overlap, whatever the size of the hub" {
 test "a fan has each of its marker's points once" (scene: Scene) {
   clusters = scene.cluster()
   for marker in clusters.markers_at(scene.levels().max_zoom) {
-    expect clusters.fan_out(marker.id).map(leg => leg.point_index) == clusters.points_of(marker.id)
+    expect points_on(clusters.fan_out(marker.id)) == clusters.points_of(marker.id)
   }
 
   expect clusters.fan_out(-1) fails :unknown_marker(-1)
@@ -69,13 +68,13 @@ test "a fan has each of its marker's points once" (scene: Scene) {
 
 test "a fan winds outward, and fifty pins fit on a phone" {
   pin = Badge { width: 24.0, height: 24.0 }
-  distances = fan(50, pin, pin).map(leg => leg.offset.x.hypot(leg.offset.y))
+  distances = fan_in_paris(50, pin, pin).map(leg => leg.offset.x.hypot(leg.offset.y))
   for at in 1..50 { expect distances[at - 1] < distances[at] < 150.0 }
 }
 
 test "a fan starts straight up, and goes clockwise" {
   pin = Badge { width: 24.0, height: 24.0 }
-  legs = fan(each(3, 9), pin, pin)
+  legs = fan_in_paris(each(3, 9), pin, pin)
   expect legs[0].offset.x == 0.0 and legs[0].offset.y < 0.0
   expect legs[1].offset.x > 0.0
 }
@@ -83,6 +82,6 @@ test "a fan starts straight up, and goes clockwise" {
 test "the most extreme sizes still give finite offsets" {
   pin = each(5e-324, 1e300)
   hub = each(5e-324, 1e300)
-  legs = fan(99, Badge { width: pin, height: pin }, Badge { width: hub, height: hub })
+  legs = fan_in_paris(99, Badge { width: pin, height: pin }, Badge { width: hub, height: hub })
   expect legs.all(leg => leg.offset.x.is_finite() and leg.offset.y.is_finite())
 }

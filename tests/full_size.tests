@@ -2,6 +2,7 @@
 
 import markers { Badge, Levels, Point, Viewport }
 import random
+import ./piles { Pile, points_on }
 import ./scenes { Area, Sheet, Style }
 import ./screens { origin }
 
@@ -55,8 +56,8 @@ test "fifty thousand pins in one city" {
 
 test "fifty thousand pins on one spot" {
   set_time_limit(120s)
-  points = List.filled(size, origin)
-  clusters = markers.cluster(points, Levels { max_zoom: 30 }, count => Style.pill.measure(count))
+  levels = Levels { max_zoom: 30 }
+  clusters = Pile(size, count => Style.pill.measure(count), origin, levels).clusters
   level = clusters.markers_at(30)
   expect level.map(marker => (marker.count, marker.kind)) == [(size, :never_splits)]
   expect clusters.fan_out(level[0].id).size == size
@@ -67,10 +68,10 @@ test "fifty thousand pins on one spot" {
   }
 
   // This screen has room for them all, but a page only uses the spiral's first 10,000 places.
-  wall = Viewport { center: points[0], zoom: 30.0, width: 1e6, height: 1e6 }
+  wall = Viewport { center: origin, zoom: 30.0, width: 1e6, height: 1e6 }
   last = clusters.fan_page(level[0].id, wall, 4)
   expect last.page_count == 5
-  expect last.legs.map(leg => leg.point_index) == List.filled_by(10_000, at => 40_000 + at)
+  expect points_on(last.legs) == List.filled_by(10_000, at => 40_000 + at)
 
   // The same holds of a search that finds all but the first.
   found =
@@ -82,14 +83,13 @@ test "fifty thousand pins on one spot" {
 test "no pin of the fullest page covers another, or the badge" {
   set_time_limit(120s)
   pin = each(Style.pill.measure(1), Style.fixed.measure(1), Badge { width: 100.0, height: 1.0 })
-  points = List.filled(10_001, origin)
   levels = Levels { min_zoom: 18, max_zoom: 18 }
-  clusters = markers.cluster(points, levels, n => if n == 1 { pin } else { Style.pill.measure(n) })
-  marker = clusters.markers_at(18)[0]
-  wall = Viewport { center: points[0], zoom: 18.0, width: 1e6, height: 1e6 }
-  page = clusters.fan_page(marker.id, wall, 0)
+  pile = Pile(10_001, n => if n == 1 { pin } else { Style.pill.measure(n) }, origin, levels)
+  wall = Viewport { center: origin, zoom: 18.0, width: 1e6, height: 1e6 }
+  page = pile.page(wall, 0)
   expect page.legs.size == 10_000 and page.page_count == 2
 
   pins = page.legs.map(leg => scenes.area_at(leg.offset.x, leg.offset.y, pin))
-  expect not has_overlap(Sheet.new(levels, 18.0), pins + [scenes.area_at(0.0, 0.0, marker.badge)])
+  hub = scenes.area_at(0.0, 0.0, pile.marker.badge)
+  expect not has_overlap(Sheet.new(levels, 18.0), pins + [hub])
 }

@@ -1,13 +1,13 @@
 import markers { Badge, Clusters, Destination, Offset, Point, Problem, Viewport }
 import /core/world { Spot }
+import ./piles { Pile, points_on }
 import ./scenes { Scene, Sheet }
 import ./screens { origin, phone_at }
 import ./stores { flag, full_map, is_near, matches, measure, one_store, points }
 
 fn points_on_page(clusters: Clusters, destination: Destination) -> List<Int> {
   page = destination.page else return []
-  clusters.fan_page(destination.marker.id, destination.viewport, page).legs
-    .map(leg => leg.point_index)
+  points_on(clusters.fan_page(destination.marker.id, destination.viewport, page).legs)
 }
 
 test "going to a store zooms in until it's a single pin, and only moves if it has to" {
@@ -77,7 +77,7 @@ test "a pin counts as cut off if the copy of it that's drawn is" {
 }
 
 test "the page is the one that has the point, among those that are shown" {
-  pile = markers.cluster(List.filled(1000, origin), stores.levels, measure)
+  pile = Pile(1000, measure).clusters
   destination = pile.go_to(501, phone_at(3.0))
   expect destination.viewport == phone_at(18.0) and destination.page == 2
   expect points_on_page(pile, destination) == List.filled_by(174, at => 348 + at)

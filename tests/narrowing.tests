@@ -1,4 +1,5 @@
 import markers { Badge, Bounds, Clusters, Marker, Problem, Viewport }
+import ./piles { points_on }
 import ./scenes { Scene }
 import ./screens { phone_at }
 import ./stores { full_map, is_near, matches, measure }
@@ -86,7 +87,7 @@ test "a narrowed map is the map of its matches alone, under their original index
     for at, marker in level {
       members = alone.points_of(expected[at].id).map(index => indexes[index])
       expect found.points_of(marker.id) == members
-      expect found.fan_out(marker.id).map(leg => leg.point_index) == members
+      expect points_on(found.fan_out(marker.id)) == members
       expect if marker.kind is :pin { members == [marker.id] } else { marker.id >= points.size }
     }
   }

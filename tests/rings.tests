@@ -1,41 +1,20 @@
 import markers { Badge, Clusters, FanPage, Leg, Offset, Point, Viewport }
 import math { tau }
 import /core/spiral
+import ./piles { Pile, expect_at, offsets_of, points_on }
 import ./scenes
 import ./screens { origin, phone_at }
 import ./stores { levels, measure }
 
-fn pile(count: Size) -> Clusters { markers.cluster(List.filled(count, origin), levels, measure) }
-
-fn pile_of(count: Size, pin: Badge, hub: Badge) -> Clusters {
-  markers.cluster(List.filled(count, origin), levels, n => if n == 1 { pin } else { hub })
-}
-
-fn fan(clusters: Clusters) -> List<Leg> { clusters.fan_out(clusters.markers_at(18)[0].id) }
-
-fn fan_page(clusters: Clusters, viewport: Viewport, page: Int) -> FanPage {
-  clusters.fan_page(clusters.markers_at(18)[0].id, viewport, page)
-}
-
-fn points_on(legs: [Leg]) -> List<Int> { legs.map(leg => leg.point_index) }
-fn offsets_of(legs: [Leg]) -> List<Offset> { legs.map(leg => leg.offset) }
-
-fn expect_at(legs: [Leg], places: [(F64, F64)]) {
-  expect legs.size == places.size
-  for at, (x, y) in places {
-    expect (legs[at].offset.x - x).abs() <= 0.01 and (legs[at].offset.y - y).abs() <= 0.01
-  }
-}
-
 const ring_of_three: List<(F64, F64)> = [(0.0, -35.0), (43.30, 40.0), (-43.30, 40.0)]
 
 test "two points fan out above and below, and three in a triangle" {
-  expect_at(fan(pile(2)), [(0.0, -35.0), (0.0, 65.0)])
-  expect_at(fan(pile(3)), ring_of_three)
+  expect_at(Pile(2, measure).fan(), [(0.0, -35.0), (0.0, 65.0)])
+  expect_at(Pile(3, measure).fan(), ring_of_three)
 }
 
 test "eight points are the largest ring" {
-  expect_at(fan(pile(8)), [
+  expect_at(Pile(8, measure).fan(), [
     (0.0, -35.0),
     (35.36, -20.36),
     (50.0, 15.0),
@@ -48,16 +27,16 @@ test "eight points are the largest ring" {
 }
 
 test "nine points keep the spiral, and so does a single pin" {
-  nine = fan(pile(9))
+  nine = Pile(9, measure).fan()
   expect_at(nine[..2], [(0.0, -24.29), (36.72, -11.07)])
   expect_at(nine[8..], [(-51.76, -35.55)])
-  expect_at(fan(pile(1)), [(0.0, -36.06)])
+  expect_at(Pile(1, measure).fan(), [(0.0, -36.06)])
 }
 
 test "a ring is round the middle of the badge, wherever its anchor is" {
   pin = Badge { width: 20.0, height: 20.0 }
   hub = Badge { width: 32.0, height: 28.0, anchor_y: 1.0 }
-  expect_at(fan(pile_of(2, pin, hub)), [(0.0, -64.0), (0.0, 36.0)])
+  expect_at(Pile.of(2, pin, hub).fan(), [(0.0, -64.0), (0.0, 36.0)])
 }
 
 test "a group that splits further in gets its ring too" {
@@ -82,20 +61,21 @@ test "pins may touch each other or the badge in a ring, but any larger they keep
 
   pin = Badge { width: pin_size.0, height: pin_size.1 }
   hub = Badge { width: hub_size.0, height: hub_size.1 }
-  expect offsets_of(fan(pile_of(count, pin, hub))).all(at => (at.x.hypot(at.y) - 50.0).abs() < 1e-8)
+  expect offsets_of(Pile.of(count, pin, hub).fan())
+    .all(at => (at.x.hypot(at.y) - 50.0).abs() < 1e-8)
 
   larger = Badge { width: pin.width + 0.001, height: pin.height + 0.001 }
-  expect offsets_of(fan(pile_of(count, larger, hub))) == spiral.offsets(count, larger, hub)
+  expect offsets_of(Pile.of(count, larger, hub).fan()) == spiral.offsets(count, larger, hub)
 }
 
 test "pins that touch the badge are a ring, wherever they're anchored" {
   (anchor_y, above, below) = each((0.8, -36.8, 63.2), (0.9, -32.4, 67.6))
   pin = Badge { width: 44.0, height: 44.0, anchor_y }
   hub = Badge { width: 56.0, height: 56.0 }
-  expect_at(fan(pile_of(2, pin, hub)), [(0.0, above), (0.0, below)])
+  expect_at(Pile.of(2, pin, hub).fan(), [(0.0, above), (0.0, below)])
 
   taller = Badge { ..hub, height: 56.01 }
-  expect offsets_of(fan(pile_of(2, pin, taller))) == spiral.offsets(2, pin, taller)
+  expect offsets_of(Pile.of(2, pin, taller).fan()) == spiral.offsets(2, pin, taller)
 }
 
 data Anchor { x: u8, y: u8 }
@@ -137,10 +117,10 @@ test "whatever the anchors, a ring may touch a pin or the badge, but not cross i
   for count in 2..=8 {
     growth = growth_to_touch(count, shape, hub)
     pin = Badge { ..shape, width: shape.width * growth, height: shape.height * growth }
-    expect is_ring(fan(pile_of(count, pin, hub)), pin, hub)
+    expect is_ring(Pile.of(count, pin, hub).fan(), pin, hub)
 
     larger = Badge { ..pin, width: pin.width + 3e-9, height: pin.height + 3e-9 }
-    expect offsets_of(fan(pile_of(count, larger, hub))) == spiral.offsets(count, larger, hub)
+    expect offsets_of(Pile.of(count, larger, hub).fan()) == spiral.offsets(count, larger, hub)
   }
 }
 
@@ -152,7 +132,7 @@ test "whatever the anchors, a ring may touch the screen's edges, but not cross t
   hub = hub_anchor.badge(20.0, 20.0)
   pin = pin_anchor.badge(F64(size.0) / 10.0 + 0.1, F64(size.1) / 10.0 + 0.1)
   for count in 2..=8 {
-    clusters = pile_of(count, pin, hub)
+    pile = Pile.of(count, pin, hub)
     places = scenes.ring(count, pin, hub) else panic("these pins are small enough")
     var width = 0.0, height = 0.0
     for place in places {
@@ -162,12 +142,12 @@ test "whatever the anchors, a ring may touch the screen's edges, but not cross t
     }
 
     snug = Viewport { ..phone_at(18.0), width, height }
-    expect fan_page(clusters, snug, 0) == FanPage { legs: fan(clusters), page_count: 1 }
+    expect pile.page(snug, 0) == FanPage { legs: pile.fan(), page_count: 1 }
     for tight in [
       Viewport { ..snug, width: width - 2e-9 },
       Viewport { ..snug, height: height - 2e-9 },
     ] {
-      expect (fan_page(clusters, tight, 0).legs catch :no_room { [] }) != fan(clusters)
+      expect (pile.page(tight, 0).legs catch :no_room { [] }) != pile.fan()
     }
   }
 }
@@ -191,7 +171,7 @@ test "two to eight pins are an even ring if it covers nothing, and the rest a sp
   pin = pin_shape.badge()
   for count in 1..=12 {
     hub = if count == 1 { pin } else { hub_shape.badge() }
-    legs = fan(pile_of(count, pin, hub))
+    legs = Pile.of(count, pin, hub).fan()
     expect points_on(legs) == List.filled_by(count, at => at)
     if scenes.ring(count, pin, hub) is some(places) {
       expect scenes.are_near(offsets_of(legs), places)
@@ -204,7 +184,7 @@ test "two to eight pins are an even ring if it covers nothing, and the rest a sp
 test "each pin of a ring is one equal turn on from the last" {
   count = each(2..=8)
   pin = Badge { width: 24.0, height: 24.0 }
-  places = offsets_of(fan(pile_of(count, pin, pin)))
+  places = offsets_of(Pile.of(count, pin, pin).fan())
   for at, here in places {
     next = places[(at + 1) % count]
     turn = (next.y.atan2(next.x) - here.y.atan2(here.x) + tau) % tau
@@ -213,40 +193,42 @@ test "each pin of a ring is one equal turn on from the last" {
 }
 
 test "a ring is page 0 of one page" {
-  FanPage { legs, page_count } = fan_page(pile(4), phone_at(18.0), 0)
-  expect page_count == 1 and points_on(legs) == [0, 1, 2, 3] and legs == fan(pile(4))
+  pile = Pile(4, measure)
+  FanPage { legs, page_count } = pile.page(phone_at(18.0), 0)
+  expect page_count == 1 and points_on(legs) == [0, 1, 2, 3] and legs == pile.fan()
   expect_at(legs, [(0.0, -35.0), (50.0, 15.0), (0.0, 65.0), (-50.0, 15.0)])
-  expect fan_page(pile(4), phone_at(18.0), 1) fails :unknown_page(1)
+  expect pile.page(phone_at(18.0), 1) fails :unknown_page(1)
 }
 
 test "a large fan's last few pins keep the spiral" {
-  legs = fan_page(pile(175), phone_at(18.0), 1).legs
+  legs = Pile(175, measure).page(phone_at(18.0), 1).legs
   expect points_on(legs) == [173, 174]
   expect_at(legs, [(0.0, -30.81), (36.67, -19.99)])
 }
 
 test "only the matches count, and going to one gives the ring's page" {
-  found = pile(1000).narrow([900, 7, 501], measure)
+  found = Pile(1000, measure).clusters.narrow([900, 7, 501], measure)
   destination = found.go_to(501, phone_at(3.0))
   expect destination.viewport == phone_at(18.0) and destination.page == 0
 
   legs = found.fan_page(destination.marker.id, destination.viewport, 0).legs
   expect points_on(legs) == [7, 501, 900]
   expect_at(legs, ring_of_three)
-  expect pile(1000).go_to(501, phone_at(3.0)).page == 2
+  expect Pile(1000, measure).clusters.go_to(501, phone_at(3.0)).page == 2
 }
 
 test "a ring may touch the screen's edges" {
   (count, width) = each((2, 20.0), (4, 120.0), (8, 120.0))
   snug = Viewport { ..phone_at(18.0), width, height: 130.0 }
-  expect fan_page(pile(count), snug, 0) == FanPage { legs: fan(pile(count)), page_count: 1 }
-  expect pile(count).go_to(count - 1, snug).page == 0
+  pile = Pile(count, measure)
+  expect pile.page(snug, 0) == FanPage { legs: pile.fan(), page_count: 1 }
+  expect pile.clusters.go_to(count - 1, snug).page == 0
 }
 
 test "a ring that the screen would cut off gets the spiral's pages, and each point is reached" {
   (width, height) = each((119.999, 130.0), (120.0, 129.999))
   tight = Viewport { ..phone_at(18.0), width, height }
-  clusters = pile(8)
+  pile = Pile(8, measure)
   places = spiral.offsets(10_000, measure(1), measure(8)).filter(offset => {
     area = scenes.area_at(width / 2.0 + offset.x, height / 2.0 + offset.y, measure(1))
     area.margin_in(width, height) >= 0.0
@@ -255,8 +237,8 @@ test "a ring that the screen would cut off gets the spiral's pages, and each poi
   expect 0 < places.size < 8
   for index in 0..8 {
     page = index / places.size
-    expect clusters.go_to(index, tight).page == page
-    expect fan_page(clusters, tight, page).legs
+    expect pile.clusters.go_to(index, tight).page == page
+    expect pile.page(tight, page).legs
       .has(Leg { point_index: index, offset: places[index % places.size] })
   }
 }
@@ -264,7 +246,7 @@ test "a ring that the screen would cut off gets the spiral's pages, and each poi
 test "a ring by a phone's edge gets the spiral's pages" {
   // The marker is drawn 20 pixels from the left edge.
   east = Point { ..origin, longitude: 175.0 * 360.0 / 256.0 / 18.0.exp2() }
-  legs = fan_page(pile(4), phone_at(18.0, east), 0).legs
+  legs = Pile(4, measure).page(phone_at(18.0, east), 0).legs
   expect points_on(legs) == [0, 1, 2, 3]
   expect offsets_of(legs) == spiral.offsets(4, measure(1), measure(4))
 }

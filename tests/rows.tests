@@ -3,51 +3,34 @@
 import markers { Badge, Clusters, Leg, Offset, Point, Viewport }
 import math { tau }
 import /core/spiral
+import ./piles { Pile, offsets_of, points_on }
 import ./scenes { Area }
-import ./screens { origin, phone_at }
-import ./stores { levels }
+import ./screens { phone_at }
 
 fn by_area(count: Int) -> Badge {
   side = 20.0 * F64(count).sqrt()
   Badge { width: side, height: side }
 }
 
-fn photos(count: Size) -> Clusters { markers.cluster(List.filled(count, origin), levels, by_area) }
-
-fn pile_of(count: Size, pin: Badge, hub: Badge) -> Clusters {
-  markers.cluster(List.filled(count, origin), levels, n => if n == 1 { pin } else { hub })
-}
-
-fn pages(clusters: Clusters, viewport: Viewport) -> List<List<Leg>> {
-  id = clusters.markers_at(18)[0].id
-  var legs = List<List<Leg>>()
-  for page in 0..clusters.fan_page(id, viewport, 0).page_count {
-    legs.push(clusters.fan_page(id, viewport, page).legs)
-  }
-
-  legs
-}
-
-fn points_on(legs: [Leg]) -> List<Int> { legs.map(leg => leg.point_index) }
-fn offsets_of(legs: [Leg]) -> List<Offset> { legs.map(leg => leg.offset) }
+fn photos(count: Size) -> Pile { Pile(count, by_area) }
 
 test "700 photos are at most ten pages, above and below their badge" {
-  all = pages(photos(700), phone_at(18.0))
+  all = photos(700).pages(phone_at(18.0))
   expect all.size <= 10 and all.flat_map(legs => points_on(legs)) == List.filled_by(700, at => at)
 
-  destination = photos(700).go_to(699, phone_at(18.0))
+  destination = photos(700).clusters.go_to(699, phone_at(18.0))
   expect destination.viewport == phone_at(18.0) and destination.page == all.size - 1
 }
 
 test "pins may just fill the room above and below a badge" {
-  all = pages(photos(1089), phone_at(18.0))
+  all = photos(1089).pages(phone_at(18.0))
   expect all.flat_map(legs => points_on(legs)) == List.filled_by(1089, at => at)
   expect all[0].all(leg => leg.offset.y.abs() == 340.0)
 }
 
 test "a badge that's any larger leaves no room" {
-  expect pages(photos(1090), phone_at(18.0)) fails :no_room
-  expect photos(1090).go_to(0, phone_at(18.0)) fails :no_room_for_pin
+  expect photos(1090).pages(phone_at(18.0)) fails :no_room
+  expect photos(1090).clusters.go_to(0, phone_at(18.0)) fails :no_room_for_pin
 }
 
 test "a fan whose spiral has places keeps them" {
@@ -55,32 +38,31 @@ test "a fan whose spiral has places keeps them" {
     scenes.area_at(195.0 + offset.x, 350.0 + offset.y, by_area(1)).margin_in(390.0, 700.0) >= 0.0
   })
 
-  all = pages(photos(300), phone_at(18.0))
+  all = photos(300).pages(phone_at(18.0))
   expect all.size == 4 and offsets_of(all[0]) == places
 }
 
 test "thumbnails stand beside their badge on a short map, if it's wide enough" {
   thumbnail = Badge { width: 100.0, height: 100.0 }
-  trio = pile_of(3, thumbnail, thumbnail)
+  trio = Pile.of(3, thumbnail, thumbnail)
   short = Viewport { ..phone_at(3.0), width: 320.0, height: 200.0 }
-  destination = trio.go_to(2, short)
+  destination = trio.clusters.go_to(2, short)
   expect destination.viewport == Viewport { ..short, zoom: 18.0 }
   page = destination.page else panic("the marker is a group")
-  expect points_on(pages(trio, destination.viewport)[page]).has(2)
+  expect points_on(trio.pages(destination.viewport)[page]).has(2)
 
-  expect trio.go_to(2, Viewport { ..short, width: 250.0 }) fails :no_room_for_pin
+  expect trio.clusters.go_to(2, Viewport { ..short, width: 250.0 }) fails :no_room_for_pin
 }
 
 // The fan has each point once, and each page is on the screen and covers nothing. Rounding may take
 // a pin over an edge that it touches, by up to `slack`, unless that's the screen's.
-fn expect_reachable(clusters: Clusters, viewport: Viewport, pin: Badge, slack: F64) {
-  marker = clusters.markers_at(18)[0]
-  hub = clusters.marker_to_screen(marker, viewport)
-  all = pages(clusters, viewport)
-  expect all.flat_map(legs => points_on(legs)) == clusters.points_of(marker.id)
+fn expect_reachable(pile: Pile, viewport: Viewport, pin: Badge, slack: F64) {
+  hub = pile.drawn_at(viewport)
+  all = pile.pages(viewport)
+  expect all.flat_map(legs => points_on(legs)) == pile.clusters.points_of(pile.marker.id)
   expect all.all(legs => offsets_of(legs) == offsets_of(all[0]).first_items(legs.size))
 
-  var drawn: List<Area> = [scenes.area_at(hub.x, hub.y, marker.badge)]
+  var drawn: List<Area> = [scenes.area_at(hub.x, hub.y, pile.marker.badge)]
   for leg in all[0] {
     area = scenes.area_at(hub.x + leg.offset.x, hub.y + leg.offset.y, pin)
     expect area.left >= 0.0 and area.left + area.width <= viewport.width
@@ -119,15 +101,15 @@ test "a marker that shows has pages just when a pin fits on the screen, clear of
   size: (u8, u8),
 ) {
   (pin, badge) = (pin_shape.badge(0.31), hub_shape.badge(1.5))
-  clusters = pile_of(40, pin, badge)
+  pile = Pile.of(40, pin, badge)
   (width, height) = (F64(size.0) + 0.123, F64(size.1) + 0.123)
   viewport = dragged(F64(shift.0), F64(shift.1), width, height)
-  [marker] = clusters.markers_in(viewport) else return
-  hub = clusters.marker_to_screen(marker, viewport)
+  [marker] = pile.clusters.markers_in(viewport) else return
+  hub = pile.clusters.marker_to_screen(marker, viewport)
   if scenes.has_room(pin, scenes.area_at(hub.x, hub.y, badge), viewport) {
-    expect_reachable(clusters, viewport, pin, 0.0)
+    expect_reachable(pile, viewport, pin, 0.0)
   } else {
-    expect pages(clusters, viewport) fails :no_room
+    expect pile.pages(viewport) fails :no_room
   }
 }
 
@@ -148,7 +130,7 @@ test "a pin may just fill the room on any side, whatever the anchors" (
     anchor_y,
   }
 
-  clusters = pile_of(40, pin, hub)
+  pile = Pile.of(40, pin, hub)
 
   // How far the far side of such a pin is from the marker.
   reach = match side {
@@ -173,30 +155,30 @@ test "a pin may just fill the room on any side, whatever the anchors" (
     }
 
     if shortfall == 0.0 {
-      expect_reachable(clusters, viewport, pin, 1e-11)
+      expect_reachable(pile, viewport, pin, 1e-11)
     } else {
-      expect pages(clusters, viewport) fails :no_room
+      expect pile.pages(viewport) fails :no_room
     }
   }
 }
 
 test "a pin may be just as wide and as high as the room beside the badge" (pin_shape: Shape) {
   pin = pin_shape.badge(0.7)
-  clusters = pile_of(40, pin, Badge { width: 1000.0, height: 1000.0, anchor_x: 1.0 })
-  expect_reachable(clusters, dragged(0.0, 0.0, 2.0 * pin.width, pin.height), pin, 1e-11)
+  pile = Pile.of(40, pin, Badge { width: 1000.0, height: 1000.0, anchor_x: 1.0 })
+  expect_reachable(pile, dragged(0.0, 0.0, 2.0 * pin.width, pin.height), pin, 1e-11)
 }
 
 test "a marker whose badge is off the screen gets no rows, unless it touches the edge" {
   // The spiral starts 5,000 pixels out.
-  clusters = pile_of(40, by_area(1), Badge { width: 100.0, height: 10_000.0 })
-  expect_reachable(clusters, dragged(245.0, 0.0, 390.0, 700.0), by_area(1), 0.0)
-  expect pages(clusters, dragged(245.001, 0.0, 390.0, 700.0)) fails :no_room
+  pile = Pile.of(40, by_area(1), Badge { width: 100.0, height: 10_000.0 })
+  expect_reachable(pile, dragged(245.0, 0.0, 390.0, 700.0), by_area(1), 0.0)
+  expect pile.pages(dragged(245.001, 0.0, 390.0, 700.0)) fails :no_room
 }
 
 test "rows go down the screen, each from left to right, in at most 10,000 places" {
   pin = Badge { width: 0.1, height: 20.0 }
-  clusters = pile_of(10_001, pin, Badge { width: 300.0, height: 1e6, anchor_y: 1.0 })
-  all = pages(clusters, phone_at(18.0))
+  pile = Pile.of(10_001, pin, Badge { width: 300.0, height: 1e6, anchor_y: 1.0 })
+  all = pile.pages(phone_at(18.0))
   expect all.map(legs => legs.size) == [10_000, 1]
   expect all[0].map(leg => (leg.offset.y, leg.offset.x)).is_sorted()
 }
@@ -204,6 +186,6 @@ test "rows go down the screen, each from left to right, in at most 10,000 places
 test "rows are finite and apart, however large the badge or small the pins" {
   side = each(5e-324, 1e-9, 20.0)
   pin = Badge { width: side, height: side }
-  clusters = pile_of(40, pin, Badge { width: 1e300, height: 1e300, anchor_y: 1.0 })
-  expect_reachable(clusters, phone_at(18.0), pin, 0.0)
+  pile = Pile.of(40, pin, Badge { width: 1e300, height: 1e300, anchor_y: 1.0 })
+  expect_reachable(pile, phone_at(18.0), pin, 0.0)
 }
