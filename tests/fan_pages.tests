@@ -2,7 +2,7 @@ import markers { Badge, Clusters, FanPage, Levels, Marker, Offset, Point, Proble
 import /core/rows
 import /core/spiral
 import ./piles { Pile, from_to, offsets_of, points_on }
-import ./scenes { Area, Scene, Sheet }
+import ./scenes { Scene, Sheet, that_fit }
 import ./screens { origin, phone_at, window_at }
 import ./stores { flag, measure }
 
@@ -87,14 +87,6 @@ test "a page takes the ids that fan_out does, and checks its id first" {
 expect "{Problem.no_room}" == "there's no room on the screen for any of the fan's pins"
 expect "{Problem.unknown_page(6)}" == "the fan has no page 6"
 
-// The places where a pin is wholly on the screen.
-fn that_fit(places: [Offset], pin: Badge, hub: Offset, viewport: Viewport) -> List<Offset> {
-  places.filter(offset => {
-    Area { left, top, width, height } = scenes.area_at(hub.x + offset.x, hub.y + offset.y, pin)
-    min(left, top) >= 0.0 and left + width <= viewport.width and top + height <= viewport.height
-  })
-}
-
 // A ring's places if they all fit, and otherwise those that fit of the spiral's first 10,000. If
 // there are none, a marker that shows gets rows.
 fn places_for(clusters: Clusters, marker: Marker, pin: Badge, viewport: Viewport) -> List<Offset> {
@@ -147,13 +139,7 @@ fn expect_pages_to_fit(scene: Scene, shift: (i8, i8), width: u8, height: u8) {
     expect page.page_count == page_count and not page.legs.is_empty()
     expect offsets_of(page.legs) == places.first_items(marker.count - dealt.size)
     dealt.extend(points_on(page.legs))
-
-    var drawn: List<Area> = [scenes.area_at(hub.x, hub.y, marker.badge)]
-    for leg in page.legs {
-      area = scenes.area_at(hub.x + leg.offset.x, hub.y + leg.offset.y, pin)
-      expect drawn.all(other => area.gap_to(other) >= 0.0)
-      drawn.push(area)
-    }
+    scenes.expect_apart(offsets_of(page.legs), pin, marker.badge, hub, 0.0)
   }
 
   expect dealt == clusters.points_of(marker.id)

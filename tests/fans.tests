@@ -1,29 +1,17 @@
-import markers { Badge, Leg, Levels, Point }
-import ./piles { Pile, points_on }
-import ./scenes { Area, Scene }
+import markers { Badge, Leg, Levels, Offset, Point }
+import ./piles { Pile, offsets_of, points_on }
+import ./scenes { Scene }
 
 // The other tests of fans are at the origin, with every level.
 fn fan_in_paris(count: Size, pin: Badge, hub: Badge) -> List<Leg> {
   Pile.of(count, pin, hub, Point { latitude: 48.86, longitude: 2.29 }, Levels { max_zoom: 0 }).fan()
 }
 
-fn overlap(a: Area, b: Area, slack: F64) -> Bool {
-  a.left + slack < b.left + b.width
-    and b.left + slack < a.left + a.width
-    and a.top + slack < b.top + b.height
-    and b.top + slack < a.top + a.height
-}
-
 fn expect_no_overlap(count: Size, pin: Badge, hub: Badge) {
   slack = if scenes.ring(count, pin, hub) is none { 0.0 } else { 1e-9 }
-  var drawn: List<Area> = [scenes.area_at(0.0, 0.0, hub)]
-  for leg in fan_in_paris(count, pin, hub) {
-    area = scenes.area_at(leg.offset.x, leg.offset.y, pin)
-    expect not drawn.any(other => overlap(area, other, slack))
-    drawn.push(area)
-  }
-
-  expect drawn.size == count + 1
+  places = offsets_of(fan_in_paris(count, pin, hub))
+  expect places.size == count
+  scenes.expect_apart(places, pin, hub, Offset { x: 0.0, y: 0.0 }, slack)
 }
 
 data Shape { width: u8, height: u8, anchor_x: u8, anchor_y: u8 }

@@ -229,11 +229,8 @@ test "a ring that the screen would cut off gets the spiral's pages, and each poi
   (width, height) = each((119.999, 130.0), (120.0, 129.999))
   tight = Viewport { ..phone_at(18.0), width, height }
   pile = Pile(8, measure)
-  places = spiral.offsets(10_000, measure(1), measure(8)).filter(offset => {
-    area = scenes.area_at(width / 2.0 + offset.x, height / 2.0 + offset.y, measure(1))
-    area.margin_in(width, height) >= 0.0
-  })
-
+  wound = spiral.offsets(10_000, measure(1), measure(8))
+  places = scenes.that_fit(wound, measure(1), Offset { x: width / 2.0, y: height / 2.0 }, tight)
   expect 0 < places.size < 8
   for index in 0..8 {
     page = index / places.size

@@ -4,7 +4,7 @@ import markers { Badge, Clusters, Leg, Offset, Point, Viewport }
 import math { tau }
 import /core/spiral
 import ./piles { Pile, offsets_of, points_on }
-import ./scenes { Area }
+import ./scenes { that_fit }
 import ./screens { phone_at }
 
 fn by_area(count: Int) -> Badge {
@@ -34,10 +34,8 @@ test "a badge that's any larger leaves no room" {
 }
 
 test "a fan whose spiral has places keeps them" {
-  places = spiral.offsets(10_000, by_area(1), by_area(300)).filter(offset => {
-    scenes.area_at(195.0 + offset.x, 350.0 + offset.y, by_area(1)).margin_in(390.0, 700.0) >= 0.0
-  })
-
+  wound = spiral.offsets(10_000, by_area(1), by_area(300))
+  places = that_fit(wound, by_area(1), Offset { x: 195.0, y: 350.0 }, phone_at(18.0))
   all = photos(300).pages(phone_at(18.0))
   expect all.size == 4 and offsets_of(all[0]) == places
 }
@@ -62,14 +60,9 @@ fn expect_reachable(pile: Pile, viewport: Viewport, pin: Badge, slack: F64) {
   expect all.flat_map(legs => points_on(legs)) == pile.clusters.points_of(pile.marker.id)
   expect all.all(legs => offsets_of(legs) == offsets_of(all[0]).first_items(legs.size))
 
-  var drawn: List<Area> = [scenes.area_at(hub.x, hub.y, pile.marker.badge)]
-  for leg in all[0] {
-    area = scenes.area_at(hub.x + leg.offset.x, hub.y + leg.offset.y, pin)
-    expect area.left >= 0.0 and area.left + area.width <= viewport.width
-    expect area.top >= 0.0 and area.top + area.height <= viewport.height
-    expect drawn.all(other => area.gap_to(other) >= -slack)
-    drawn.push(area)
-  }
+  places = offsets_of(all[0])
+  expect that_fit(places, pin, hub, viewport) == places
+  scenes.expect_apart(places, pin, pile.marker.badge, hub, slack)
 }
 
 data Shape { width: u8, height: u8, anchor_x: u8, anchor_y: u8 }

@@ -140,6 +140,27 @@ pub fn are_near(a: [Offset], b: [Offset]) -> Bool {
   a.size == b.size and every at in 0..a.size { (a[at].x - b[at].x).hypot(a[at].y - b[at].y) < 1e-9 }
 }
 
+// The places where a pin is wholly on the screen, when its marker is drawn at `hub_at`.
+pub fn that_fit(places: [Offset], pin: Badge, hub_at: Offset, viewport: Viewport) -> List<Offset> {
+  places.filter(offset => {
+    Area { left, top, width, height } = area_at(hub_at.x + offset.x, hub_at.y + offset.y, pin)
+    left >= 0.0
+      and top >= 0.0
+      and left + width <= viewport.width
+      and top + height <= viewport.height
+  })
+}
+
+// No pin at these places covers another, or the hub, by more than `slack` pixels.
+pub fn expect_apart(places: [Offset], pin: Badge, hub: Badge, hub_at: Offset, slack: F64) {
+  var drawn: List<Area> = [area_at(hub_at.x, hub_at.y, hub)]
+  for offset in places {
+    area = area_at(hub_at.x + offset.x, hub_at.y + offset.y, pin)
+    expect drawn.all(other => area.gap_to(other) >= -slack)
+    drawn.push(area)
+  }
+}
+
 // A pin that's on the screen and clear of a badge can slide away from it into one of the corners.
 pub fn has_room(pin: Badge, badge: Area, viewport: Viewport) -> Bool {
   Badge { width, height, .. } = pin
