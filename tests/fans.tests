@@ -1,6 +1,7 @@
 import markers { Badge, Leg, Levels, Offset, Point }
 import ./piles { Pile, offsets_of, points_on }
 import ./scenes { Scene }
+import ./shapes { Shape }
 
 // The other tests of fans are at the origin, with every level.
 fn fan_in_paris(count: Size, pin: Badge, hub: Badge) -> List<Leg> {
@@ -14,23 +15,12 @@ fn expect_no_overlap(count: Size, pin: Badge, hub: Badge) {
   scenes.expect_apart(places, pin, hub, Offset { x: 0.0, y: 0.0 }, slack)
 }
 
-data Shape { width: u8, height: u8, anchor_x: u8, anchor_y: u8 }
-
-fn Shape.badge(self) -> Badge {
-  Badge {
-    width: F64(@width) + 0.5,
-    height: F64(@height) + 0.5,
-    anchor_x: F64(@anchor_x) / 255.0,
-    anchor_y: F64(@anchor_y) / 255.0,
-  }
-}
-
 test "no pin covers another, or the group's badge" (extra: u8, pin: Shape, hub: Shape) {
-  expect_no_overlap(Int(extra) + 2, pin.badge(), hub.badge())
+  expect_no_overlap(Int(extra) + 2, pin.any_badge(), hub.any_badge())
 }
 
 test "nor does a pin of a small fan" (pin: Shape, hub: Shape) {
-  for count in 2..=8 { expect_no_overlap(count, pin.badge(), hub.badge()) }
+  for count in 2..=8 { expect_no_overlap(count, pin.any_badge(), hub.any_badge()) }
 }
 
 test "rounding pushes a pin that touches the badge less than a billionth of a pixel over it" {

@@ -4,6 +4,7 @@ import /core/spiral
 import ./piles { Pile, expect_at, offsets_of, points_on }
 import ./scenes
 import ./screens { origin, phone_at }
+import ./shapes { Anchor, Shape }
 import ./stores { levels, measure }
 
 const ring_of_three: List<(F64, F64)> = [(0.0, -35.0), (43.30, 40.0), (-43.30, 40.0)]
@@ -78,12 +79,6 @@ test "pins that touch the badge are a ring, wherever they're anchored" {
   expect offsets_of(Pile.of(2, pin, taller).fan()) == spiral.offsets(2, pin, taller)
 }
 
-data Anchor { x: u8, y: u8 }
-
-fn Anchor.badge(self, width: F64, height: F64) -> Badge {
-  Badge { width, height, anchor_x: F64(@x % 101) / 100.0, anchor_y: F64(@y % 101) / 100.0 }
-}
-
 fn is_ring(legs: [Leg], pin: Badge, hub: Badge) -> Bool {
   scenes.ring(legs.size, pin, hub) is some(places) and scenes.are_near(offsets_of(legs), places)
 }
@@ -112,8 +107,8 @@ test "whatever the anchors, a ring may touch a pin or the badge, but not cross i
   hub_anchor: Anchor,
   sizes: (u8, u8, u8),
 ) {
-  hub = hub_anchor.badge(F64(sizes.0 % 70) + 0.1, F64(sizes.1 % 70) + 0.1)
-  shape = pin_anchor.badge(1.0, 0.5 + F64(sizes.2) / 128.0)
+  hub = hub_anchor.badge(F64(sizes.0 % 70) + 0.1, F64(sizes.1 % 70) + 0.1, 100)
+  shape = pin_anchor.badge(1.0, 0.5 + F64(sizes.2) / 128.0, 100)
   for count in 2..=8 {
     growth = growth_to_touch(count, shape, hub)
     pin = Badge { ..shape, width: shape.width * growth, height: shape.height * growth }
@@ -129,8 +124,8 @@ test "whatever the anchors, a ring may touch the screen's edges, but not cross t
   hub_anchor: Anchor,
   size: (u8, u8),
 ) {
-  hub = hub_anchor.badge(20.0, 20.0)
-  pin = pin_anchor.badge(F64(size.0) / 10.0 + 0.1, F64(size.1) / 10.0 + 0.1)
+  hub = hub_anchor.badge(20.0, 20.0, 100)
+  pin = pin_anchor.badge(F64(size.0) / 10.0 + 0.1, F64(size.1) / 10.0 + 0.1, 100)
   for count in 2..=8 {
     pile = Pile.of(count, pin, hub)
     places = scenes.ring(count, pin, hub) else panic("these pins are small enough")
@@ -152,25 +147,13 @@ test "whatever the anchors, a ring may touch the screen's edges, but not cross t
   }
 }
 
-// These are small enough that many have room for a ring.
-data Shape { width: u8, height: u8, anchor_x: u8, anchor_y: u8 }
-
-fn Shape.badge(self) -> Badge {
-  Badge {
-    width: F64(@width % 64) + 0.3,
-    height: F64(@height % 64) + 0.3,
-    anchor_x: F64(@anchor_x) / 255.0,
-    anchor_y: F64(@anchor_y) / 255.0,
-  }
-}
-
 test "two to eight pins are an even ring if it covers nothing, and the rest a spiral" (
   pin_shape: Shape,
   hub_shape: Shape,
 ) {
-  pin = pin_shape.badge()
+  pin = pin_shape.small_badge()
   for count in 1..=12 {
-    hub = if count == 1 { pin } else { hub_shape.badge() }
+    hub = if count == 1 { pin } else { hub_shape.small_badge() }
     legs = Pile.of(count, pin, hub).fan()
     expect points_on(legs) == List.filled_by(count, at => at)
     if scenes.ring(count, pin, hub) is some(places) {

@@ -6,6 +6,7 @@ import /core/spiral
 import ./piles { Pile, offsets_of, points_on }
 import ./scenes { that_fit }
 import ./screens { phone_at }
+import ./shapes { Shape }
 
 fn by_area(count: Int) -> Badge {
   side = 20.0 * F64(count).sqrt()
@@ -65,17 +66,6 @@ fn expect_reachable(pile: Pile, viewport: Viewport, pin: Badge, slack: F64) {
   scenes.expect_apart(places, pin, pile.marker.badge, hub, slack)
 }
 
-data Shape { width: u8, height: u8, anchor_x: u8, anchor_y: u8 }
-
-fn Shape.badge(self, scale: F64) -> Badge {
-  Badge {
-    width: (F64(@width) + 1.0) * scale,
-    height: (F64(@height) + 1.0) * scale,
-    anchor_x: F64(@anchor_x % 11) / 10.0,
-    anchor_y: F64(@anchor_y % 11) / 10.0,
-  }
-}
-
 // A view that draws the origin so many pixels right of its center, and below it.
 fn dragged(right: F64, down: F64, width: F64, height: F64) -> Viewport {
   radians_per_pixel = tau / 256.0 / 18.0.exp2()
@@ -93,7 +83,7 @@ test "a marker that shows has pages just when a pin fits on the screen, clear of
   shift: (i8, i8),
   size: (u8, u8),
 ) {
-  (pin, badge) = (pin_shape.badge(0.31), hub_shape.badge(1.5))
+  (pin, badge) = (pin_shape.scaled_badge(0.31), hub_shape.scaled_badge(1.5))
   pile = Pile.of(40, pin, badge)
   (width, height) = (F64(size.0) + 0.123, F64(size.1) + 0.123)
   viewport = dragged(F64(shift.0), F64(shift.1), width, height)
@@ -114,23 +104,16 @@ test "a pin may just fill the room on any side, whatever the anchors" (
   hub_shape: Shape,
   side: Side,
 ) {
-  pin = pin_shape.badge(0.1)
-  Badge { anchor_x, anchor_y, .. } = hub_shape.badge(1.0)
-  hub = Badge {
-    width: 1000.0 + F64(hub_shape.width) / 10.0,
-    height: 1000.0 + F64(hub_shape.height) / 10.0,
-    anchor_x,
-    anchor_y,
-  }
-
+  pin = pin_shape.scaled_badge(0.1)
+  hub = hub_shape.huge_badge()
   pile = Pile.of(40, pin, hub)
 
   // How far the far side of such a pin is from the marker.
   reach = match side {
-    :above => hub.height * anchor_y + pin.height
-    :below => hub.height * (1.0 - anchor_y) + pin.height
-    :left => hub.width * anchor_x + pin.width
-    :right => hub.width * (1.0 - anchor_x) + pin.width
+    :above => hub.height * hub.anchor_y + pin.height
+    :below => hub.height * (1.0 - hub.anchor_y) + pin.height
+    :left => hub.width * hub.anchor_x + pin.width
+    :right => hub.width * (1.0 - hub.anchor_x) + pin.width
   }
 
   // The marker is moved away from that side by whole pixels, and the screen's size makes up the
@@ -156,7 +139,7 @@ test "a pin may just fill the room on any side, whatever the anchors" (
 }
 
 test "a pin may be just as wide and as high as the room beside the badge" (pin_shape: Shape) {
-  pin = pin_shape.badge(0.7)
+  pin = pin_shape.scaled_badge(0.7)
   pile = Pile.of(40, pin, Badge { width: 1000.0, height: 1000.0, anchor_x: 1.0 })
   expect_reachable(pile, dragged(0.0, 0.0, 2.0 * pin.width, pin.height), pin, 1e-11)
 }

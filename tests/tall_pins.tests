@@ -3,6 +3,7 @@
 import markers { Badge, Clusters, Frame, Levels, Offset, Point, Viewport }
 import ./scenes
 import ./screens { origin }
+import ./shapes { Shape }
 import ./stores { levels, one_store }
 
 const tall_pin = Badge { width: 100.0, height: 110.0, anchor_y: 1.0 }
@@ -34,21 +35,6 @@ test "a pin that's taller than the screen has no room, and is framed at the lowe
   expect tall_store().frame(320.0, 100.0) == Frame { viewport, everything_fits: false }
 }
 
-// A badge, and a screen that's larger by anything from just over a thousandth of a pixel.
-data Fit { size: (u8, u8), anchor: (u8, u8), spare: (u8, u8) }
-
-fn Fit.badge(self) -> Badge {
-  Badge {
-    width: F64(@size.0) * 0.9 + 0.3,
-    height: F64(@size.1) * 2.0 + 0.3,
-    anchor_x: F64(@anchor.0 % 11) / 10.0,
-    anchor_y: F64(@anchor.1 % 11) / 10.0,
-  }
-}
-
-fn Fit.width(self) -> F64 { @badge().width + 0.0011 + F64(@spare.0) }
-fn Fit.height(self) -> F64 { @badge().height + 0.0011 + F64(@spare.1) }
-
 fn expect_whole(clusters: Clusters, viewport: Viewport) {
   [marker] = clusters.markers_in(viewport) else panic("the marker is on the screen")
   at = clusters.marker_to_screen(marker, viewport)
@@ -58,19 +44,24 @@ fn expect_whole(clusters: Clusters, viewport: Viewport) {
 
 // The store may be on the date line or past the map's edge, and so may the middle of its pin.
 test "any pin that's smaller than the screen can be gone to, and any lone badge framed" (
-  fit: Fit,
+  shape: Shape,
+  spare: (u8, u8),
   place: (i8, i8),
   zoom_step: u8,
 ) {
+  // The screen is larger than the badge by anything from just over a thousandth of a pixel.
+  badge = shape.tall_badge()
+  (width, height) = (badge.width + 0.0011 + F64(spare.0), badge.height + 0.0011 + F64(spare.1))
+
   store = Point { latitude: F64(place.0) * 90.0 / 128.0, longitude: F64(place.1) * 180.0 / 128.0 }
   zoom = Int(zoom_step) % 31
-  trio = markers.cluster([store, store, store], Levels { max_zoom: zoom }, _ => fit.badge())
-  alone = trio.narrow([1], _ => fit.badge())
+  trio = markers.cluster([store, store, store], Levels { max_zoom: zoom }, _ => badge)
+  alone = trio.narrow([1], _ => badge)
 
-  start = Viewport { center: origin, zoom: F64(zoom), width: fit.width(), height: fit.height() }
+  start = Viewport { center: origin, zoom: F64(zoom), width, height }
   expect_whole(alone, alone.go_to(1, start).viewport)
   for clusters in [alone, trio] {
-    frame = clusters.frame(fit.width(), fit.height())
+    frame = clusters.frame(width, height)
     expect frame.everything_fits and frame.viewport.zoom == F64(zoom)
     expect_whole(clusters, frame.viewport)
   }
