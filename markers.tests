@@ -91,3 +91,16 @@ test "a refusal names the bad point, badge or id" {
   expect cluster(trio, levels, square).points_of(-1) fails :unknown_marker(-1)
   expect cluster(trio, levels, square).points_of(5) fails :unknown_marker(5)
 }
+
+expect "{Problem.invalid_levels}"
+  == "levels need 0 <= min_zoom <= max_zoom <= 30, and tile_size > 0"
+
+expect "{Problem.invalid_zoom}" == "a view needs a zoom from -30 to 30"
+
+expect "{Problem.invalid_viewport}"
+  == "a viewport needs a center on Earth, and a finite size of 0 or more"
+
+expect "{Problem.invalid_bounds}"
+  == "bounds need -90 <= south <= north <= 90, and finite longitudes"
+
+expect "{Problem.unknown_marker(9)}" == "no marker has the id 9"

@@ -17,6 +17,10 @@ test "a frame goes round the shown points" {
   expect_fit(matches().frame(390.0, 700.0), 48.8568, 2.3222, 13.0)
 }
 
+test "larger tiles are framed one level further out" {
+  expect_fit(stores.large_tile_map().frame(390.0, 700.0), 50.1986, 1.11105, 6.0)
+}
+
 test "a frame has room for the badges, and not just their points" {
   expect_fit(matches().frame(340.0, 700.0), 48.8568, 2.3222, 12.0)
 }

@@ -25,6 +25,12 @@ test "going to a store zooms in until it's a single pin, and only moves if it ha
   expect marker.id == 2 and marker.kind is :pin and page is none
 }
 
+test "going to a store zooms in at least to min_zoom, and less far with larger tiles" {
+  (index, zoom) = each((3, 6.0), (2, 11.0))
+  destination = stores.large_tile_map().go_to(index, phone_at(2.0))
+  expect destination.viewport == phone_at(zoom, points[index]) and destination.page is none
+}
+
 test "a store that's never alone is in a fan at the highest level" {
   destination = full_map().go_to(1, phone_at(3.0))
   expect is_near(destination.viewport.center, 48.8606, 2.3376) and destination.viewport.zoom == 18.0

@@ -1,4 +1,4 @@
-import markers { Badge, Bounds, Clusters, Marker, Problem, Viewport }
+import markers { Badge, Bounds, Clusters, Kind, Marker, Problem, Viewport }
 import ./piles { points_on }
 import ./scenes { Scene }
 import ./screens { phone_at }
@@ -59,6 +59,26 @@ test "narrowing measures each count once, and refuses a bad badge" {
   expect counts == [1, 2, 3]
   expect full_map()
     .narrow([0, 1], count => Badge { width: F64(2 - count), height: 9.0 }) fails :invalid_badge(2)
+}
+
+fn groups_at(clusters: Clusters, zoom: Int) -> List<(List<Int>, Kind)> {
+  clusters.markers_at(zoom)
+    .map(marker => (clusters.points_of(marker.id), marker.kind))
+    .sorted_by(group => group.0[0])
+}
+
+test "the matches are grouped by the measure that narrow is given" {
+  square = Badge { width: 100.0, height: 100.0 }
+  found = full_map().narrow([1, 2, 4], _ => square)
+  expect groups_at(found, 11) == [([1, 2, 4], :splits_at(12))]
+  for zoom in [12, 13] {
+    expect groups_at(found, zoom) == [([1, 2], :splits_at(14)), ([4], :pin)]
+  }
+
+  expect groups_at(found, 14) == [([1], :pin), ([2], :pin), ([4], :pin)]
+  for zoom in 11..=14 {
+    expect found.markers_at(zoom).all(marker => marker.badge == square)
+  }
 }
 
 fn without_ids(listed: [Marker]) -> List<Marker> {

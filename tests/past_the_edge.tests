@@ -1,8 +1,9 @@
 // Views that are dragged past the top or bottom of the map, which ends at about 85.05 degrees.
 
-import markers { Bounds, Clusters, Offset, Point, Viewport }
+import markers { Bounds, Destination, Offset, Point, Viewport }
+import ./piles { expect_at, points_on }
 import ./screens { origin, phone_at }
-import ./stores { measure, one_store }
+import ./stores { is_near, levels, measure, one_store }
 
 test "a pin stays on its place when the view's center leaves the map" {
   (north, y) = each((1.0, "594.12"), (-1.0, "105.88"))
@@ -33,4 +34,18 @@ test "going to a point past the edge centers on the edge, where its pin is" {
   expect destination.viewport.zoom == 5.0
   expect clusters.marker_to_screen(destination.marker, destination.viewport)
     == Offset { x: 195.0, y: 350.0 }
+}
+
+test "two points past the edge are one group on it, and going to one gives their ring" {
+  points: List<Point> = [Point { ..origin, latitude: 89.0 }, Point { ..origin, latitude: 87.0 }]
+  clusters = markers.cluster(points, levels, measure)
+  [group] = clusters.markers_at(18) else panic("there's one marker")
+  expect group.kind is :never_splits and is_near(group.position, 85.0511, 0.0)
+
+  Destination { viewport, marker, page } = clusters.go_to(1, phone_at(5.0))
+  expect viewport == phone_at(18.0, group.position) and marker == group and page == 0
+
+  legs = clusters.fan_page(group.id, viewport, 0).legs
+  expect points_on(legs) == [0, 1]
+  expect_at(legs, [(0.0, -35.0), (0.0, 65.0)])
 }

@@ -1,9 +1,9 @@
 // Fans whose ring and spiral have no place on the screen.
 
-import markers { Badge, Clusters, Leg, Offset, Point, Viewport }
+import markers { Badge, Destination, Clusters, Leg, Offset, Point, Viewport }
 import math { tau }
 import /core/spiral
-import ./piles { Pile, offsets_of, points_on }
+import ./piles { Pile, expect_at, from_to, offsets_of, points_on }
 import ./scenes { that_fit }
 import ./screens { phone_at }
 import ./shapes { Shape }
@@ -21,6 +21,24 @@ test "700 photos are at most ten pages, above and below their badge" {
 
   destination = photos(700).clusters.go_to(699, phone_at(18.0))
   expect destination.viewport == phone_at(18.0) and destination.page == all.size - 1
+}
+
+test "the first page of 700 photos goes from the screen's top left to its bottom right" {
+  all = photos(700).pages(phone_at(18.0))
+  expect all.size == 5
+  expect points_on(all[0]) == from_to(0, 143) and points_on(all[4]) == from_to(576, 699)
+  expect_at(all[0][..2], [(-184.17, -339.32), (-162.50, -339.32)])
+  expect_at(all[0][143..], [(184.17, 339.32)])
+}
+
+test "narrowing shrinks a badge that left no room, and the rows' pages only count the matches" {
+  all = photos(1400).clusters
+  expect all.go_to(1399, phone_at(18.0)) fails :no_room_for_pin
+
+  odd = all.narrow(List.filled_by(700, at => 2 * at + 1), by_area)
+  expect odd.go_to(287, phone_at(18.0)).page == 0 and odd.go_to(289, phone_at(18.0)).page == 1
+  Destination { viewport, marker, page } = odd.go_to(1399, phone_at(18.0))
+  expect page == 4 and odd.fan_page(marker.id, viewport, 4).legs[0].point_index == 1153
 }
 
 test "pins may just fill the room above and below a badge" {

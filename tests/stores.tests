@@ -23,6 +23,11 @@ pub fn measure(count: Int) -> Badge {
 pub const flag = Badge { width: 100.0, height: 30.0, anchor_x: 0.0 }
 
 pub fn full_map() -> Clusters { markers.cluster(points, levels, measure) }
+
+pub fn large_tile_map() -> Clusters {
+  markers.cluster(points, Levels { min_zoom: 6, max_zoom: 18, tile_size: 512 }, measure)
+}
+
 pub fn matches() -> Clusters { full_map().narrow([4, 2, 1, 2], measure) }
 
 pub fn one_store(store: Point, badge: Badge) -> Clusters {

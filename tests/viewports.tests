@@ -1,7 +1,7 @@
 import markers { Badge, Bounds, Clusters, Levels, Marker, Offset, Point, Viewport }
 import ./scenes { Area, Scene, Sheet, Style }
-import ./screens { origin, window_at }
-import ./stores { levels, on_equator }
+import ./screens { origin, phone_at, window_at }
+import ./stores { levels, measure, on_equator }
 
 fn ids_of(found: [Marker]) -> List<Int> { found.map(marker => marker.id).sorted() }
 
@@ -169,6 +169,16 @@ test "a badge shows before its center does" {
     == Offset { x: 456.0, y: 400.0 }
   expect ids_of(clusters.markers_in(Viewport { ..window_at(2.0), width: 481.0 })).is_empty()
   expect ids_of(clusters.markers_in(Viewport { ..window_at(2.0), width: 483.0 })) == [0]
+}
+
+test "past max_zoom, a group may be off a screen that's centered on one of its points" {
+  first = Point { latitude: 48.8606, longitude: 2.3376 }
+  points: List<Point> = [first, Point { ..first, longitude: 2.3392 }]
+  viewport = phone_at(19.0, first)
+  expect markers.cluster(points, Levels { max_zoom: 14 }, measure).markers_in(viewport).is_empty()
+
+  listed = markers.cluster(points, Levels { max_zoom: 19 }, measure).markers_in(viewport)
+  expect listed.map(marker => (marker.id, marker.kind)) == [(0, :pin)]
 }
 
 test "north is up, and the date line is no gap" {
