@@ -1,6 +1,6 @@
 // Which copy of the world a marker is drawn in. At zoom 1, the world is 512 pixels wide.
 
-import markers { Badge, Clusters, Levels, Offset, Point, Viewport }
+import markers { Badge, Offset, Point, Viewport }
 import ./scenes { Area, Scene, Sheet }
 import ./screens { origin, window_at }
 import ./stores { flag, one_store }

@@ -1,4 +1,4 @@
-import markers { Badge, Clusters, FanPage, Levels, Marker, Offset, Point, Problem, Viewport }
+import markers { Badge, Clusters, FanPage, Marker, Offset, Point, Problem, Viewport }
 import /core/rows
 import /core/spiral
 import ./piles { Pile, from_to, offsets_of, points_on }

@@ -1,4 +1,4 @@
-import markers { Badge, Clusters, Destination, Offset, Point, Problem, Viewport }
+import markers { Clusters, Destination, Offset, Point, Problem, Viewport }
 import /core/world { Spot }
 import ./piles { Pile, points_on }
 import ./scenes { Scene, Sheet }

@@ -1,4 +1,4 @@
-import markers { Badge, Bounds, Clusters, Kind, Marker, Problem, Viewport }
+import markers { Badge, Bounds, Clusters, Kind, Marker, Problem }
 import ./piles { points_on }
 import ./scenes { Scene }
 import ./screens { phone_at }

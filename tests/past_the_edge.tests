@@ -1,6 +1,6 @@
 // Views that are dragged past the top or bottom of the map, which ends at about 85.05 degrees.
 
-import markers { Bounds, Destination, Offset, Point, Viewport }
+import markers { Bounds, Destination, Offset, Point }
 import ./piles { expect_at, points_on }
 import ./screens { origin, phone_at }
 import ./stores { is_near, levels, measure, one_store }

@@ -1,4 +1,4 @@
-import markers { Badge, Clusters, FanPage, Leg, Offset, Point, Viewport }
+import markers { Badge, FanPage, Leg, Offset, Point, Viewport }
 import math { tau }
 import /core/spiral
 import ./piles { Pile, expect_at, offsets_of, points_on }

@@ -1,6 +1,6 @@
 // Fans whose ring and spiral have no place on the screen.
 
-import markers { Badge, Destination, Clusters, Leg, Offset, Point, Viewport }
+import markers { Badge, Destination, Offset, Point, Viewport }
 import math { tau }
 import /core/spiral
 import ./piles { Pile, expect_at, from_to, offsets_of, points_on }
