@@ -65,22 +65,25 @@ pub fn Clusters.fan_page(self, id: Int, viewport: Viewport, page: Int) -> FanPag
   FanPage { legs: legs_for(on_page, places), page_count }
 }
 
+// The places that a fan's pages use: the ring's, or else the spiral's, or else the rows'.
 fn Clusters.fan_places(self, marker: Marker, viewport: Viewport) -> List<Offset> fails Problem {
   proved require @pyramid.has(marker.id)
 
-  hub = @marker_to_screen(marker, viewport)
-  (pin, badge) = (@pin_badge(), marker.badge)
-  places = ring.offsets_on_screen(marker.count, pin, badge, hub, viewport)
-    else spiral.offsets_on_screen(pin, badge, hub, viewport)
+  hub_at = @marker_to_screen(marker, viewport)
+  (pin, hub) = (@pin_badge(), marker.badge)
 
-  tile_size = @pyramid.levels.tile_size
-  covered =
-    @pyramid.forest.groups[marker.id].footprint(world.units_per_pixel(viewport.zoom, tile_size))
-  if places.is_empty() and covered.touches(view.viewport_area(viewport, tile_size)) {
-    return rows.offsets_on_screen(pin, badge, hub, viewport)
+  in_ring = ring.offsets_on_screen(marker.count, pin, hub, hub_at, viewport)
+  if in_ring is some(places) { return places }
+
+  in_spiral = spiral.offsets_on_screen(pin, hub, hub_at, viewport)
+  if not in_spiral.is_empty() { return in_spiral }
+
+  // Rows fill the screen wherever the marker is, so one that doesn't show gets none.
+  if @badge_shows(marker, viewport) {
+    rows.offsets_on_screen(pin, hub, hub_at, viewport)
+  } else {
+    []
   }
-
-  places
 }
 
 // Every pin has the same badge, and the first group is a pin.
@@ -138,7 +141,12 @@ pub proof fn Clusters.pages_have_each_point_once(self, id: Int, viewport: Viewpo
 
 // The pages of a single pin, or of more than eight, use the spiral's places, or rows if it has
 // none.
-pub proof fn Clusters.other_fans_keep_the_spiral(self, id: Int, viewport: Viewport, page: Int) {
+pub proof fn Clusters.other_fans_use_the_spiral_or_rows(
+  self,
+  id: Int,
+  viewport: Viewport,
+  page: Int,
+) {
   require @fan_page(id, viewport, page) returns _, not 2 <= @members(id).size <= 8
 
   spec hub = @marker_to_screen(@marker(id), viewport)

@@ -69,6 +69,15 @@ fn Clusters.markers_touching(self, area: Rect, zoom: F64) -> List<Marker> {
   @markers_for(@pyramid.ids_showing(whole_zoom, area, units_per_pixel))
 }
 
+// This is the test by which `markers_in` lists a marker.
+fn Clusters.badge_shows(self, marker: Marker, viewport: Viewport) -> Bool {
+  proved require @pyramid.has(marker.id), viewport.is_valid()
+
+  tile_size = @pyramid.levels.tile_size
+  screen = view.viewport_area(viewport, tile_size)
+  @pyramid.is_showing(marker.id, screen, world.units_per_pixel(viewport.zoom, tile_size))
+}
+
 fn check_viewport(viewport: Viewport) fails Problem {
   if not viewport.is_valid() { fail :invalid_viewport }
   check_zoom(viewport.zoom)

@@ -200,5 +200,12 @@ pub fn Pyramid.ids_showing(self, zoom: Int, area: Rect, units_per_pixel: F64) ->
     }
   }
 
-  ids.filter(id => @forest.groups[id].footprint(units_per_pixel).touches(area))
+  ids.filter(id => @is_showing(id, area, units_per_pixel))
+}
+
+// Whether a group's badge touches an area, when it's drawn at some scale.
+pub fn Pyramid.is_showing(self, id: Size, area: Rect, units_per_pixel: F64) -> Bool {
+  require id < @forest.groups.size
+
+  @forest.groups[id].footprint(units_per_pixel).touches(area)
 }
