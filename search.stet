@@ -136,31 +136,14 @@ pub fn Clusters.go_to(self, index: Int, viewport: Viewport) -> Destination fails
   @check_shown(index)
   check_viewport(viewport)
 
-  needed_zoom = F64(@zoom_to_reach(index))
-  zoom_stays = viewport.zoom >= needed_zoom
-  zoom = if zoom_stays { viewport.zoom } else { needed_zoom }
-  marker = @marker_of(index, round_down(zoom))
-  if zoom_stays and marker.kind is :pin and @is_drawn_whole(marker, viewport) {
-    return Destination { viewport, marker, page: none }
-  }
-
-  center = world.on_map(marker.position, @pyramid.forest.groups[marker.id].spot)
-  centered = Viewport { ..viewport, center, zoom }
+  zoomed = view.zoomed_in(viewport, F64(@zoom_to_reach(index)))
+  marker = @marker_of(index, round_down(zoomed.zoom))
   if marker.kind is :pin {
-    whole = if @is_drawn_whole(marker, centered) {
-      centered
-    } else {
-      @centered_on_badge(index, centered)
-    }
-
-    if not @is_drawn_whole(marker, whole) { fail :no_room_for_pin }
-    return Destination { viewport: whole, marker, page: none }
+    Destination { viewport: @view_of_pin(marker, viewport, zoomed), marker, page: none }
+  } else {
+    centered = @centered_on_marker(marker, zoomed)
+    Destination { viewport: centered, marker, page: @page_of(index, marker, centered) }
   }
-
-  places = @fan_places(marker, centered)
-  if places.is_empty() { fail :no_room_for_pin }
-  rank = @points_of(marker.id).find(index) else never
-  Destination { viewport: centered, marker, page: rank / places.size }
 }
 
 // The lowest level at which a point is a single pin, or the highest if it never is.
@@ -174,6 +157,44 @@ fn Clusters.zoom_to_reach(self, index: Int) -> Int {
   }
 
   @pyramid.levels.max_zoom
+}
+
+// The ways to show a single pin, in the order that they're tried.
+type Move = stay | center_on_marker | center_on_badge
+
+// The first view that has a single pin wholly on its screen. `zoomed` is `start` at the new zoom.
+fn Clusters.view_of_pin(self, pin: Marker, start: Viewport, zoomed: Viewport) -> Viewport
+    fails Problem {
+  proved require @pyramid.has(pin.id)
+
+  for move in Move.all {
+    viewport = match move {
+      :stay => if zoomed.zoom == start.zoom { start } else { continue }
+      :center_on_marker => @centered_on_marker(pin, zoomed)
+      :center_on_badge => @centered_on_badge(pin.id, zoomed)
+    }
+
+    if @is_drawn_whole(pin, viewport) { return viewport }
+  }
+
+  fail :no_room_for_pin
+}
+
+// The page of a group's fan that has one of its points.
+fn Clusters.page_of(self, index: Int, group: Marker, viewport: Viewport) -> Int fails Problem {
+  proved require @members(group.id).has(index)
+
+  places = @fan_places(group, viewport)
+  if places.is_empty() { fail :no_room_for_pin }
+  rank = @points_of(group.id).find(index) else never
+  rank / places.size
+}
+
+fn Clusters.centered_on_marker(self, marker: Marker, viewport: Viewport) -> Viewport {
+  proved require @pyramid.has(marker.id)
+
+  center = world.on_map(marker.position, @pyramid.forest.groups[marker.id].spot)
+  Viewport { ..viewport, center }
 }
 
 fn Clusters.centered_on_badge(self, id: Size, viewport: Viewport) -> Viewport {

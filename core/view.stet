@@ -86,6 +86,11 @@ pub fn badge_to_screen(point: Point, badge: Badge, viewport: Viewport, tile_size
   viewport.pixel_at(east, spot.y - center.y, tile_size)
 }
 
+// The same view at a higher zoom. One that's already as far in stays as it is.
+pub fn zoomed_in(viewport: Viewport, zoom: F64) -> Viewport {
+  if viewport.zoom >= zoom { viewport } else { Viewport { ..viewport, zoom } }
+}
+
 // The same view, centered on the middle of a badge that's anchored on a spot.
 pub fn centered_on(spot: Spot, badge: Badge, viewport: Viewport, tile_size: Int) -> Viewport {
   units_per_pixel = world.units_per_pixel(viewport.zoom, tile_size)
