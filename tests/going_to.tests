@@ -1,4 +1,4 @@
-import markers { Clusters, Destination, Offset, Point, Problem, Viewport }
+import markers { Badge, Clusters, Destination, Levels, Marker, Offset, Point, Problem, Viewport }
 import /core/world { Spot }
 import ./piles { Pile, points_on }
 import ./scenes { Scene, Sheet }
@@ -110,20 +110,24 @@ fn on_map(point: Point) -> Point {
   Point { ..point, latitude: point.latitude.clamp(bottom, top) }
 }
 
-// The view starts on another point, which may be anything from a pixel to a world away.
-test "going to a result puts its own pin wholly on the screen, and moves no more than it has to" (
+// Going to one result from some view, with the zoom and the marker that it should arrive at.
+type Trip { map: Clusters, index: Int, start: Viewport, pin: Badge, zoom: F64, marker: Marker }
+
+// The view starts on another point, which may be anything from a pixel to a world away. There's no
+// trip if the search finds nothing.
+fn plan_trip(
   scene: Scene,
   search: u32,
   picks: (u8, u8),
   quarter_zooms: u8,
-  size: (u8, u8),
-) {
+  width: F64,
+  height: F64,
+) -> Trip? {
   shown = scene.matches(search)
-  if shown.is_empty() { return }
-  found = scene.narrowed(search)
+  if shown.is_empty() { return none }
+  map = scene.narrowed(search)
   levels = scene.levels()
   index = shown[Int(picks.0) % shown.size]
-  (width, height) = (270.0 - F64(size.0), 270.0 - F64(size.1))
   start = Viewport {
     center: scene.points()[Int(picks.1) % scene.size],
     zoom: F64(quarter_zooms % 129) / 4.0 - 2.0,
@@ -134,56 +138,105 @@ test "going to a result puts its own pin wholly on the screen, and moves no more
   // This finds the marker the slow way, by listing each one's points.
   var lowest_alone = levels.max_zoom
   for zoom in reverse levels.min_zoom..=levels.max_zoom {
-    if found.markers_at(zoom).any(each => found.points_of(each.id) == [index]) {
-      lowest_alone = zoom
-    }
+    if map.markers_at(zoom).any(each => map.points_of(each.id) == [index]) { lowest_alone = zoom }
   }
 
   zoom = max(start.zoom, F64(lowest_alone))
-  marker = found.markers_at(zoom.floor().to_int_clamped())
-      .first_where(each => found.points_of(each.id).has(index))
+  marker = map.markers_at(zoom.floor().to_int_clamped())
+      .first_where(each => map.points_of(each.id).has(index))
     else panic("a marker has the point")
 
-  pin = scene.style.measure(1)
-  was_at = found.marker_to_screen(marker, start)
-  stays = zoom == start.zoom
-    and marker.count == 1
-    and scenes.area_at(was_at.x, was_at.y, pin).margin_in(width, height) >= 0.0
+  Trip { map, index, start, pin: scene.style.measure(1), zoom, marker }
+}
 
-  viewport = if stays { start } else { Viewport { ..start, center: on_map(marker.position), zoom } }
-  at = found.marker_to_screen(marker, viewport)
-  has_room = if marker.count == 1 {
-    scenes.area_at(at.x, at.y, pin).margin_in(width, height) >= 0.0
+fn Trip.go(self) -> Destination { @map.go_to(@index, @start) }
+
+fn Trip.centered(self) -> Viewport {
+  Viewport { ..@start, center: on_map(@marker.position), zoom: @zoom }
+}
+
+// The least space between the screen's edges and a pin that's at some offset from the marker.
+fn Trip.margin(self, viewport: Viewport, offset: Offset = Offset { x: 0.0, y: 0.0 }) -> F64 {
+  at = @map.marker_to_screen(@marker, viewport)
+  scenes.area_at(at.x + offset.x, at.y + offset.y, @pin).margin_in(viewport.width, viewport.height)
+}
+
+type Rule = pin_stays | pin_is_centered | middle_is_centered | group_is_fanned | no_room
+
+// Which of `go_to`'s rules applies.
+fn Trip.rule(self) -> Rule {
+  if @marker.count > 1 {
+    page_count = @map.fan_page(@marker.id, @centered(), 0).page_count catch :no_room { 0 }
+    if page_count > 0 { :group_is_fanned } else { :no_room }
+  } else if @zoom == @start.zoom and @margin(@start) >= 0.0 {
+    :pin_stays
+  } else if @margin(@centered()) >= 0.0 {
+    :pin_is_centered
+  } else if @pin.width <= @start.width and @pin.height <= @start.height {
+    :middle_is_centered
   } else {
-    (found.fan_page(marker.id, viewport, 0).page_count catch :no_room { 0 }) > 0
+    :no_room
   }
+}
 
-  if not has_room and marker.count == 1 and pin.width <= width and pin.height <= height {
-    // A pin that's just as wide or as high as the screen may go either way.
-    answer: Destination? = found.go_to(index, start) catch :no_room_for_pin { none }
-    expect answer is not none or pin.width == width or pin.height == height
-    destination = answer else return
-    expect destination.viewport == Viewport { ..viewport, center: destination.viewport.center }
-    expect destination.marker == marker and destination.page is none
-    scenes.expect_centered(found, marker, destination.viewport)
-    return
+fn Trip.expect_its_rule(self, levels: Levels) {
+  match @rule() {
+    :pin_stays => @expect_pin_in(@start)
+    :pin_is_centered => @expect_pin_in(@centered())
+    :middle_is_centered => @expect_middle_centered()
+    :group_is_fanned => @expect_pin_on_page(Sheet.new(levels, @zoom).rounding())
+    :no_room => expect @go() fails :no_room_for_pin
   }
+}
 
-  if not has_room {
-    expect found.go_to(index, start) fails :no_room_for_pin
-    return
-  }
+fn Trip.expect_pin_in(self, viewport: Viewport) {
+  expect @go() == Destination { viewport, marker: @marker, page: none }
+  expect @map.markers_in(viewport).has(@marker)
+}
 
-  destination = found.go_to(index, start)
-  expect destination.viewport == viewport and destination.marker == marker
-  expect found.markers_in(viewport).has(marker)
-  expect (destination.page is none) == (marker.count == 1)
-  if destination.page is some(page) {
-    leg = found.fan_page(marker.id, viewport, page).legs
-        .first_where(leg => leg.point_index == index)
-      else panic("the page has the point")
+fn Trip.expect_middle_centered(self) {
+  // A pin that's just as wide or as high as the screen may go either way.
+  answer: Destination? = @go() catch :no_room_for_pin { none }
+  expect answer is not none or @pin.width == @start.width or @pin.height == @start.height
 
-    area = scenes.area_at(at.x + leg.offset.x, at.y + leg.offset.y, pin)
-    expect area.margin_in(width, height) >= -Sheet.new(levels, zoom).rounding()
-  }
+  Destination { viewport, marker, page } = answer else return
+  expect viewport == Viewport { ..@centered(), center: viewport.center }
+  expect marker == @marker and page is none
+  scenes.expect_centered(@map, marker, viewport)
+}
+
+fn Trip.expect_pin_on_page(self, rounding: F64) {
+  Destination { viewport, marker, page } = @go()
+  expect viewport == @centered() and marker == @marker
+  expect @map.markers_in(viewport).has(marker)
+
+  legs = @map.fan_page(marker.id, viewport, page else panic("a group has a page")).legs
+  leg = legs.first_where(leg => leg.point_index == @index) else panic("the page has the point")
+  expect @margin(viewport, leg.offset) >= -rounding
+}
+
+test "going to a result puts its own pin wholly on the screen, and moves no more than it has to" (
+  scene: Scene,
+  search: u32,
+  picks: (u8, u8),
+  quarter_zooms: u8,
+  size: (u8, u8),
+) {
+  (width, height) = (270.0 - F64(size.0), 270.0 - F64(size.1))
+  trip = plan_trip(scene, search, picks, quarter_zooms, width, height) else return
+  trip.expect_its_rule(scene.levels())
+}
+
+// Few of the screens above are small enough to cut off a pin that's centered on its point.
+test "so does going to it on a screen that's hardly larger than its pin" (
+  scene: Scene,
+  search: u32,
+  picks: (u8, u8),
+  quarter_zooms: u8,
+  spare: (u8, u8),
+) {
+  pin = scene.style.measure(1)
+  (width, height) = (pin.width + F64(spare.0 % 16), pin.height + F64(spare.1 % 16))
+  trip = plan_trip(scene, search, picks, quarter_zooms, width, height) else return
+  trip.expect_its_rule(scene.levels())
 }
