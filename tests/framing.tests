@@ -1,4 +1,4 @@
-import markers { Badge, Clusters, Frame, Levels, Point, Problem, Viewport }
+import markers { Badge, Clusters, Frame, Levels, Marker, Point, Problem, Viewport }
 import ./scenes { Scene, Sheet }
 import ./screens { origin, phone_at }
 import ./stores { full_map, is_near, matches, measure, on_equator }
@@ -109,55 +109,96 @@ test "a frame's center is the middle of the smallest rectangle" (scene: Scene, s
   expect (y - (top + bottom) / 2.0).abs() <= sheet.rounding()
 }
 
+// A search's map, and its frame on some screen.
+type Framing { map: Clusters, levels: Levels, frame: Frame }
+
+// The frame has the screen's size, and a whole zoom that's a level's. There's none if the search
+// finds nothing.
+fn frame_search(scene: Scene, search: u32, width: F64, height: F64) -> Framing? {
+  if scene.matches(search).is_empty() { return none }
+  map = scene.narrowed(search)
+  frame = map.frame(width, height)
+  framing = Framing { map, levels: scene.levels(), frame }
+  expect frame.viewport
+    == Viewport { center: frame.viewport.center, zoom: F64(framing.level()), width, height }
+  expect framing.levels.min_zoom <= framing.level() <= framing.levels.max_zoom
+  framing
+}
+
+fn Framing.level(self) -> Int { @frame.viewport.zoom.to_int_clamped() }
+
+// This screen has room for any badge, so its frame is centered on the smallest rectangle.
+fn Framing.rectangle_center(self) -> Point { @map.frame(1e300, 1e300).viewport.center }
+
+// The least space between a marker's badge and the screen's edges, from some center and zoom.
+fn Framing.margin(self, marker: Marker, center: Point, zoom: Int) -> F64 {
+  viewport = Viewport { ..@frame.viewport, center, zoom: F64(zoom) }
+  at = @map.marker_to_screen(marker, viewport)
+  scenes.area_at(at.x, at.y, marker.badge).margin_in(viewport.width, viewport.height)
+}
+
+// The frame's level fits if it says so, and no higher one does.
+fn Framing.expect_highest_level_that_fits(self) {
+  Frame { viewport, everything_fits } = @frame
+  for zoom in @level()..=@levels.max_zoom {
+    rounding = Sheet.new(@levels, F64(zoom)).rounding()
+    margins = @map.markers_at(zoom).map(marker => @margin(marker, viewport.center, zoom))
+    if everything_fits and zoom == @level() {
+      expect margins.all(margin => margin >= -rounding)
+      expect @map.markers_in(viewport).size == margins.size
+    } else {
+      expect margins.any(margin => margin < rounding)
+    }
+  }
+}
+
+// A frame only leaves the rectangle's center for the middle of a lone badge, at the highest level.
+fn Framing.expect_moved_only_to_a_lone_badge(self) {
+  if @frame.viewport.center == @rectangle_center() { return }
+  [only] = @map.markers_at(@levels.max_zoom) else panic("the highest level has one marker")
+  @expect_cut_off_at_every_level(only)
+  expect @frame.everything_fits and @level() == @levels.max_zoom
+  scenes.expect_centered(@map, only, @frame.viewport)
+}
+
+// A frame that doesn't fit is at the lowest level. If it has a lone badge, moving wouldn't help.
+fn Framing.expect_lowest_level_if_nothing_fits(self) {
+  if @frame.everything_fits { return }
+  expect @level() == @levels.min_zoom
+  [only] = @map.markers_at(@levels.max_zoom) else return
+  @expect_cut_off_at_every_level(only)
+  expect only.badge.width >= @frame.viewport.width or only.badge.height >= @frame.viewport.height
+}
+
+fn Framing.expect_cut_off_at_every_level(self, marker: Marker) {
+  center = @rectangle_center()
+  for zoom in @levels.min_zoom..=@levels.max_zoom { expect @margin(marker, center, zoom) < 0.0 }
+}
+
+fn Framing.expect_every_rule(self) {
+  @expect_highest_level_that_fits()
+  @expect_moved_only_to_a_lone_badge()
+  @expect_lowest_level_if_nothing_fits()
+}
+
 test "a frame is at the highest level that cuts off no badge" (
   scene: Scene,
   search: u32,
   size: (u8, u8),
 ) {
-  if scene.matches(search).is_empty() { return }
-  found = scene.narrowed(search)
-  levels = scene.levels()
   (width, height) = (520.0 - 2.0 * F64(size.0), 520.0 - 2.0 * F64(size.1))
-  Frame { viewport, everything_fits } = found.frame(width, height)
-  framed = viewport.zoom.to_int_clamped()
-  expect viewport == Viewport { center: viewport.center, zoom: F64(framed), width, height }
-  expect if everything_fits {
-    levels.min_zoom <= framed <= levels.max_zoom
-  } else {
-    framed == levels.min_zoom
-  }
+  framing = frame_search(scene, search, width, height) else return
+  framing.expect_every_rule()
+}
 
-  // This screen has room for any badge, so its frame is centered on the smallest rectangle.
-  middle = found.frame(1e300, 1e300).viewport.center
-  is_moved = viewport.center != middle
-  if found.markers_at(levels.max_zoom) is [only] and (is_moved or not everything_fits) {
-    if is_moved {
-      expect everything_fits and framed == levels.max_zoom
-      scenes.expect_centered(found, only, viewport)
-    } else {
-      expect only.badge.width >= width or only.badge.height >= height
-    }
-
-    for zoom in levels.min_zoom..=levels.max_zoom {
-      at = found.marker_to_screen(only, Viewport { center: middle, zoom: F64(zoom), width, height })
-      expect scenes.area_at(at.x, at.y, only.badge).margin_in(width, height) < 0.0
-    }
-  } else {
-    expect not is_moved
-  }
-
-  for zoom in framed..=levels.max_zoom {
-    rounding = Sheet.new(levels, F64(zoom)).rounding()
-    margins = found.markers_at(zoom).map(marker => {
-      at = found.marker_to_screen(marker, Viewport { ..viewport, zoom: F64(zoom) })
-      scenes.area_at(at.x, at.y, marker.badge).margin_in(width, height)
-    })
-
-    if everything_fits and zoom == framed {
-      expect margins.all(margin => margin >= -rounding)
-      expect found.markers_in(viewport).size == margins.size
-    } else {
-      expect margins.any(margin => margin < rounding)
-    }
-  }
+// Few of the maps above have a lone badge that the screen cuts off.
+test "so is the frame of a point or two, on a screen that's about the size of a badge" (
+  scene: Scene,
+  search: u32,
+  size: (u8, u8),
+) {
+  few = Scene { ..scene, size: 1 + scene.size % 2 }
+  (width, height) = (80.5 - F64(size.0 % 64), 50.5 - F64(size.1 % 32))
+  framing = frame_search(few, search, width, height) else return
+  framing.expect_every_rule()
 }
