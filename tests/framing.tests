@@ -104,9 +104,19 @@ test "a frame's center is the middle of the smallest rectangle" (scene: Scene, s
       .min_by(span => span.0)
     else panic("there's a point")
 
-  (x, y) = sheet.pixel(scene.narrowed(search).frame(390.0, 700.0).viewport.center)
+  framing = frame_search(scene, search, 390.0, 700.0) else panic("there's a point")
+  framing.expect_moved_only_to_a_lone_badge()
+  (x, y) = sheet.pixel(framing.rectangle_center())
   expect sheet.wrapped(x - west - width / 2.0).abs() <= sheet.rounding()
   expect (y - (top + bottom) / 2.0).abs() <= sheet.rounding()
+}
+
+test "on a phone too, a wide lone badge moves the frame off the smallest rectangle" {
+  // The badge is 306 pixels wide, and 47 east of the rectangle's middle.
+  scene = Scene { seed: 0, size: 51, style: :linear, zooms: (0, 0), is_512: true }
+  framing = frame_search(scene, 0, 390.0, 700.0) else panic("there's a point")
+  expect framing.frame.viewport.center != framing.rectangle_center()
+  framing.expect_every_rule()
 }
 
 // A search's map, and its frame on some screen.
