@@ -2,6 +2,7 @@
 
 import math { tau }
 import ./rect { Badge }
+import ./span
 import ./view { Offset, Viewport, center_of }
 
 const fewest_pins = 2
@@ -64,10 +65,6 @@ fn covers_anything(placed: [Offset], pin: Badge, hub: Badge) -> Bool {
 
 // Badges that only share an edge don't overlap.
 fn overlap(a: Badge, a_at: Offset, b: Badge, b_at: Offset) -> Bool {
-  (a_left, a_top) = (a_at.x - a.width * a.anchor_x, a_at.y - a.height * a.anchor_y)
-  (b_left, b_top) = (b_at.x - b.width * b.anchor_x, b_at.y - b.height * b.anchor_y)
-  a_left + slack < b_left + b.width
-    and b_left + slack < a_left + a.width
-    and a_top + slack < b_top + b.height
-    and b_top + slack < a_top + a.height
+  span.across(a, a_at.x).overlaps(span.across(b, b_at.x), slack)
+    and span.down(a, a_at.y).overlaps(span.down(b, b_at.y), slack)
 }

@@ -1,6 +1,7 @@
 // Lays pins out in rows, in the room that a badge leaves on the screen.
 
 import ./rect { Badge }
+import ./span { Span }
 import ./view { Offset, Viewport }
 
 const place_limit = 10_000
@@ -27,13 +28,13 @@ pub fn offsets_on_screen(
   across = Axis { screen: width, hub_at: hub_at.x, pin_size: pin.width, pin_anchor: pin.anchor_x }
   down = Axis { screen: height, hub_at: hub_at.y, pin_size: pin.height, pin_anchor: pin.anchor_y }
 
-  left = hub_at.x - hub.width * hub.anchor_x
-  right = hub_at.x + hub.width * (1.0 - hub.anchor_x)
+  hub_across = span.across(hub, hub_at.x)
+  (left, right) = (hub_across.start(), hub_across.end_from_anchor())
   whole_row = across.spread(0.0, width)
   split_row = across.spread(0.0, left) + across.spread(right, width)
 
-  top = hub_at.y - hub.height * hub.anchor_y
-  bottom = hub_at.y + hub.height * (1.0 - hub.anchor_y)
+  hub_down = span.down(hub, hub_at.y)
+  (top, bottom) = (hub_down.start(), hub_down.end_from_anchor())
   above = down.spread(0.0, top)
   below = down.spread(bottom, height)
 
@@ -106,7 +107,7 @@ fn Axis.onto_screen(self, offset: F64) -> F64? {
 }
 
 fn Axis.holds(self, offset: F64) -> Bool {
-  view.is_between_edges(@hub_at + offset, @pin_size, @pin_anchor, @screen)
+  Span { at: @hub_at + offset, size: @pin_size, anchor: @pin_anchor }.is_within(@screen)
 }
 
 // How far a few sums can be off, for places on the screen.

@@ -1,6 +1,7 @@
 // The two ways in which a map says what it's showing.
 
 import ./rect { Badge, Rect }
+import ./span
 import ./world { Point, Spot }
 
 pub data Viewport { center: Point, zoom: F64, width: F64, height: F64 }
@@ -23,25 +24,14 @@ pub fn is_valid_size(width: F64, height: F64) -> Bool {
 
 // Whether a badge that's anchored at x, y lies wholly on the screen. It may touch an edge.
 pub fn Viewport.holds(self, badge: Badge, x: F64, y: F64) -> Bool {
-  is_between_edges(x, badge.width, badge.anchor_x, @width)
-    and is_between_edges(y, badge.height, badge.anchor_y, @height)
-}
-
-// The same in just one direction.
-pub fn is_between_edges(at: F64, size: F64, anchor: F64, screen_size: F64) -> Bool {
-  start = at - size * anchor
-  0.0 <= start and start + size <= screen_size
+  span.across(badge, x).is_within(@width) and span.down(badge, y).is_within(@height)
 }
 
 // How far a badge that's anchored at x, y sticks out of the screen. It's 0 if it touches an edge.
 pub fn overhang(badge: Badge, x: F64, y: F64, viewport: Viewport) -> F64 {
   claim if viewport.is_valid() and viewport.holds(badge, x, y) { result <= 0.0 }
 
-  left = x - badge.width * badge.anchor_x
-  top = y - badge.height * badge.anchor_y
-  across = max(-left, left + badge.width - viewport.width)
-  down = max(-top, top + badge.height - viewport.height)
-  max(across, down)
+  max(span.across(badge, x).overhang(viewport.width), span.down(badge, y).overhang(viewport.height))
 }
 
 // allow(slow-guard): the only loop in its `require` is the one inside a float's `%`.
