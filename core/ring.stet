@@ -11,8 +11,12 @@ const most_pins = 8
 // From the center of the hub to the center of each pin, in pixels.
 const radius = 50.0
 
-// Rounding can push a pin over an edge that it only touches, by an amount that depends on the
-// anchors. So crossing one by this many pixels counts as touching.
+// A ring has two answers to rounding. `to_billionths` decides where its pins go, and `slack`
+// decides whether there's a ring at all.
+//
+// Crossing an edge by this many pixels counts as touching it. A pin that should only touch can be
+// pushed over by `to_billionths`, which moves it by up to this much, or by the sums with the
+// anchors, which come after it. This has to stay under the billionth that `fan_page` claims.
 const slack = 5e-10
 
 // Where each pin's anchor goes, from the hub's anchor, starting straight up and going clockwise.
@@ -51,7 +55,8 @@ pub fn offsets_on_screen(
   if fits { placed } else { none }
 }
 
-// Sines are slightly off even where they should be 0 or a half.
+// Sines are slightly off even where they should be 0 or a half. Without this, the pin that's
+// straight down would have an x of 6e-15, and not 0. `slack` can't mend that, as it moves nothing.
 fn to_billionths(pixels: F64) -> F64 { (pixels * 1e9).round() / 1e9 }
 
 fn covers_anything(placed: [Offset], pin: Badge, hub: Badge) -> Bool {

@@ -75,6 +75,8 @@ fn Axis.spread(self, from: F64, to: F64) -> List<F64> {
 
   start = max(from, 0.0)
   length = min(to, @screen) - start
+
+  // Rounding can make the room for a pin that just fits seem too short.
   if length < @pin_size - @rounding() { return [] }
 
   count = (length / (@pin_size * pitch)).floor().to_int_clamped(1, place_limit)
@@ -91,14 +93,18 @@ fn Axis.spread(self, from: F64, to: F64) -> List<F64> {
 }
 
 // Rounding can push a pin that just fills its room over the screen's edge. This nudges it back, so
-// that its anchor doesn't decide whether there's a page.
+// that its anchor doesn't decide whether there's a page. If no nudge does, the place is dropped.
 fn Axis.onto_screen(self, offset: F64) -> F64? {
   claim if result is some(found) { @holds(found) }
 
+  // The smallest moves come first, and each goes both ways, since a pin may be over either edge.
   nearby = [
     offset,
+    // The next F64 is for a pin that's as large as the screen, which a longer move would push over
+    // the other edge.
     offset.nextafter(F64.infinity()),
     offset.nextafter(-F64.infinity()),
+    // A small offset has finer steps than its sum with `hub_at`, so one of them may not be enough.
     offset + @rounding(),
     offset - @rounding(),
   ]
@@ -110,5 +116,7 @@ fn Axis.holds(self, offset: F64) -> Bool {
   Span { at: @hub_at + offset, size: @pin_size, anchor: @pin_anchor }.is_within(@screen)
 }
 
-// How far a few sums can be off, for places on the screen.
+// How far rounding can move a pin's edge. About 16 operations lead from the hub's edge to there,
+// and each can be off by half an epsilon of the screen's size, which makes 8 epsilons. That's an
+// estimate, for a hub that's near the screen, so `holds` still checks every place.
 fn Axis.rounding(self) -> F64 { 8.0 * F64.epsilon() * @screen }

@@ -14,6 +14,10 @@ test "two points fan out above and below, and three in a triangle" {
   expect_at(Pile(3, measure).fan(), ring_of_three)
 }
 
+test "a pin that's straight down has an x of exactly 0" {
+  expect Pile(2, measure).fan()[1].offset == Offset { x: 0.0, y: 65.0 }
+}
+
 test "eight points are the largest ring" {
   expect_at(Pile(8, measure).fan(), [
     (0.0, -35.0),
