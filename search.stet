@@ -59,7 +59,8 @@ pub fn Clusters.frame(self, width: F64, height: F64) -> Frame fails Problem {
   }
 
   if not view.is_valid_size(width, height) { fail :invalid_viewport }
-  center = world.unproject(world.middle_of(@pyramid.shown_spots()) else fail :empty_map)
+  center =
+    world.unproject(world.center_of_bounding_box(@pyramid.shown_spots()) else fail :empty_map)
 
   // A level may fit although the next one out doesn't, as its badges are different.
   for zoom in reverse @pyramid.levels.min_zoom..@pyramid.levels.max_zoom + 1 {
@@ -193,7 +194,7 @@ fn Clusters.page_of(self, index: Int, group: Marker, viewport: Viewport) -> Int 
 fn Clusters.centered_on_marker(self, marker: Marker, viewport: Viewport) -> Viewport {
   proved require @pyramid.has(marker.id)
 
-  center = world.on_map(marker.position, @pyramid.forest.groups[marker.id].spot)
+  center = world.view_center_for(marker.position, @pyramid.forest.groups[marker.id].spot)
   Viewport { ..viewport, center }
 }
 

@@ -87,7 +87,7 @@ fn Forest.merged_group(self, merge: Merge, badge: Badge) -> Group {
 
   first = @groups[merge.first]
   second = @groups[merge.second]
-  spot = world.center_of(first.spot, first.count, second.spot, second.count)
+  spot = world.center_of_mass(first.spot, first.count, second.spot, second.count)
   points: ProofOnly<List<Int>> = proof_only(first.points + second.points)
   Group { spot, count: @merged_count(merge), badge, merge, points }
 }

@@ -95,7 +95,7 @@ fn replace_pair(
   placed.set(collision.other_slot, none)
   placed.set(collision.slot, merged)
 
-  // The new badge has its own size and place, so it may touch new neighbors.
+  // The new badge has its own size and spot, so it may touch new neighbors.
   pending.add(placed, collision.slot)
 }
 

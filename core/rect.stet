@@ -1,6 +1,6 @@
 // Badges, and the rectangles that they cover on the map.
 
-import ./world { Place, Spot }
+import ./world { ViewSpot, Spot }
 
 // The size of what's drawn for a marker, in pixels. The anchor is the part of it that's placed on
 // the marker's position, as fractions of its width and height from its top left corner. A pin that
@@ -34,17 +34,17 @@ pub data Rect { left: Edge, top: VerticalEdge, right: Edge, bottom: VerticalEdge
 pub fn footprint(spot: Spot, badge: Badge, units_per_pixel: F64) -> Rect {
   claim result.has(spot.x, spot.y)
 
-  footprint_at(spot.place(), badge, units_per_pixel)
+  footprint_at(spot.as_view_spot(), badge, units_per_pixel)
 }
 
-// The same for a place that may be off the map, such as a screen's center.
-pub fn footprint_at(place: Place, badge: Badge, units_per_pixel: F64) -> Rect {
+// The same for a position that may be off the map, such as a screen's center.
+pub fn footprint_at(at: ViewSpot, badge: Badge, units_per_pixel: F64) -> Rect {
   Badge { width, height, anchor_x, anchor_y } = badge
   Rect {
-    left: place.x - reach(width * anchor_x, units_per_pixel, world.size),
-    top: place.y - reach(height * anchor_y, units_per_pixel, vertical_limit),
-    right: place.x + reach(width * (1.0 - anchor_x), units_per_pixel, world.size),
-    bottom: place.y + reach(height * (1.0 - anchor_y), units_per_pixel, vertical_limit),
+    left: at.x - reach(width * anchor_x, units_per_pixel, world.size),
+    top: at.y - reach(height * anchor_y, units_per_pixel, vertical_limit),
+    right: at.x + reach(width * (1.0 - anchor_x), units_per_pixel, world.size),
+    bottom: at.y + reach(height * (1.0 - anchor_y), units_per_pixel, vertical_limit),
   }
 }
 
@@ -114,7 +114,7 @@ pub spec fn covers(outer: Rect?, inner: Rect?) -> Bool {
 
 spec fn Rect.has(self, x: Int, y: Int) -> Bool { @left <= x <= @right and @top <= y <= @bottom }
 
-// If `touches` says that two badges are apart, then no place is under both, however many copies of
+// If `touches` says that two badges are apart, then no spot is under both, however many copies of
 // the world are drawn side by side.
 pub proof fn apart_in_every_copy(
   a: Rect,

@@ -3,12 +3,12 @@
 import math { tau }
 import ./rect { Badge }
 import ./span
-import ./view { Offset, Viewport, center_of }
+import ./view { Offset, Viewport, middle_of_badge }
 
 const fewest_pins = 2
 const most_pins = 8
 
-// From the center of the hub to the center of each pin, in pixels.
+// From the middle of the hub to the middle of each pin, in pixels.
 const radius = 50.0
 
 // A ring has two answers to rounding. `to_billionths` decides where its pins go, and `slack`
@@ -26,13 +26,13 @@ pub fn offsets(count: Int, pin: Badge, hub: Badge) -> List<Offset>? {
 
   if not fewest_pins <= count <= most_pins { return none }
 
-  hub_center = center_of(hub)
-  pin_center = center_of(pin)
+  hub_middle = middle_of_badge(hub)
+  pin_middle = middle_of_badge(pin)
   placed = List.filled_by(count, at => {
     angle = tau * F64(at) / F64(count)
     Offset {
-      x: hub_center.x + to_billionths(radius * angle.sin()) - pin_center.x,
-      y: hub_center.y - to_billionths(radius * angle.cos()) - pin_center.y,
+      x: hub_middle.x + to_billionths(radius * angle.sin()) - pin_middle.x,
+      y: hub_middle.y - to_billionths(radius * angle.cos()) - pin_middle.y,
     }
   })
 

@@ -104,7 +104,7 @@ fn Axis.onto_screen(self, offset: F64) -> F64? {
     // the other edge.
     offset.nextafter(F64.infinity()),
     offset.nextafter(-F64.infinity()),
-    // A small offset has finer steps than its sum with `hub_at`, so one of them may not be enough.
+    // A small offset has finer steps than its sum with `hub_at`, so one step may not be enough.
     offset + @rounding(),
     offset - @rounding(),
   ]

@@ -2,7 +2,7 @@
 
 import math { tau }
 import ./rect { Badge }
-import ./view { Offset, Viewport, center_of }
+import ./view { Offset, Viewport, middle_of_badge }
 
 // How far the spiral moves outward in one turn, in diagonals of a pin. It's more than 1 because the
 // turns slant, which brings them up to 2% closer than this.
@@ -13,20 +13,20 @@ const place_limit = 10_000
 
 // Where each pin's anchor goes, from the hub's anchor, starting straight up and going clockwise.
 //
-// Each badge is taken as the circle around it. The pins' centers are at least a diagonal apart,
+// Each badge is taken as the circle around it. The pins' middles are at least a diagonal apart,
 // both along the spiral and from one turn to the next, so their circles don't overlap.
 pub fn offsets(count: Size, pin: Badge, hub: Badge) -> List<Offset> {
   claim result.size == count
 
   spacing = diagonal(pin)
-  hub_center = center_of(hub)
-  pin_center = center_of(pin)
+  hub_middle = middle_of_badge(hub)
+  pin_middle = middle_of_badge(pin)
 
   var placed = List<Offset>(), angle = 0.0, radius = (diagonal(hub) + spacing) / 2.0
   for _ in 0..count {
     placed.push(Offset {
-      x: hub_center.x + radius * angle.sin() - pin_center.x,
-      y: hub_center.y - radius * angle.cos() - pin_center.y,
+      x: hub_middle.x + radius * angle.sin() - pin_middle.x,
+      y: hub_middle.y - radius * angle.cos() - pin_middle.y,
     })
 
     // This angle has a chord of `spacing` at the present radius, and moving outward only adds to

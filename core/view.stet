@@ -11,8 +11,8 @@ pub data Bounds { west: F64, south: F64, east: F64, north: F64 }
 // Pixels to the right and down.
 pub data Offset { x: F64, y: F64 }
 
-// Where a badge's center is, from its anchor.
-pub fn center_of(badge: Badge) -> Offset {
+// Where a badge's middle is, from its anchor.
+pub fn middle_of_badge(badge: Badge) -> Offset {
   Offset { x: badge.width * (0.5 - badge.anchor_x), y: badge.height * (0.5 - badge.anchor_y) }
 }
 
@@ -84,12 +84,12 @@ pub fn zoomed_in(viewport: Viewport, zoom: F64) -> Viewport {
 // The same view, centered on the middle of a badge that's anchored on a spot.
 pub fn centered_on(spot: Spot, badge: Badge, viewport: Viewport, tile_size: Int) -> Viewport {
   units_per_pixel = world.units_per_pixel(viewport.zoom, tile_size)
-  middle = center_of(badge)
-  place = spot.moved(middle.x * units_per_pixel, middle.y * units_per_pixel)
-  Viewport { ..viewport, center: place.point() }
+  middle = middle_of_badge(badge)
+  center = spot.moved(middle.x * units_per_pixel, middle.y * units_per_pixel)
+  Viewport { ..viewport, center: center.point() }
 }
 
-// The place on the screen that's so many of the map's units from its center.
+// The pixel on the screen that's so many of the map's units from its center.
 fn Viewport.pixel_at(self, east: Int, south: Int, tile_size: Int) -> Offset {
   units_per_pixel = world.units_per_pixel(@zoom, tile_size)
   Offset {
@@ -98,7 +98,7 @@ fn Viewport.pixel_at(self, east: Int, south: Int, tile_size: Int) -> Offset {
   }
 }
 
-// Whether `at` is a spot's place on the screen in a copy of the world in which its badge shows, and
+// Whether `at` is a spot's pixel on the screen in a copy of the world in which its badge shows, and
 // no such copy has the spot nearer the center.
 pub spec fn is_nearest_showing(
   at: Offset,

@@ -7,12 +7,12 @@ import math { pi, tau }
 // which is nearly as fine as an F64 can give a longitude.
 pub const size = 1 << 48
 
-// A place on Earth, in degrees.
+// A position on Earth, in degrees.
 pub data Point { latitude: F64, longitude: F64 }
 
 pub type Coordinate = Int where 0 <= it < size
 
-// A place on the map. x runs east from the date line, and y runs south from the top edge.
+// A position on the map. x runs east from the date line, and y runs south from the top edge.
 pub data Spot { x: Coordinate, y: Coordinate }
 
 // How far above or below the map a view can be. Web Mercator never reaches the poles, but 90
@@ -20,9 +20,9 @@ pub data Spot { x: Coordinate, y: Coordinate }
 pub const margin = 6 * size
 
 // Where a view is. Unlike a spot, it may be above or below the map.
-pub data Place { x: Coordinate, y: Int } where -margin <= y < size + margin
+pub data ViewSpot { x: Coordinate, y: Int } where -margin <= y < size + margin
 
-pub fn Spot.place(self) -> Place { Place { x: @x, y: @y } }
+pub fn Spot.as_view_spot(self) -> ViewSpot { ViewSpot { x: @x, y: @y } }
 
 // Any longitude has one meaning, and a map that's been dragged round the world reports those past
 // 180. A latitude past 90 has none, and is usually a longitude in the wrong field.
@@ -37,12 +37,12 @@ fn x_of(longitude: F64) -> Coordinate? {
 
 // Where Web Mercator puts a view's center or corner, even past the map's edge.
 // allow(slow-guard): the only loop in its `require` is the one inside a float's `%`.
-pub fn locate(point: Point) -> Place {
+pub fn locate(point: Point) -> ViewSpot {
   require point.is_valid()
 
   x = x_of(point.longitude) else never
   south = 0.5 - point.latitude.to_radians().tan().asinh() / tau
-  Place { x, y: (south * F64(size)).round().to_int_clamped(-margin, size + margin - 1) }
+  ViewSpot { x, y: (south * F64(size)).round().to_int_clamped(-margin, size + margin - 1) }
 }
 
 // The map ends at about 85.05 degrees north and south. A point beyond that goes on its edge.
@@ -50,12 +50,12 @@ pub fn locate(point: Point) -> Place {
 pub fn project(point: Point) -> Spot {
   require point.is_valid()
 
-  Place { x, y } = locate(point)
+  ViewSpot { x, y } = locate(point)
   Spot { x, y: y.clamp(0, size - 1) }
 }
 
 // The center for a view of a point that has this spot. A point on the edge may belong beyond it.
-pub fn on_map(point: Point, spot: Spot) -> Point {
+pub fn view_center_for(point: Point, spot: Spot) -> Point {
   if 0 < spot.y < size - 1 { point } else { Point { ..point, latitude: unproject(spot).latitude } }
 }
 
@@ -63,29 +63,29 @@ pub spec fn projects_to(point: Point, spot: Spot) -> Bool {
   point.is_valid() and project(point) == spot
 }
 
-pub fn unproject(spot: Spot) -> Point { spot.place().point() }
+pub fn unproject(spot: Spot) -> Point { spot.as_view_spot().point() }
 
-pub fn Place.point(self) -> Point {
+pub fn ViewSpot.point(self) -> Point {
   Point {
     latitude: (pi - F64(@y) / F64(size) * tau).sinh().atan().to_degrees(),
     longitude: F64(@x) / F64(size) * 360.0 - 180.0,
   }
 }
 
-// The place that's so many units from a spot, or the nearest to it that a view can be.
-pub fn Spot.moved(self, east: F64, south: F64) -> Place {
-  Place {
+// The position that's so many units from a spot, or the nearest to it that a view can be.
+pub fn Spot.moved(self, east: F64, south: F64) -> ViewSpot {
+  ViewSpot {
     x: (F64(@x) + east).round().to_int_clamped().floor_mod(size),
     y: (F64(@y) + south).round().to_int_clamped(-margin, size + margin - 1),
   }
 }
 
 // How far east a spot is, by the shorter way round. It's negative if that's west.
-pub fn Place.east_to(self, spot: Spot) -> Int {
+pub fn ViewSpot.east_to(self, spot: Spot) -> Int {
   (spot.x - @x + size / 2).floor_mod(size) - size / 2
 }
 
-pub fn Spot.east_to(self, other: Spot) -> Int { @place().east_to(other) }
+pub fn Spot.east_to(self, other: Spot) -> Int { @as_view_spot().east_to(other) }
 
 // The square of the distance, which is exact, and orders spots as their distances do.
 pub fn Spot.squared_distance_to(self, other: Spot) -> i128 {
@@ -95,7 +95,7 @@ pub fn Spot.squared_distance_to(self, other: Spot) -> i128 {
 }
 
 // The center of mass of two weighted spots, which may be on either side of the date line.
-pub fn center_of(a: Spot, a_weight: Size, b: Spot, b_weight: Size) -> Spot {
+pub fn center_of_mass(a: Spot, a_weight: Size, b: Spot, b_weight: Size) -> Spot {
   require a_weight > 0, b_weight > 0
 
   total = a_weight + b_weight
@@ -108,9 +108,9 @@ pub fn center_of(a: Spot, a_weight: Size, b: Spot, b_weight: Size) -> Spot {
 // much.
 const width_rounding = 2
 
-// The middle of the smallest rectangle around some spots, which may cross the date line. Of equally
+// The center of the smallest rectangle around some spots, which may cross the date line. Of equally
 // narrow ones, this takes the one whose west edge is first.
-pub fn middle_of(spots: [Spot]) -> Spot? {
+pub fn center_of_bounding_box(spots: [Spot]) -> Spot? {
   claim (result is none) == spots.is_empty()
 
   ys = spots.map(spot => spot.y)

@@ -32,12 +32,12 @@ test "a distance is a straight line, by the shorter way round" {
 }
 
 test "a center is nearer to the heavier spot, by the shorter way round" {
-  expect center_of(at(0.0, 0.0), 3, at(0.0, 90.0), 1) == at(0.0, 22.5)
-  expect center_of(at(0.0, 135.0), 1, at(0.0, -135.0), 3) == at(0.0, -157.5)
+  expect center_of_mass(at(0.0, 0.0), 3, at(0.0, 90.0), 1) == at(0.0, 22.5)
+  expect center_of_mass(at(0.0, 135.0), 1, at(0.0, -135.0), 3) == at(0.0, -157.5)
 }
 
 test "a center is between its spots" (a: Spot, b: Spot, a_extra: u32, b_extra: u32) {
-  center = center_of(a, Int(a_extra) + 1, b, Int(b_extra) + 1)
+  center = center_of_mass(a, Int(a_extra) + 1, b, Int(b_extra) + 1)
   expect min(a.y, b.y) <= center.y <= max(a.y, b.y)
   expect a.east_to(center).abs() + center.east_to(b).abs() == a.east_to(b).abs()
 }

@@ -103,8 +103,8 @@ test "the index is checked before the viewport" {
   expect matches().go_to(0, viewport) fails :hidden_point(0)
 }
 
-// A point that's past the map's first or last row of units goes on that row.
-fn on_map(point: Point) -> Point {
+// A view of a point that's past the map's first or last row of units is centered on that row.
+fn view_center_for(point: Point) -> Point {
   top = world.unproject(Spot { x: 0, y: 0 }).latitude
   bottom = world.unproject(Spot { x: 0, y: world.size - 1 }).latitude
   Point { ..point, latitude: point.latitude.clamp(bottom, top) }
@@ -152,7 +152,7 @@ fn plan_trip(
 fn Trip.go(self) -> Destination { @map.go_to(@index, @start) }
 
 fn Trip.centered(self) -> Viewport {
-  Viewport { ..@start, center: on_map(@marker.position), zoom: @zoom }
+  Viewport { ..@start, center: view_center_for(@marker.position), zoom: @zoom }
 }
 
 // The least space between the screen's edges and a pin that's at some offset from the marker.

@@ -1,4 +1,4 @@
-// Each limit in NOTES.md, from both sides, in every call that has it.
+// Each limit on input in NOTES.md, from both sides, in every call that has it.
 
 import markers { Badge, Bounds, Clusters, Levels, Marker, Point, Viewport }
 import ./screens { origin, window_at }

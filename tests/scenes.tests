@@ -81,11 +81,11 @@ pub fn Sheet.new(levels: Levels, zoom: F64) -> Sheet {
   Sheet { width: F64(levels.tile_size) * 2.0.pow(zoom) }
 }
 
-// Where Web Mercator puts a place, which may be above or below the sheet.
-pub fn Sheet.mercator(self, place: Point) -> (F64, F64) {
-  angle = place.latitude.abs().to_radians()
-  north = ((1.0 + angle.sin()) / angle.cos()).ln().copysign(place.latitude)
-  ((place.longitude + 180.0) / 360.0 * @width, (1.0 - north / pi) / 2.0 * @width)
+// Where Web Mercator puts a position, which may be above or below the sheet.
+pub fn Sheet.mercator(self, position: Point) -> (F64, F64) {
+  angle = position.latitude.abs().to_radians()
+  north = ((1.0 + angle.sin()) / angle.cos()).ln().copysign(position.latitude)
+  ((position.longitude + 180.0) / 360.0 * @width, (1.0 - north / pi) / 2.0 * @width)
 }
 
 // Where a point goes, which is never off the sheet.

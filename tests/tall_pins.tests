@@ -46,14 +46,18 @@ fn expect_whole(clusters: Clusters, viewport: Viewport) {
 test "any pin that's smaller than the screen can be gone to, and any lone badge framed" (
   shape: Shape,
   spare: (u8, u8),
-  place: (i8, i8),
+  position: (i8, i8),
   zoom_step: u8,
 ) {
   // The screen is larger than the badge by anything from just over a thousandth of a pixel.
   badge = shape.tall_badge()
   (width, height) = (badge.width + 0.0011 + F64(spare.0), badge.height + 0.0011 + F64(spare.1))
 
-  store = Point { latitude: F64(place.0) * 90.0 / 128.0, longitude: F64(place.1) * 180.0 / 128.0 }
+  store = Point {
+    latitude: F64(position.0) * 90.0 / 128.0,
+    longitude: F64(position.1) * 180.0 / 128.0,
+  }
+
   zoom = Int(zoom_step) % 31
   trio = markers.cluster([store, store, store], Levels { max_zoom: zoom }, _ => badge)
   alone = trio.narrow([1], _ => badge)
