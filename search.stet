@@ -160,19 +160,21 @@ fn Clusters.zoom_to_reach(self, index: Int) -> Int {
   @pyramid.levels.max_zoom
 }
 
-// The ways to show a single pin, in the order that they're tried.
-type Move = stay | center_on_marker | center_on_badge
+// What a view may be centered on to show a single pin, in the order that they're tried.
+type Center = on_marker | on_badge
 
 // The first view that has a single pin wholly on its screen. `zoomed` is `start` at the new zoom.
 fn Clusters.view_of_pin(self, pin: Marker, start: Viewport, zoomed: Viewport) -> Viewport
     fails Problem {
   proved require @pyramid.has(pin.id)
 
-  for move in Move.all {
-    viewport = match move {
-      :stay => if zoomed.zoom == start.zoom { start } else { continue }
-      :center_on_marker => @centered_on_marker(pin, zoomed)
-      :center_on_badge => @centered_on_badge(pin.id, zoomed)
+  can_stay = zoomed.zoom == start.zoom and @is_drawn_whole(pin, start)
+  if can_stay { return start }
+
+  for center in Center.all {
+    viewport = match center {
+      :on_marker => @centered_on_marker(pin, zoomed)
+      :on_badge => @centered_on_badge(pin.id, zoomed)
     }
 
     if @is_drawn_whole(pin, viewport) { return viewport }
