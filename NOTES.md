@@ -1,6 +1,7 @@
 # Notes
 
 ## Rules that must always hold
+Those about fans allow for the rounding that's given under Fans.
 1. No pin is lost or shown twice. At every level, each shown point belongs to exactly one marker,
    under its original index, and a hidden point to none. A badge's number is the number of points
    behind it, and a level's numbers add up to all that are shown.

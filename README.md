@@ -130,7 +130,7 @@ These rules are proved for calls that succeed. On a narrowed map, they're about 
 - A ring that fits the screen is the fan's only page. A single pin, or a group of more than eight, gets the spiral, and only gets rows if that has no place.
 - A narrowed map shows just the listed points, and `marker_of` finds the marker of each one.
 - A frame that says everything fits cuts off no badge. From the same center, each higher level would cut one off. If it says otherwise, every level would.
-- `go_to` never zooms out, and puts the point's own pin on the screen, alone or on the page given.
+- `go_to` keeps the screen's size, never zooms out, and puts the point's own pin on the screen, alone or on the page given.
 - No call panics or runs forever, unless your `measure` does or memory runs out.
 
 The proofs assume that Stet's standard library is right, and that your `measure` only works out a badge from its count. Those about clustering are checked with this project's own `measure` functions, and your build keeps its run-time checks for yours.
